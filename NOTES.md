@@ -1,0 +1,20 @@
+# Notes
+
+## Open questions
+- **What does "finishing urgent messages first" mean among equally urgent ones?** For now, a message
+  that the receiver can have whole goes first, and then the one with the fewest bytes to send. So a
+  steady stream of short or urgent messages can hold a long one back for as long as it lasts.
+- **May a farm hold other farms' pieces, or one carrier hand them to another?** For now, no. A message
+  only arrives if carriers pass both its ends, and the same goes for its receipt.
+- **Can the radio damage bytes?** The spec only names dropped connections, so the simulated one
+  doesn't. The nodes still check each whole message against its SHA-256 digest.
+
+## Rules that must always hold
+1. A message is delivered only when every byte is there, and it matches the original.
+2. A farm keeps its message until the destination's receipt returns.
+3. Nothing that the receiver has just reported holding is sent during that contact.
+4. No routine bytes are sent, in either direction, while urgent ones could be.
+5. A dropped connection costs only the frame that was in the air. The transfer resumes on a later day,
+   or through another carrier.
+6. The gaps that are listed are exactly the bytes that the destination lacks.
+7. No message is delivered twice.
