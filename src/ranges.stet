@@ -68,6 +68,7 @@ pub fn Ranges.without(self, other: Ranges) -> Ranges {
 
   var kept = List<Span>(), own: Size = 0, next_cut: Size = 0, done: Size = 0
   while own < @spans.size {
+    decreases (@spans.size - own) + (other.spans.size - next_cut)
     invariant own <= @spans.size and next_cut <= other.spans.size
     invariant every i in 0..own { @spans[i].end <= done }
     invariant every i in 0..next_cut { other.spans[i].end <= done }
@@ -89,6 +90,7 @@ pub fn Ranges.without(self, other: Ranges) -> Ranges {
     } else {
       kept.push(Span { start: done, end: span.end })
       done = span.end
+      own += 1
     }
   }
 

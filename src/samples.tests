@@ -1,0 +1,15 @@
+// Helpers for the tests of several modules.
+import ./message { Envelope, Message, Piece, Priority }
+import ./ranges { Span }
+
+// A message from alp to village, whose neighboring bytes all differ.
+pub fn sample(name: Str, size: Size, priority: Priority = :routine) -> Message {
+  envelope = Envelope { name, from: "alp", to: "village", priority, day: 1 }
+  Message.seal(envelope, List.filled_by(size, at => u8(at % 251)))
+}
+
+pub fn piece_of(original: Message, start: Size, end: Size) -> Piece {
+  original.piece(Span { start, end })
+}
+
+pub fn damaged(piece: Piece) -> Piece { Piece { ..piece, bytes: piece.bytes.map(byte => ~byte) } }
