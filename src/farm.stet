@@ -1,0 +1,154 @@
+// The rules that a farm's relay follows.
+import ./message { Label, Message, Parcel, Piece }
+import ./plan { Holdings, PieceSize, Plan, Stock }
+import ./ranges { Ranges }
+
+// A destination's word that it has delivered a message. Only this module can make one.
+pub type Receipt { pub readonly label: Label }
+
+// A carrier opens a contact with this.
+pub data Greeting {
+  holdings: Holdings,       // of the messages from this farm
+  receipts: List<Receipt>,  // for the messages from this farm
+  receipts_seen: Size,      // how many of the farm's own receipts the carrier has had before
+}
+
+// The farm's reply. It leaves out the receipts that the carrier has seen, so that it doesn't grow
+// with the years.
+pub data Answer { holdings: Holdings, receipts: List<Receipt>, receipts_issued: Size }
+
+pub type Farm {
+  pub readonly name: Text,
+  pub readonly outbox: Map<Label, Message> = Map(),
+  pub readonly arriving: Map<Label, Parcel> = Map(),
+  pub readonly inbox: Map<Label, Message> = Map(),  // in the order of delivery
+  resume_at: Map<Label, Size> = Map(),
+}
+  claim every label, message in @outbox { message.label == label }
+  claim every label, parcel in @arriving { parcel.label == label }
+  claim every label, message in @inbox { message.label == label }
+  // A message leaves the outbox only in `take_receipts`.
+  claim every method except [take_receipts] {
+    every label, _ in old @outbox { @outbox.get(label) == (old @outbox).get(label) }
+  }
+  // What has been delivered is never lost or replaced.
+  claim every method {
+    every label, _ in old @inbox { @inbox.get(label) == (old @inbox).get(label) }
+  }
+
+pub fn Farm.new(name: Str) -> Farm { Farm { name } }
+
+pub fn Farm.post(edit self, take message: Message) {
+  require message.label.from == @name and not @outbox.has(message.label)
+  claim @outbox.get(old message.label) == old message
+
+  label = copy message.label
+  @outbox[label] = message
+}
+
+pub fn Farm.take_receipts(edit self, receipts: [Receipt]) {
+  // It lets go of the messages that these receipts are for, and keeps all the others.
+  claim every label: Label {
+    if receipts.any(receipt => receipt.label == label) {
+      not @outbox.has(label)
+    } else {
+      @outbox.get(label) == (old @outbox).get(label)
+    }
+  }
+
+  for receipt in receipts {
+    @outbox.swap_remove(receipt.label)
+    @resume_at.swap_remove(receipt.label)
+  }
+}
+
+pub fn Farm.answer(self, receipts_seen: Size) -> Answer {
+  require receipts_seen <= @inbox.size
+  claim every receipt in result.receipts { @inbox.has(receipt.label) }
+  claim every label: Label {
+    every at: Size { result.holdings.has(label, at) == @has_part(label, at) }
+  }
+
+  var holdings = Holdings {}, receipts = List<Receipt>()
+  for label, parcel in @arriving { holdings.by_label[label] = parcel.held }
+  for at in receipts_seen..@inbox.size { receipts.push(Receipt { label: @inbox.key_at(at) }) }
+  Answer { holdings, receipts, receipts_issued: @inbox.size }
+}
+
+pub fn Farm.plan(self, reported: Holdings) -> Plan {
+  claim identical(result.reported, reported)
+
+  stocks = @outbox.map((label, _) => {
+    Stock { label, ranges: label.every_byte(), resume_at: @resume_at.get(label) else 0 }
+  })
+
+  Plan.new(stocks, reported)
+}
+
+pub fn Farm.send(edit self, edit plan: Plan, piece_size: PieceSize) -> Piece {
+  require not plan.queue.is_empty()
+  claim identical(plan.reported, old plan.reported)
+  claim plan.reported.has_none_of(result.label, result.span)
+  claim if (old plan).has_urgent() { result.label.priority is :urgent }
+  claim @outbox.get(result.label) is some(message) and result.is_from(message.body)
+
+  (label, span) = plan.take_next(piece_size)
+
+  // The next carrier starts here, so that a substitute takes what nobody has yet. The farm can't
+  // know that its last piece arrived, so that one is offered again.
+  @resume_at[label] = span.start
+  message = @outbox.get(label) else panic("no receipt comes between planning and sending")
+  message.piece(span)
+}
+
+// Returns a receipt if the message has been delivered, whether by this piece or before it.
+pub fn Farm.receive(edit self, piece: Piece) -> Receipt? {
+  require piece.label.to == @name
+  claim (result is not none) == @inbox.has(piece.label)
+  claim if result is some(receipt) { receipt.label == piece.label }
+
+  // A message is delivered only once every byte of it has come.
+  claim every label, _ in @inbox { label == piece.label or (old @inbox).has(label) }
+  claim if @inbox.has(piece.label) and not (old @inbox).has(piece.label) {
+    every at in 0..piece.label.size { piece.span.has(at) or (old self).has_part(piece.label, at) }
+  }
+
+  // If the pieces all came from the original, then that's what is delivered.
+  claim every body: List<u8> {
+    if (old self).has_only_parts_of(piece.label, body) and piece.is_from(body) {
+      @has_only_parts_of(piece.label, body)
+    }
+  }
+
+  label = piece.label
+  if @inbox.has(label) { return Receipt { label } }
+
+  edit parcel = @arriving.get_or_insert_by(label, () => Parcel.empty(label))
+  parcel.add(piece)
+  if not parcel.is_complete() { return none }
+
+  // If the digest is wrong, there's no telling which piece was damaged, so all are asked for again.
+  opened = parcel.open()
+  @arriving.swap_remove(label)
+  @inbox[label] = try opened
+  Receipt { label }
+}
+
+pub spec fn Farm.has_part(self, label: Label, at: Int) -> Bool {
+  @arriving.get(label) is some(parcel) and parcel.held.has(at)
+}
+
+spec fn Farm.has_only_parts_of(self, label: Label, body: [u8]) -> Bool {
+  (@arriving.get(label) is not some(parcel) or parcel.is_from(body))
+    and (@inbox.get(label) is not some(message) or message.body == body)
+}
+
+// The bytes of a message to this farm that it still lacks.
+pub fn Farm.gaps(self, label: Label) -> Ranges {
+  claim every at: Size {
+    result.has(at) == (at < label.size and not @inbox.has(label) and not @has_part(label, at))
+  }
+
+  if @inbox.has(label) { return Ranges.empty() }
+  if @arriving.get(label) is some(parcel) { parcel.gaps() } else { label.every_byte() }
+}
