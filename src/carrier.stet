@@ -1,0 +1,89 @@
+// The rules that a carrier's device follows.
+import ./farm { Answer, Greeting, Receipt }
+import ./message { Label, Parcel, Piece }
+import ./plan { Holdings, PieceSize, Plan, Stock }
+
+pub type Carrier {
+  pub readonly name: Text,
+  pub readonly bag: Map<Label, Parcel> = Map(),
+  pub readonly receipts: Set<Receipt> = Set(),  // on their way back to the senders
+  receipts_seen: Map<Text, Size> = Map(),       // by the farm that issued them
+}
+  claim every label, parcel in @bag { parcel.label == label }
+
+pub fn Carrier.new(name: Str) -> Carrier { Carrier { name } }
+
+pub spec fn Carrier.has_part(self, label: Label, at: Int) -> Bool {
+  @bag.get(label) is some(parcel) and parcel.held.has(at)
+}
+
+pub fn Carrier.greet(self, farm: Str) -> Greeting {
+  claim every label: Label {
+    every at: Size {
+      result.holdings.has(label, at) == (label.from == farm and @has_part(label, at))
+    }
+  }
+
+  var holdings = Holdings {}
+  for label, parcel in @bag {
+    if label.from == farm { holdings.by_label[label] = parcel.held }
+  }
+
+  Greeting {
+    holdings,
+    receipts: @receipts.keys().filter(receipt => receipt.label.from == farm),
+    receipts_seen: @receipts_seen.get(farm) else 0,
+  }
+}
+
+// An answer shows that the farm heard the greeting, so only now are the receipts in it forgotten.
+pub fn Carrier.hear_answer(edit self, farm: Str, answer: Answer) {
+  claim every receipt in answer.receipts { not @bag.has(receipt.label) }
+
+  @receipts.retain(receipt => receipt.label.from != farm)
+  for receipt in answer.receipts { @take_receipt(receipt) }
+  @receipts_seen[farm] = answer.receipts_issued
+}
+
+pub fn Carrier.take_receipt(edit self, receipt: Receipt) {
+  claim @receipts.has(receipt) and not @bag.has(receipt.label)
+  claim every label: Label {
+    label == receipt.label or @bag.get(label) == (old @bag).get(label)
+  }
+
+  @bag.swap_remove(receipt.label)
+  @receipts.add(receipt)
+}
+
+pub fn Carrier.plan(self, farm: Str, reported: Holdings) -> Plan {
+  claim identical(result.reported, reported)
+
+  stocks = @bag.filter_map((label, parcel) => {
+    if label.to == farm { Stock { label, ranges: parcel.held } } else { none }
+  })
+
+  Plan.new(stocks, reported)
+}
+
+pub fn Carrier.send(self, edit plan: Plan, piece_size: PieceSize) -> Piece {
+  require not plan.queue.is_empty()
+  claim identical(plan.reported, old plan.reported)
+  claim plan.reported.has_none_of(result.label, result.span)
+  claim if (old plan).has_urgent() { result.label.priority is :urgent }
+  claim every body: List<u8> {
+    if @bag.get(result.label) is some(parcel) and parcel.is_from(body) { result.is_from(body) }
+  }
+
+  (label, span) = plan.take_next(piece_size)
+  parcel = @bag.get(label) else panic("a receipt only comes after the last piece that was planned")
+  parcel.piece(span)
+}
+
+pub fn Carrier.receive(edit self, piece: Piece) {
+  label = piece.label
+  edit parcel = @bag.get_or_insert_by(label, () => Parcel.empty(label))
+  parcel.add(piece)
+
+  // A damaged copy would be reported as held for good, and the farm would never replace it.
+  if parcel.is_complete() and parcel.open() is none { @bag.swap_remove(label) }
+}

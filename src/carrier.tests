@@ -1,0 +1,40 @@
+import ./farm { Farm }
+import ./samples { damaged, piece_of, sample }
+
+test "a carrier reports its pieces to the sender, and offers them only to the destination" {
+  note = sample("note", 30)
+  var rosa = Carrier.new("rosa")
+  rosa.receive(piece_of(note, 5, 20))
+  expect rosa.greet("alp").holdings.by_label.map((_, held) => "{held}") == ["5-19"]
+  expect rosa.greet("larch").holdings == Holdings {}
+  expect rosa.plan("larch", Holdings {}).next_rank() is none
+
+  var plan = rosa.plan("village", Holdings {})
+  expect rosa.send(edit plan, 100) == piece_of(note, 5, 20)
+  expect rosa.bag.has(note.label)
+}
+
+test "a receipt empties the bag, and is carried until the sender has answered" {
+  note = sample("note", 30)
+  var rosa = Carrier.new("rosa"), village = Farm.new("village")
+  rosa.receive(piece_of(note, 0, 10))
+  _ = village.receive(piece_of(note, 0, 30))
+
+  rosa.hear_answer("village", village.answer(0))
+  expect rosa.bag.is_empty() and rosa.greet("village").receipts_seen == 1
+
+  rosa.hear_answer("larch", Farm.new("larch").answer(0))
+  expect rosa.greet("larch").receipts.is_empty()
+  expect rosa.greet("alp").receipts.map(receipt => receipt.label) == [note.label]
+
+  rosa.hear_answer("alp", Farm.new("alp").answer(0))
+  expect rosa.receipts.is_empty()
+}
+
+test "a carrier throws away a whole copy that's damaged" {
+  note = sample("note", 30)
+  var rosa = Carrier.new("rosa")
+  rosa.receive(damaged(piece_of(note, 0, 10)))
+  rosa.receive(piece_of(note, 10, 30))
+  expect rosa.bag.is_empty()
+}
