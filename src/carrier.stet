@@ -6,8 +6,8 @@ import ./plan { Holdings, PieceSize, Plan, Stock }
 pub type Carrier {
   pub readonly name: Text,
   pub readonly bag: Map<Label, Parcel> = Map(),
-  pub readonly receipts: Set<Receipt> = Set(),  // on their way back to the senders
-  receipts_seen: Map<Text, Size> = Map(),       // by the farm that issued them
+  pub readonly receipts: Map<Label, Receipt> = Map(),  // on their way back to the senders
+  receipts_seen: Map<Text, Size> = Map(),              // by the farm that issued them
 }
   claim every label, parcel in @bag { parcel.label == label }
 
@@ -31,7 +31,7 @@ pub fn Carrier.greet(self, farm: Str) -> Greeting {
 
   Greeting {
     holdings,
-    receipts: @receipts.keys().filter(receipt => receipt.label.from == farm),
+    receipts: @receipts.values().filter(receipt => receipt.label.from == farm),
     receipts_seen: @receipts_seen.get(farm) else 0,
   }
 }
@@ -40,19 +40,19 @@ pub fn Carrier.greet(self, farm: Str) -> Greeting {
 pub fn Carrier.hear_answer(edit self, farm: Str, answer: Answer) {
   claim every receipt in answer.receipts { not @bag.has(receipt.label) }
 
-  @receipts.retain(receipt => receipt.label.from != farm)
+  @receipts.retain((label, _) => label.from != farm)
   for receipt in answer.receipts { @take_receipt(receipt) }
   @receipts_seen[farm] = answer.receipts_issued
 }
 
 pub fn Carrier.take_receipt(edit self, receipt: Receipt) {
-  claim @receipts.has(receipt) and not @bag.has(receipt.label)
+  claim @receipts.get(receipt.label) == receipt and not @bag.has(receipt.label)
   claim every label: Label {
     label == receipt.label or @bag.get(label) == (old @bag).get(label)
   }
 
   @bag.swap_remove(receipt.label)
-  @receipts.add(receipt)
+  @receipts[receipt.label] = receipt
 }
 
 pub fn Carrier.plan(self, farm: Str, reported: Holdings) -> Plan {

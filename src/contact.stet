@@ -68,7 +68,7 @@ fn talk(edit carrier: Carrier, edit farm: Farm, edit radio: Radio, piece_size: P
   // The farm lets go of a message only if this carrier came with the receipt for it.
   claim every label, _ in old farm.outbox {
     farm.outbox.get(label) == (old farm.outbox).get(label)
-      or any receipt in old carrier.receipts { receipt.label == label }
+      or any _, receipt in old carrier.receipts { receipt.label == label }
   }
 
   greeting = carrier.greet(farm.name)
