@@ -1,3 +1,6 @@
+import random
+import ./audit { Audit }
+import ./message { Envelope, Priority }
 import ./samples { sample }
 
 const ample = Window { seconds: 100 }
@@ -35,4 +38,84 @@ test "two carriers each bring a part, and the receipt waits for days" {
   _ = valley.pass(10, "rosa", "village", ample)
   _ = valley.pass(10, "rosa", "alp", ample)
   expect valley.deliveries()[0].receipt == :returned(9)
+}
+
+const farm_names: List<Text> = ["alp", "larch", "village"]
+const carrier_names: List<Text> = ["rosa", "ben", "ida"]
+
+type Index = Int where 0 <= it < 3
+type Seconds = Int where 0 <= it <= 9
+type SmallSize = Int where 1 <= it <= 30
+
+type Step =
+  | post(from: Index, is_to_next: Bool, priority: Priority, size: SmallSize)
+  | pass(carrier: Index, farm: Index, seconds: Seconds, drop_at: Seconds?)
+
+fn audited_pass(
+  edit valley: Valley,
+  edit books: Audit,
+  day: Int,
+  carrier: Str,
+  farm: Str,
+  window: Window,
+) {
+  books.hear(valley.pass(day, carrier, farm, window), day, carrier, farm, window)
+  books.check_state(valley)
+}
+
+fn audit_steps(steps: [Step], piece_size: PieceSize) {
+  var valley = Valley.new(farm_names, carrier_names, piece_size), books = Audit.new()
+  for day, step in steps {
+    match step {
+      :post(from, is_to_next, priority, size) => {
+        to = farm_names[(from + if is_to_next { 1 } else { 2 }) % 3]
+        envelope = Envelope { name: "m{day}", from: farm_names[from], to, priority, day }
+        var rng = random.new(day)
+        note = Message.seal(envelope, rng.bytes(size))
+        valley.post(note)
+        books.post(note)
+      }
+      :pass(carrier, farm, seconds, drop_at) => {
+        window = Window { seconds, drop_at }
+        audited_pass(edit valley, edit books, day, carrier_names[carrier], farm_names[farm], window)
+      }
+    }
+  }
+
+  // Whatever went before, three clear rounds each settle everything and leave no pieces behind.
+  for carrier in carrier_names {
+    for farm in farm_names + farm_names + farm_names {
+      audited_pass(edit valley, edit books, steps.size, carrier, farm, Window { seconds: 1 << 40 })
+    }
+  }
+
+  expect valley.shortfalls().is_empty()
+  expect valley.farms.all((_, farm) => farm.outbox.is_empty() and farm.arriving.is_empty())
+  expect valley.carriers.all((_, carrier) => carrier.bag.is_empty() and carrier.receipts.is_empty())
+}
+
+test "any steps pass the audit" (steps: List<Step>, piece_size: SmallSize) {
+  audit_steps(steps, piece_size)
+}
+
+// Generated lists are too short for several carriers to get far with one message.
+test "long runs of short contacts pass the audit" {
+  var rng = random.new(each(0..60)), steps = List<Step>()
+  for _ in 0..150 {
+    steps.push(
+      if rng.chance(0.08) {
+        priority = if rng.chance(0.3) { Priority.urgent } else { Priority.routine }
+        :post(rng.below(3), rng.chance(0.5), priority, 1 + rng.below(30))
+      } else {
+        :pass(
+          rng.below(3),
+          rng.below(3),
+          rng.below(10),
+          if rng.chance(0.4) { rng.below(8) } else { none },
+        )
+      }
+    )
+  }
+
+  audit_steps(steps, 1 + rng.below(4))
 }

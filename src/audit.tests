@@ -1,0 +1,128 @@
+// An auditor that listens to every frame, and keeps its own books a byte at a time. It's written
+// from the spec, and uses none of the program's ranges, parcels or plans.
+import ./contact { Frame, Transcript, Window }
+import ./message { Label, Message }
+import ./valley { Valley }
+
+type Entry {
+  original: Message,
+  held: Set<(Text, Int)> = Set(),  // a node other than the sender, and a byte that it holds
+  bearers: Set<Text> = Set(),      // the carriers that have heard the receipt
+  delivered_on: Int? = none,
+  receipt_on: Int? = none,
+}
+
+fn Entry.lacked_by(self, node: Str) -> List<Int> {
+  var lacked = List<Int>()
+  for at in 0..@original.body.size {
+    if not @held.has((node, at)) { lacked.push(at) }
+  }
+
+  lacked
+}
+
+fn Entry.could_move(self, carrier: Str, farm: Str) -> Bool {
+  label = @original.label
+  if farm == label.from {
+    return @receipt_on is none and not @lacked_by(carrier).is_empty()
+  }
+
+  farm == label.to and @lacked_by(farm).any(at => @held.has((carrier, at)))
+}
+
+pub type Audit { entries: Map<Label, Entry> = Map() }
+
+pub fn Audit.new() -> Audit { Audit {} }
+
+pub fn Audit.post(edit self, original: Message) { @entries[original.label] = Entry { original } }
+
+// The frame is one that the rules allow, whether or not it goes on to arrive.
+fn Audit.check_sent(self, frame: Frame, carrier: Str, farm: Str) {
+  match frame {
+    :greeting(receipts) => for label in receipts {
+      expect label.from == farm and @entries[label].bearers.has(carrier)
+    }
+    :answer(receipts) => for label in receipts { @check_sent(:receipt(label), carrier, farm) }
+    :receipt(label) => expect label.to == farm and @entries[label].delivered_on is not none
+    :to_carrier(label, span) => {
+      expect label.from == farm and @entries[label].receipt_on is none
+      for at in span.start..span.end { expect not @entries[label].held.has((carrier, at)) }
+    }
+    :to_farm(label, span) => for at in span.start..span.end {
+      expect label.to == farm and @entries[label].held.has((carrier, at))
+      expect not @entries[label].held.has((farm, at))
+    }
+  }
+
+  if frame is :to_carrier(label, _) | :to_farm(label, _) and label.priority is :routine {
+    expect not @entries.any((other, entry) => {
+      other.priority is :urgent and entry.could_move(carrier, farm)
+    })
+  }
+}
+
+fn Audit.note_arrival(edit self, frame: Frame, day: Int, carrier: Str, farm: Str) {
+  match frame {
+    :greeting(receipts) => for label in receipts {
+      if @entries[label].receipt_on is none { @entries[label].receipt_on = day }
+    }
+    :answer(receipts) => for label in receipts {
+      @note_arrival(:receipt(label), day, carrier, farm)
+    }
+    :receipt(label) => {
+      @entries[label].bearers.add(carrier)
+      @entries[label].held.retain(((node, _)) => node != carrier)
+    }
+    :to_carrier(label, span) => for at in span.start..span.end {
+      @entries[label].held.add((carrier, at))
+    }
+    :to_farm(label, span) => {
+      edit entry = @entries[label]
+      for at in span.start..span.end { entry.held.add((farm, at)) }
+      if entry.lacked_by(farm).is_empty() { entry.delivered_on = day }
+    }
+  }
+}
+
+pub fn Audit.hear(edit self, heard: Transcript, day: Int, carrier: Str, farm: Str, window: Window) {
+  for frame in heard.arrived {
+    @check_sent(frame, carrier, farm)
+    @note_arrival(frame, day, carrier, farm)
+  }
+
+  expect heard.arrived.size <= min(window.seconds, window.drop_at else window.seconds)
+  match heard.ending {
+    :finished => expect not @entries.any((_, entry) => entry.could_move(carrier, farm))
+    :out_of_range => expect heard.arrived.size == window.seconds
+    :dropped(lost) => {
+      expect window.drop_at == heard.arrived.size
+      @check_sent(lost, carrier, farm)
+    }
+  }
+}
+
+// The farms hold, and the valley lists, just what the books say.
+pub fn Audit.check_state(self, valley: Valley) {
+  (deliveries, shortfalls) = (valley.deliveries(), valley.shortfalls())
+  expect deliveries.size + shortfalls.size == @entries.size
+  for label, entry in @entries {
+    expect valley.farms[label.from].outbox.has(label) == (entry.receipt_on is none)
+    if entry.delivered_on is some(day) {
+      delivery = deliveries.first_where(it => it.message.label == label) else panic("not listed")
+      expect delivery.message.body == entry.original.body and delivery.day == day
+      match delivery.receipt {
+        :returned(receipt_on) => expect entry.receipt_on == receipt_on
+        :carried(by) => expect entry.receipt_on is none and Set.of(by) == entry.bearers
+        :at_destination => expect entry.bearers.is_empty()
+      }
+    } else {
+      shortfall = shortfalls.first_where(it => it.label == label) else panic("not listed")
+      var listed = List<Int>()
+      for span in shortfall.gaps.spans {
+        for at in span.start..span.end { listed.push(at) }
+      }
+
+      expect listed == entry.lacked_by(label.to)
+    }
+  }
+}
