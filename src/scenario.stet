@@ -1,0 +1,149 @@
+// Reads a scenario: the farms and carriers, and each day's messages and rounds. README.md has the
+// format.
+import ./contact { Window }
+import ./message { Envelope, MessageSize, Priority }
+import ./plan { PieceSize }
+
+pub type Content = text(Text) | filler(MessageSize)
+pub data Pass { day: Int, carrier: Text, farm: Text, window: Window }
+pub type Event = send(Envelope, Content) | pass(Pass)
+
+pub data Scenario {
+  farms: Set<Text> = Set(),
+  carriers: Set<Text> = Set(),
+  rate: PieceSize = 100,
+  events: List<Event> = [],
+}
+
+pub data Mistake { line_number: Int, reason: Text }
+type Refusal { reason: Text }
+
+fn refuse(reason: Str) -> never { fail Refusal { reason } }
+
+type Reader {
+  scenario: Scenario = Scenario {},
+  messages: Set<Text> = Set(),
+  day: Int? = none,
+  carrier: Text? = none,  // whose round it is
+}
+
+pub fn parse(text: Str) -> Scenario {
+  var reader = Reader {}
+  for index, line in text.trim_prefix("\u{feff}").lines() {
+    if line.is_blank() or line.trim_start().starts_with("#") { continue }
+    reader.read_line(line) catch e { fail Mistake { line_number: index + 1, reason: e.reason } }
+  }
+
+  reader.scenario
+}
+
+fn Reader.read_line(edit self, line: Str) {
+  words = line.words().list()
+  match words {
+    ["farms", _, ..] => for name in words[1..] { @scenario.farms.add(@new_node(name)) }
+    ["carriers", _, ..] => for name in words[1..] { @scenario.carriers.add(@new_node(name)) }
+    ["rate", rate] => {
+      if @day is not none { refuse("the rate has to come before the first day") }
+      @scenario.rate = positive(rate, "the rate")
+    }
+    ["day", day] => @start_day(positive(day, "a day"))
+    ["send", name, "from", from, "to", to, priority, "size", size] => {
+      @send(name, from, to, priority, :filler(positive(size, "a size")))
+    }
+    ["send", name, "from", from, "to", to, priority, "text", _, ..] => {
+      @send(name, from, to, priority, :text(after_words(line, words[..8])))
+    }
+    ["round", carrier] => @start_round(carrier)
+    ["pass", farm, time] => @pass(farm, Window { seconds: seconds(time) })
+    ["pass", farm, time, "drop", drop_at] => {
+      @pass(farm, Window { seconds: seconds(time), drop_at: seconds(drop_at) })
+    }
+    else => refuse("expected {usage(words[0])}")
+  }
+}
+
+table usage(keyword: Str) -> Str {
+  "farms"    => "farms NAME..."
+  "carriers" => "carriers NAME..."
+  "rate"     => "rate BYTES"
+  "day"      => "day NUMBER"
+  "send"     => "send NAME from FARM to FARM urgent|routine, and then size BYTES or text WORDS..."
+  "round"    => "round CARRIER"
+  "pass"     => "pass FARM 90s, or pass FARM 90s drop 30s"
+  else       => "farms, carriers, rate, day, send, round or pass"
+}
+
+fn Reader.new_node(self, name: Str) -> Text {
+  if @scenario.farms.has(name) or @scenario.carriers.has(name) {
+    refuse("there's already a farm or a carrier named {name}")
+  }
+
+  printable(name)
+}
+
+fn Reader.farm(self, name: Str) -> Text {
+  if not @scenario.farms.has(name) { refuse("there's no farm named {name}") }
+  name
+}
+
+fn Reader.today(self) -> Int { @day else refuse("a day has to come first, such as day 1") }
+
+fn Reader.start_day(edit self, day: Int) {
+  if @day is some(last) and day <= last { refuse("day {day} can't follow day {last}") }
+  @day = day
+  @carrier = none
+}
+
+fn Reader.send(edit self, name: Str, from: Str, to: Str, priority: Str, take content: Content) {
+  envelope = Envelope {
+    name: printable(name),
+    from: @farm(from),
+    to: @farm(to),
+    priority: Priority.from_name(priority)
+      else refuse("expected urgent or routine, not {priority}"),
+    day: @today(),
+  }
+
+  if from == to { refuse("a farm can't send a message to itself") }
+  if not @messages.add(name) { refuse("there's already a message named {name}") }
+  @scenario.events.push(:send(envelope, content))
+}
+
+fn Reader.start_round(edit self, carrier: Str) {
+  _ = @today()
+  if not @scenario.carriers.has(carrier) { refuse("there's no carrier named {carrier}") }
+  @carrier = carrier
+}
+
+fn Reader.pass(edit self, farm: Str, window: Window) {
+  carrier = @carrier else refuse("a pass has to be part of that day's round")
+  if window.drop_at is some(drop_at) and drop_at >= window.seconds {
+    refuse("the drop has to come before the pass ends")
+  }
+
+  @scenario.events.push(:pass(Pass { day: @today(), carrier, farm: @farm(farm), window }))
+}
+
+fn printable(name: Str) -> Text {
+  if name.chars.any(c => c.is_unsafe_to_print()) { refuse("a name can't have control characters") }
+  name
+}
+
+fn number(word: Str) -> Size? { Size.of(try word.parse_digits(10)) }
+
+fn positive(word: Str, what: Str) -> MessageSize {
+  if number(word) is some(n) and n > 0 { return n }
+  refuse("{what} has to be a whole number from 1 to 2^56, not {word}")
+}
+
+fn seconds(word: Str) -> Size {
+  if word.strip_suffix("s") is some(digits) and number(digits) is some(n) { return n }
+  refuse("expected whole seconds, such as 90s, not {word}")
+}
+
+// Returns what follows the line's first words, with the spacing inside it as it was.
+fn after_words(line: Str, first_words: [Str]) -> Text {
+  var rest = line.trim()
+  for word in first_words { rest = rest.trim_prefix(word).trim_start() }
+  rest
+}

@@ -1,0 +1,77 @@
+const opening = "farms alp village\ncarriers rosa\nday 2\n"
+
+// Returns why the last of these lines is refused, when they follow the opening.
+fn reason_for(lines: Str) -> Text {
+  _ = parse(opening + lines) catch e {
+    expect e.line_number == 3 + lines.lines().size
+    return e.reason
+  }
+
+  "accepted"
+}
+
+test "every kind of line is read" {
+  scenario = parse("""
+    # A comment
+    farms alp
+    farms village
+    carriers rosa ben
+    rate 25
+
+    day 3
+      send vet from alp to village urgent text Cow  #4 is calving
+      round ben
+        pass alp 90s drop 0s
+        send map from village to alp routine size 700
+        pass village 60s
+    """)
+
+  vet = Envelope { name: "vet", from: "alp", to: "village", priority: :urgent, day: 3 }
+  map = Envelope { name: "map", from: "village", to: "alp", priority: :routine, day: 3 }
+  expect scenario.farms.keys() == ["alp", "village"] and scenario.carriers.keys() == ["rosa", "ben"]
+  expect scenario.rate == 25
+  expect scenario.events == [
+    :send(vet, :text("Cow  #4 is calving")),
+    :pass(Pass { day: 3, carrier: "ben", farm: "alp", window: Window { seconds: 90, drop_at: 0 } }),
+    :send(map, :filler(700)),
+    :pass(Pass { day: 3, carrier: "ben", farm: "village", window: Window { seconds: 60 } }),
+  ]
+}
+
+test "a byte-order mark, tabs and CR LF are ignored" {
+  scenario = parse("\u{feff}farms a\tb\r\nday 1\r\n\tsend m from a to b urgent\ttext\thi \r\n")
+  expect scenario.events is [:send(_, :text("hi"))]
+}
+
+test "mistakes in names are refused" {
+  send = "send m from alp to village urgent size 1"
+  expect reason_for("farms rosa") == "there's already a farm or a carrier named rosa"
+  expect reason_for("carriers a\u{1b}") == "a name can't have control characters"
+  expect reason_for("round ben") == "there's no carrier named ben"
+  expect reason_for("round rosa\npass rosa 9s") == "there's no farm named rosa"
+  expect reason_for(send.replace("village", "town")) == "there's no farm named town"
+  expect reason_for(send.replace("village", "alp")) == "a farm can't send a message to itself"
+  expect reason_for(send.replace("urgent", "soon")) == "expected urgent or routine, not soon"
+  expect reason_for("{send}\n{send}") == "there's already a message named m"
+}
+
+test "mistakes in numbers are refused" {
+  for size in ["0", "-1", "1.5", "99999999999999999999"] {
+    expect reason_for("send m from alp to village urgent size {size}")
+      == "a size has to be a whole number from 1 to 2^56, not {size}"
+  }
+
+  expect reason_for("round rosa\npass alp 90") == "expected whole seconds, such as 90s, not 90"
+  expect reason_for("round rosa\npass alp 9s drop 9s")
+    == "the drop has to come before the pass ends"
+}
+
+test "lines that are out of place or incomplete are refused" {
+  expect reason_for("day 2") == "day 2 can't follow day 2"
+  expect reason_for("rate 5") == "the rate has to come before the first day"
+  expect reason_for("round rosa\nday 3\npass alp 9s") == "a pass has to be part of that day's round"
+  expect reason_for("round") == "expected round CARRIER"
+  expect reason_for("send m from alp to village urgent text").starts_with("expected send NAME")
+  expect reason_for("walk") == "expected farms, carriers, rate, day, send, round or pass"
+  expect parse("carriers rosa\nround rosa") fails Mistake { line_number: 2, .. }
+}
