@@ -1,0 +1,74 @@
+// Plays a scenario in a simulated valley, and puts the outcome into words.
+import printf
+import random
+import ./message { Label, Message }
+import ./scenario { Content, Scenario }
+import ./valley { Delivery, Shortfall, Valley }
+
+pub fn play(scenario: Scenario) -> Text {
+  var valley = Valley.new(scenario.farms.keys(), scenario.carriers.keys(), scenario.rate)
+  var text_messages = Set<Text>()
+  for index, event in scenario.events {
+    match event {
+      :send(envelope, content) => {
+        if content is :text(_) { text_messages.add(envelope.name) }
+        valley.post(Message.seal(envelope, body_of(content, seed: index)))
+      }
+      :pass(pass) => _ = valley.pass(pass.day, pass.carrier, pass.farm, pass.window)
+    }
+  }
+
+  summary(valley, text_messages)
+}
+
+// Filler is random, so that a byte in the wrong place changes the digest.
+fn body_of(content: Content, seed: Int) -> List<u8> {
+  match content {
+    :text(text) => text.bytes
+    :filler(size) => {
+      var rng = random.new(seed)
+      rng.bytes(size)
+    }
+  }
+}
+
+fn summary(valley: Valley, text_messages: Set<Text>) -> Text {
+  (deliveries, shortfalls) = (valley.deliveries(), valley.shortfalls())
+  var out = "Delivered: {deliveries.size}\n"
+  for delivery in deliveries {
+    out.add(delivery_lines(delivery, is_text: text_messages.has(delivery.message.label.name)))
+  }
+
+  out.add("\nNot delivered: {shortfalls.size}\n")
+  for shortfall in shortfalls { out.add(shortfall_lines(shortfall)) }
+  out
+}
+
+fn heading(label: Label) -> Text {
+  size = label.size.with_noun("byte", "bytes")
+  route = "{label.from} to {label.to}"
+  "  {label.name}: {route}, {label.priority.name}, {size}, posted on day {label.day}\n"
+}
+
+fn delivery_lines(delivery: Delivery, is_text: Bool) -> Text {
+  label = delivery.message.label
+  receipt = match delivery.receipt {
+    :returned(day) => "the receipt returned on day {day}"
+    :carried(by) => "{label.from} keeps it, as the receipt is with {by.join(" and ")}"
+    :at_destination => "{label.from} keeps it, as the receipt is waiting at {label.to}"
+  }
+
+  var out = heading(label) + "    arrived on day {delivery.day}; {receipt}\n"
+  if is_text {
+    out.add("    > {printf.replace_control_chars(delivery.message.body.utf8_lossy())}\n")
+  }
+
+  out
+}
+
+fn shortfall_lines(shortfall: Shortfall) -> Text {
+  missing = shortfall.gaps.byte_count().with_noun("byte", "bytes")
+  var out = heading(shortfall.label) + "    missing {missing}: {shortfall.gaps}\n"
+  for (carrier, ranges) in shortfall.carried { out.add("    {carrier} is carrying {ranges}\n") }
+  out
+}
