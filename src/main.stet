@@ -9,18 +9,23 @@ import ./scenario
 data Options { command: Command }
 
 type Command =
-  | run(file: cli.FileOrDash)  // play a scenario, and list the deliveries and the gaps
+  | run(file: cli.FileOrDash, Run)  // play a scenario, and list the deliveries and the gaps
+
+data Run {
+  diary: Bool,  // first list what was sent in each contact
+}
 
 Options is cli.Cli { command as "COMMAND" }
+Run is cli.Cli
 
-fn run(file: cli.FileOrDash) -> u8 {
+fn run(file: cli.FileOrDash, options: Run) -> u8 {
   input = io.reader_or_stdin(file.path()).read_all() catch e { return report_error(2, "{e}") }
   text = input.utf8() else return report_error(1, "the scenario isn't UTF-8")
   parsed = scenario.parse(text) catch e {
     return report_error(1, "line {e.line_number}: {e.reason}")
   }
 
-  print(play.play(parsed))
+  print(play.play(parsed, with_diary: options.diary))
 }
 
 fn print(output: Str) -> u8 {
@@ -38,6 +43,6 @@ fn report_error(exit_code: u8, message: Str) -> u8 {
 fn main() -> u8 {
   options = cli.read<Options>("postround") catch e { return cli.report(e) }
   match options.command {
-    :run(file) => run(file)
+    :run(file, run_options) => run(file, run_options)
   }
 }

@@ -27,6 +27,62 @@ test "three days of rounds list the deliveries and the exact gaps" with scenario
   with_tool(() => expect run_command("run three-days.txt") == CommandResult { stdout: expected })
 }
 
+test "the diary comes before the same summary" with scenarios {
+  diary = """
+    Day 1, rosa at alp
+      takes vet 0-37
+      takes photos 0-3699
+      dropped at 40s, losing photos 3700-3799
+
+    Day 1, rosa at village
+      gives vet 0-37
+      takes the receipt for vet
+      gives photos 0-1599
+      out of range after 20s
+
+    Day 2, ben at alp
+      takes vet 0-37
+      takes photos 3700-9399
+      out of range after 60s
+
+    Day 2, ben at village
+      takes the receipt for vet
+      takes forms 0-4999
+      gives photos 3700-9399
+      done in 109s
+
+    Day 2, ben at larch
+      gives forms 0-4999
+      takes the receipt for forms
+      done in 53s
+
+    Day 3, rosa at alp
+      gives the receipt for vet
+      takes photos 9300-10099
+      dropped at 10s, losing photos 10100-10199
+
+
+    """
+  with_tool(() => {
+    summary = run_command("run three-days.txt").stdout
+    expect run_command("run three-days.txt --diary") == CommandResult { stdout: diary + summary }
+  })
+}
+
+test "the diary names each kind of frame that a drop can lose" with scenarios {
+  input = "farms a b\ncarriers c\nday 1\nsend m from a to b urgent size 1\nround c\n"
+    + "pass a 9s drop 0s\npass a 9s drop 1s\npass a 9s\npass b 9s drop 2s\npass b 9s drop 3s\n"
+  with_tool(() => {
+    lines = run_command("run - --diary", input: input).stdout
+    expect lines.lines().filter(line => line.contains("dropped")) == [
+      "  dropped at 0s, losing the carrier's report",
+      "  dropped at 1s, losing the farm's report",
+      "  dropped at 2s, losing m 0",
+      "  dropped at 3s, losing the receipt for m",
+    ]
+  })
+}
+
 test "a receipt may wait at the destination, and a text can't control the terminal" with scenarios {
   input = "farms a b\ncarriers c\nday 1\nsend m from a to b urgent text x\u{1b}y\n"
     + "round c\npass a 3s\npass b 3s\n"

@@ -1,24 +1,28 @@
 // Plays a scenario in a simulated valley, and puts the outcome into words.
 import printf
 import random
+import ./diary
 import ./message { Label, Message }
 import ./scenario { Content, Scenario }
 import ./valley { Delivery, Shortfall, Valley }
 
-pub fn play(scenario: Scenario) -> Text {
+pub fn play(scenario: Scenario, with_diary: Bool = false) -> Text {
   var valley = Valley.new(scenario.farms.keys(), scenario.carriers.keys(), scenario.rate)
-  var text_messages = Set<Text>()
+  var text_messages = Set<Text>(), out = ""
   for index, event in scenario.events {
     match event {
       :send(envelope, content) => {
         if content is :text(_) { text_messages.add(envelope.name) }
         valley.post(Message.seal(envelope, body_of(content, seed: index)))
       }
-      :pass(pass) => _ = valley.pass(pass.day, pass.carrier, pass.farm, pass.window)
+      :pass(pass) => {
+        transcript = valley.pass(pass.day, pass.carrier, pass.farm, pass.window)
+        if with_diary { out.add(diary.entry(pass, transcript)) }
+      }
     }
   }
 
-  summary(valley, text_messages)
+  out + summary(valley, text_messages)
 }
 
 // Filler is random, so that a byte in the wrong place changes the digest.

@@ -1,0 +1,58 @@
+// Tells what happened in a contact, from the carrier's side.
+import ./contact { Frame, Transcript }
+import ./ranges { Span }
+import ./scenario { Pass }
+
+pub fn entry(pass: Pass, transcript: Transcript) -> Text {
+  var out = "Day {pass.day}, {pass.carrier} at {pass.farm}\n"
+  for frame in join_pieces(transcript.arrived) {
+    match frame {
+      :greeting(receipts) => for label in receipts { out.add("  gives {name(:receipt(label))}\n") }
+      :answer(receipts) => for label in receipts { out.add("  takes {name(:receipt(label))}\n") }
+      :to_carrier(_, _) | :receipt(_) => out.add("  takes {name(frame)}\n")
+      :to_farm(_, _) => out.add("  gives {name(frame)}\n")
+    }
+  }
+
+  seconds = transcript.arrived.size
+  out + match transcript.ending {
+    :finished => "  done in {seconds}s\n\n"
+    :out_of_range => "  out of range after {seconds}s\n\n"
+    :dropped(lost) => "  dropped at {seconds}s, losing {name(lost)}\n\n"
+  }
+}
+
+fn name(frame: Frame) -> Text {
+  match frame {
+    :greeting(_) => "the carrier's report"
+    :answer(_) => "the farm's report"
+    :to_carrier(label, span) | :to_farm(label, span) => "{label.name} {span}"
+    :receipt(label) => "the receipt for {label.name}"
+  }
+}
+
+// Makes one long piece of each run of pieces that follow on from each other.
+fn join_pieces(frames: [Frame]) -> List<Frame> {
+  var joined = List<Frame>()
+  for frame in frames {
+    if joined.last() is some(last) and join(last, frame) is some(longer) {
+      joined[joined.size - 1] = longer
+    } else {
+      joined.push(frame)
+    }
+  }
+
+  joined
+}
+
+fn join(first: Frame, second: Frame) -> Frame? {
+  match (first, second) {
+    (:to_carrier(label, a), :to_carrier(other, b)) if label == other and a.end == b.start => {
+      :to_carrier(label, Span { start: a.start, end: b.end })
+    }
+    (:to_farm(label, a), :to_farm(other, b)) if label == other and a.end == b.start => {
+      :to_farm(label, Span { start: a.start, end: b.end })
+    }
+    else => none
+  }
+}
