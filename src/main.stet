@@ -2,6 +2,7 @@
 import cli
 import io
 import system
+import ./invent
 import ./play
 import ./scenario
 
@@ -10,6 +11,7 @@ data Options { command: Command }
 
 type Command =
   | run(file: cli.FileOrDash, Run)  // play a scenario, and list the deliveries and the gaps
+  | invent(invent.Recipe)           // print a random scenario
 
 data Run {
   diary: Bool,  // first list what was sent in each contact
@@ -44,5 +46,6 @@ fn main() -> u8 {
   options = cli.read<Options>("postround") catch e { return cli.report(e) }
   match options.command {
     :run(file, run_options) => run(file, run_options)
+    :invent(recipe) => print(invent.scenario_text(recipe))
   }
 }

@@ -92,6 +92,14 @@ test "a receipt may wait at the destination, and a text can't control the termin
   })
 }
 
+test "run plays what invent prints, and invent needs two farms" with scenarios {
+  with_tool(() => {
+    invented = run_command("invent --seed 3 --farms 4 --days 2 --messages 3 --drops 50").stdout
+    expect run_command("run -", input: invented).stdout.count("posted on day") == 6
+    expect run_command("invent --farms 1").exit_code == 2
+  })
+}
+
 test "an empty scenario has nothing to list" with scenarios {
   with_tool(() => {
     expect run_command("run -", input: "")

@@ -1,0 +1,57 @@
+// Makes up a scenario, as the text that a person would write, so that it can be read and edited.
+import cli
+import random
+
+type FarmCount = Size where it >= 2, "must be at least 2"
+type Percent = Int where 0 <= it <= 100
+
+pub data Recipe {
+  seed: Int = 1,         // the same seed gives the same scenario
+  farms: FarmCount = 5,  // how many farms are on the round
+  days: Size = 7,        // how many days to make up
+  messages: Size = 2,    // how many messages are posted each day
+  drops: Percent = 25,   // the percentage of connections that drop
+}
+
+pub Recipe is cli.Cli
+
+pub fn scenario_text(recipe: Recipe) -> Text {
+  var rng = random.new(recipe.seed)
+  farms = List.filled_by(recipe.farms, index => "farm{index + 1}")
+  var out = "farms {farms.join(" ")}\ncarriers rosa ben ida\n"
+  for day in 1..=recipe.days {
+    out.add("\nday {day}\n")
+    for number in 1..=recipe.messages { out.add(send_line(edit rng, "m{day}.{number}", farms)) }
+
+    // Rosa has the round on two days in three, and one of her substitutes on the third.
+    carrier = match rng.below(6) {
+      0 => "ben"
+      1 => "ida"
+      else => "rosa"
+    }
+
+    out.add("  round {carrier}\n")
+    for farm in farms { out.add(pass_line(edit rng, farm, recipe.drops)) }
+  }
+
+  out
+}
+
+fn send_line(edit rng: random.Rng, name: Str, farms: [Text]) -> Text {
+  from = rng.below(farms.size)
+  to = (from + 1 + rng.below(farms.size - 1)) % farms.size
+  kind = if rng.below(4) == 0 {
+    "urgent size {rng.between(20, 2000)}"
+  } else {
+    "routine size {rng.between(500, 20_000)}"
+  }
+
+  "  send {name} from {farms[from]} to {farms[to]} {kind}\n"
+}
+
+// The carrier passes each farm for a minute or two.
+fn pass_line(edit rng: random.Rng, farm: Str, drops: Percent) -> Text {
+  seconds = rng.between(60, 120)
+  drop = if rng.below(100) < drops { " drop {rng.below(seconds)}s" } else { "" }
+  "    pass {farm} {seconds}s{drop}\n"
+}

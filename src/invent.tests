@@ -1,0 +1,27 @@
+import ./play
+import ./scenario
+
+type Few = Int where 0 <= it <= 4
+
+test "an invented scenario can be played, and accounts for every message" (
+  seed: Int,
+  more_farms: Few,
+  days: Few,
+  messages: Few,
+  drops: Percent,
+) {
+  recipe = Recipe { seed, farms: 2 + more_farms, days, messages, drops }
+  parsed = scenario.parse(scenario_text(recipe))
+  expect parsed.events.count(event => event is :pass(_)) == days * recipe.farms
+  expect play.play(parsed).count("posted on day") == days * messages
+}
+
+test "the seed decides the scenario" {
+  expect scenario_text(Recipe { seed: 7 }) == scenario_text(Recipe { seed: 7 })
+  expect scenario_text(Recipe { seed: 7 }) != scenario_text(Recipe { seed: 8 })
+}
+
+test "no connection drops at 0 percent, and every one at 100" {
+  expect scenario_text(Recipe { drops: 0 }).count(" drop ") == 0
+  expect scenario_text(Recipe { farms: 5, days: 7, drops: 100 }).count(" drop ") == 35
+}
