@@ -2,7 +2,7 @@
 import cli
 import random
 
-type FarmCount = Size where it >= 2, "must be at least 2"
+type FarmCount = Int where 2 <= it
 type Percent = Int where 0 <= it <= 100
 
 pub data Recipe {

@@ -58,7 +58,7 @@ fn delivery_lines(delivery: Delivery, is_text: Bool) -> Text {
   label = delivery.message.label
   receipt = match delivery.receipt {
     :returned(day) => "the receipt returned on day {day}"
-    :carried(by) => "{label.from} keeps it, as the receipt is with {by.join(" and ")}"
+    :carried(by) => "{label.from} keeps it, as the receipt is with {in_words(by)}"
     :at_destination => "{label.from} keeps it, as the receipt is waiting at {label.to}"
   }
 
@@ -69,6 +69,14 @@ fn delivery_lines(delivery: Delivery, is_text: Bool) -> Text {
 
   out
 }
+
+fn in_words(names: [Text]) -> Text {
+  last = names.size - 1
+  if last == 0 { names[0] } else { "{names[..last].join(", ")} and {names[last]}" }
+}
+
+expect in_words(["rosa"]) == "rosa"
+expect in_words(["rosa", "ben", "ida"]) == "rosa, ben and ida"
 
 fn shortfall_lines(shortfall: Shortfall) -> Text {
   missing = shortfall.gaps.byte_count().with_noun("byte", "bytes")
