@@ -18,3 +18,17 @@
    or through another carrier.
 6. The gaps that are listed are exactly the bytes that the destination lacks.
 7. No message is delivered twice.
+
+## Other rules
+- A report or a receipt takes one second, however long it is, and so does a piece, however short.
+- Messages that tie for the radio go in the order of the day they were posted, and then by name.
+- A dropped connection stays down for the rest of that pass. To reconnect, write a second pass.
+- A farm offers a message to every carrier until the receipt returns, even if it has already arrived.
+- A carrier keeps her pieces until she gets the message's receipt from its destination. She keeps a
+  receipt until the sender has answered the report that held it.
+- A node that finds the wrong digest on a whole message throws all of it away, and is sent it again.
+- A message has at least one byte, a name of its own, and a destination other than its sender.
+- Farms and carriers have different names, and are named before they're used. `rate` comes before the
+  first day, and the last one counts.
+- Every node that holds part of a message keeps room for all of it in memory. A scenario that needs
+  more than the machine has ends with the exit code 102.
