@@ -66,14 +66,13 @@ pub fn Ranges.add(edit self, added: Span) {
 pub fn Ranges.without(self, other: Ranges) -> Ranges {
   claim every at: Size { result.has(at) == (@has(at) and not other.has(at)) }
 
+  // `kept` is the answer for every position below `done`.
   var kept = List<Span>(), own: Size = 0, next_cut: Size = 0, done: Size = 0
   while own < @spans.size {
     decreases (@spans.size - own) + (other.spans.size - next_cut)
-    invariant own <= @spans.size and next_cut <= other.spans.size
     invariant every i in 0..own { @spans[i].end <= done }
     invariant every i in 0..next_cut { other.spans[i].end <= done }
     invariant are_apart(kept)
-    invariant every span in kept { span.end <= done }
     invariant every span in kept { span.end < done or not @has(done) or other.has(done) }
     invariant every at: Size {
       covers(kept, at) == (at < done and @has(at) and not other.has(at))
