@@ -64,12 +64,13 @@ Proved, for every input:
   farm issues receipts only for messages that it has delivered.
 - No byte is sent that lies in a range which its receiver reported in that contact, and those reports
   are true to what the nodes hold.
-- A plan has all that its sender offers and the receiver lacks. While either side's plan has urgent
-  bytes, the side that gets the turn sends urgent bytes.
+- A plan has all that its sender offers and the receiver lacks. A side sends its plan's urgent bytes
+  first, and is chosen for the next turn ahead of a side that has none.
 - The gaps that a farm works out are exactly the bytes that it lacks.
 
 Only tested, mostly by an auditor that follows generated rounds a byte at a time (src/audit.tests):
-- That each node offers all that it should, and that pieces stay intact in a carrier's bag.
+- That each node offers all that it should, that a contact follows the turns that were chosen, and
+  that pieces stay intact in a carrier's bag.
 - That transfers resume after a drop, and that after enough clear rounds every message arrives, every
   receipt returns and no pieces are left behind.
 - The order among equally urgent messages, reading a scenario, and all that's printed.
