@@ -2,6 +2,7 @@
 // from the spec, and uses none of the program's ranges, parcels or plans.
 import ./contact { Frame, Transcript, Window }
 import ./message { Label, Message }
+import ./ranges { Ranges }
 import ./valley { Valley }
 
 type Entry {
@@ -21,18 +22,23 @@ fn Entry.lacked_by(self, node: Str) -> List<Int> {
   lacked
 }
 
+// The bytes that the carrier holds and the destination lacks.
+fn Entry.carried_by(self, carrier: Str) -> List<Int> {
+  @lacked_by(@original.label.to).filter(at => @held.has((carrier, at)))
+}
+
 fn Entry.could_move(self, carrier: Str, farm: Str) -> Bool {
   label = @original.label
   if farm == label.from {
     return @receipt_on is none and not @lacked_by(carrier).is_empty()
   }
 
-  farm == label.to and @lacked_by(farm).any(at => @held.has((carrier, at)))
+  farm == label.to and not @carried_by(carrier).is_empty()
 }
 
-pub type Audit { entries: Map<Label, Entry> = Map() }
+pub type Audit { carriers: List<Text>, entries: Map<Label, Entry> = Map() }
 
-pub fn Audit.new() -> Audit { Audit {} }
+pub fn Audit.new(carriers: [Text]) -> Audit { Audit { carriers } }
 
 pub fn Audit.post(edit self, original: Message) { @entries[original.label] = Entry { original } }
 
@@ -117,12 +123,20 @@ pub fn Audit.check_state(self, valley: Valley) {
       }
     } else {
       shortfall = shortfalls.first_where(it => it.label == label) else panic("not listed")
-      var listed = List<Int>()
-      for span in shortfall.gaps.spans {
-        for at in span.start..span.end { listed.push(at) }
-      }
-
-      expect listed == entry.lacked_by(label.to)
+      expect positions(shortfall.gaps) == entry.lacked_by(label.to)
+      expect shortfall.carried.map(((carrier, ranges)) => (copy carrier, positions(ranges)))
+        == @carriers
+          .map(carrier => (copy carrier, entry.carried_by(carrier)))
+          .filter(((_, bytes)) => not bytes.is_empty())
     }
   }
+}
+
+fn positions(ranges: Ranges) -> List<Int> {
+  var all = List<Int>()
+  for span in ranges.spans {
+    for at in span.start..span.end { all.push(at) }
+  }
+
+  all
 }

@@ -92,6 +92,35 @@ test "a receipt may wait at the destination, and a text can't control the termin
   })
 }
 
+// Ida holds only bytes that have arrived, and Ben holds some that have and some that haven't.
+test "each carrier who could fill a gap is listed, with just those bytes" with scenarios {
+  input = """
+    farms alp village
+    carriers rosa ida ben
+    rate 10
+    day 1
+    send note from alp to village routine size 100
+    round rosa
+    pass alp 5s
+    round ida
+    pass alp 4s
+    pass village 9s
+    round ben
+    pass alp 5s
+    """
+  expected = """
+    Delivered: 0
+
+    Not delivered: 1
+      note: alp to village, routine, 100 bytes, posted on day 1
+        missing 80 bytes: 0-19, 40-99
+        rosa is carrying 0-19
+        ben is carrying 40-59
+
+    """
+  with_tool(() => expect run_command("run -", input: input) == CommandResult { stdout: expected })
+}
+
 test "run plays what invent prints, and invent needs two farms" with scenarios {
   with_tool(() => {
     invented = run_command("invent --seed 3 --farms 4 --days 2 --messages 3 --drops 50").stdout

@@ -64,7 +64,7 @@ fn audited_pass(
 }
 
 fn audit_steps(steps: [Step], piece_size: PieceSize) {
-  var valley = Valley.new(farm_names, carrier_names, piece_size), books = Audit.new()
+  var valley = Valley.new(farm_names, carrier_names, piece_size), books = Audit.new(carrier_names)
   for day, step in steps {
     match step {
       :post(from, is_to_next, priority, size) => {
