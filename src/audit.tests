@@ -2,13 +2,14 @@
 // from the spec, and uses none of the program's ranges, parcels or plans.
 import ./contact { Frame, Transcript, Window }
 import ./message { Label, Message }
-import ./ranges { Ranges }
+import ./ranges { Ranges, Span }
 import ./valley { Valley }
 
 type Entry {
   original: Message,
   held: Set<(Text, Int)> = Set(),  // a node other than the sender, and a byte that it holds
-  bearers: Set<Text> = Set(),      // the carriers that have heard the receipt
+  bearers: Set<Text> = Set(),  // the carriers that have heard the receipt
+  last_sent_at: Int = 0,  // where the sender's latest piece began, whether or not it arrived
   delivered_on: Int? = none,
   receipt_on: Int? = none,
 }
@@ -27,18 +28,43 @@ fn Entry.carried_by(self, carrier: Str) -> List<Int> {
   @lacked_by(@original.label.to).filter(at => @held.has((carrier, at)))
 }
 
-fn Entry.could_move(self, carrier: Str, farm: Str) -> Bool {
+// The bytes that one of the two has and the other needs.
+fn Entry.movable(self, carrier: Str, farm: Str) -> List<Int> {
   label = @original.label
-  if farm == label.from {
-    return @receipt_on is none and not @lacked_by(carrier).is_empty()
-  }
-
-  farm == label.to and not @carried_by(carrier).is_empty()
+  if farm == label.from and @receipt_on is none { return @lacked_by(carrier) }
+  if farm == label.to { @carried_by(carrier) } else { [] }
 }
 
-pub type Audit { carriers: List<Text>, entries: Map<Label, Entry> = Map() }
+fn Entry.could_move(self, carrier: Str, farm: Str) -> Bool {
+  not @movable(carrier, farm).is_empty()
+}
 
-pub fn Audit.new(carriers: [Text]) -> Audit { Audit { carriers } }
+// The message with the lowest of these gets the radio, as NOTES.md says.
+fn Entry.place_in_line(self, carrier: Str, farm: Str) -> (Bool, Bool, Int, Int, Text) {
+  label = @original.label
+  receiver = if farm == label.from { carrier } else { farm }
+  movable = @movable(carrier, farm)
+  can_be_whole = movable == @lacked_by(receiver)
+  (label.priority is :routine, not can_be_whole, movable.size, label.day, label.name)
+}
+
+// A farm resumes at the last piece that it sent to anyone, and a carrier starts at the beginning.
+// A piece is as long as the rate allows, unless a byte that can't move cuts it short.
+fn Entry.next_piece(self, carrier: Str, farm: Str, rate: Int) -> Frame {
+  label = @original.label
+  movable = @movable(carrier, farm)
+  resume_at = if farm == label.from { @last_sent_at } else { 0 }
+  start = movable.first_where(at => at >= resume_at) else movable[0]
+  var end = start + 1
+  while end - start < rate and movable.has(end) { end += 1 }
+
+  span = Span { start, end }
+  if farm == label.from { :to_carrier(label, span) } else { :to_farm(label, span) }
+}
+
+pub type Audit { carriers: List<Text>, rate: Int, entries: Map<Label, Entry> = Map() }
+
+pub fn Audit.new(carriers: [Text], rate: Int) -> Audit { Audit { carriers, rate } }
 
 pub fn Audit.post(edit self, original: Message) { @entries[original.label] = Entry { original } }
 
@@ -67,6 +93,21 @@ fn Audit.check_sent(self, frame: Frame, carrier: Str, farm: Str) {
   }
 }
 
+// Of all the pieces that the rules allow, this is the one whose turn it is. The order is worked out
+// afresh for each piece, where the program plans a whole contact at its start.
+fn Audit.check_turn(edit self, frame: Frame, carrier: Str, farm: Str) {
+  if frame is not :to_carrier(_, _) | :to_farm(_, _) { return }
+
+  waiting = @entries.filter_map((label, entry) => {
+    if entry.could_move(carrier, farm) { copy label } else { none }
+  })
+
+  first = waiting.min_by(label => @entries[label].place_in_line(carrier, farm))
+    else panic("a piece was sent when none could move")
+  expect frame == @entries[first].next_piece(carrier, farm, @rate)
+  if frame is :to_carrier(label, span) { @entries[label].last_sent_at = span.start }
+}
+
 fn Audit.note_arrival(edit self, frame: Frame, day: Int, carrier: Str, farm: Str) {
   match frame {
     :greeting(receipts) => for label in receipts {
@@ -93,6 +134,7 @@ fn Audit.note_arrival(edit self, frame: Frame, day: Int, carrier: Str, farm: Str
 pub fn Audit.hear(edit self, heard: Transcript, day: Int, carrier: Str, farm: Str, window: Window) {
   for frame in heard.arrived {
     @check_sent(frame, carrier, farm)
+    @check_turn(frame, carrier, farm)
     @note_arrival(frame, day, carrier, farm)
   }
 
@@ -103,6 +145,7 @@ pub fn Audit.hear(edit self, heard: Transcript, day: Int, carrier: Str, farm: St
     :dropped(lost) => {
       expect window.drop_at == heard.arrived.size
       @check_sent(lost, carrier, farm)
+      @check_turn(lost, carrier, farm)
     }
   }
 }

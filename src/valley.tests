@@ -64,12 +64,16 @@ fn audited_pass(
 }
 
 fn audit_steps(steps: [Step], piece_size: PieceSize) {
-  var valley = Valley.new(farm_names, carrier_names, piece_size), books = Audit.new(carrier_names)
+  var valley = Valley.new(farm_names, carrier_names, piece_size)
+  var books = Audit.new(carrier_names, piece_size)
   for day, step in steps {
     match step {
       :post(from, is_to_next, priority, size) => {
         to = farm_names[(from + if is_to_next { 1 } else { 2 }) % 3]
-        envelope = Envelope { name: "m{day}", from: farm_names[from], to, priority, day }
+
+        // Labels often share a day, and names are out of order, so that each has to break ties.
+        name = "m{day % 7}.{day}"
+        envelope = Envelope { name, from: farm_names[from], to, priority, day: day / 20 }
         var rng = random.new(day)
         note = Message.seal(envelope, rng.bytes(size))
         valley.post(note)
@@ -98,14 +102,13 @@ test "any steps pass the audit" (steps: List<Step>, piece_size: SmallSize) {
   audit_steps(steps, piece_size)
 }
 
-// Generated lists are too short for several carriers to get far with one message.
-test "long runs of short contacts pass the audit" {
-  var rng = random.new(each(0..60)), steps = List<Step>()
-  for _ in 0..150 {
+fn random_steps(edit rng: random.Rng, count: Size, post_chance: F64, max_size: Int) -> List<Step> {
+  var steps = List<Step>()
+  for _ in 0..count {
     steps.push(
-      if rng.chance(0.08) {
+      if rng.chance(post_chance) {
         priority = if rng.chance(0.3) { Priority.urgent } else { Priority.routine }
-        :post(rng.below(3), rng.chance(0.5), priority, 1 + rng.below(30))
+        :post(rng.below(3), rng.chance(0.5), priority, 1 + rng.below(max_size))
       } else {
         :pass(
           rng.below(3),
@@ -117,5 +120,19 @@ test "long runs of short contacts pass the audit" {
     )
   }
 
+  steps
+}
+
+// Generated lists are too short for several carriers to get far with one message.
+test "long runs of short contacts pass the audit" {
+  var rng = random.new(each(0..60))
+  steps = random_steps(edit rng, count: 150, post_chance: 0.08, max_size: 30)
   audit_steps(steps, 1 + rng.below(4))
+}
+
+// Many short messages wait at once, so they often tie for the radio.
+test "crowded rounds pass the audit" {
+  var rng = random.new(each(0..30))
+  steps = random_steps(edit rng, count: 80, post_chance: 0.3, max_size: 8)
+  audit_steps(steps, 1 + rng.below(2))
 }
