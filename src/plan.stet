@@ -33,6 +33,11 @@ fn transfer_of(stock: Stock, reported: Holdings) -> Transfer {
     result.unsent.has(at) == (stock.ranges.has(at) and not reported.has(stock.label, at))
   }
 
+  // The receiver can have the message whole if the two of them have every byte between them.
+  claim result.rank.leaves_gaps == any at in 0..stock.label.size {
+    not stock.ranges.has(at) and not reported.has(stock.label, at)
+  }
+
   label = stock.label
   theirs = reported.by_label.get(label) else Ranges.empty()
   unsent = stock.ranges.without(theirs)

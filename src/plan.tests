@@ -38,6 +38,13 @@ test "among equals, what can be finished goes first, and then what's nearest to 
   expect pieces(stocks, [(long, part(0, 95))]) == "long 95-98, short 0-8, p 0"
 }
 
+test "a message can be finished if the receiver has the part that the sender lacks" {
+  (rest, scrap) = (sample("rest", 30).label, sample("scrap", 30).label)
+  stocks = [Stock { label: scrap, ranges: part(0, 1) }, Stock { label: rest, ranges: part(20, 30) }]
+  expect pieces(stocks, [(rest, part(0, 20))]) == "rest 20-29, scrap 0"
+  expect pieces(stocks, [(rest, part(0, 19))]) == "scrap 0, rest 20-29"
+}
+
 test "a tie goes to the older message, and then by name" {
   later = Label { ..sample("a", 5).label, day: 2 }
   stocks = [whole(later), whole(sample("c", 5).label), whole(sample("b", 5).label)]

@@ -40,6 +40,21 @@ test "two carriers each bring a part, and the receipt waits for days" {
   expect valley.deliveries()[0].receipt == :returned(9)
 }
 
+// Ben has time for two pieces at the village. His one piece of the scrap is less to send.
+test "a substitute who brings a message's last bytes hands them over first" {
+  var valley = valley_with(sample("note", 50))
+  _ = valley.pass(1, "rosa", "alp", Window { seconds: 5 })
+  _ = valley.pass(1, "rosa", "village", ample)
+  _ = valley.pass(2, "ben", "alp", Window { seconds: 5 })
+  valley.post(sample("scrap", 15))
+  _ = valley.pass(2, "ben", "alp", Window { seconds: 3 })
+  expect valley.shortfalls().map(it => "{it.gaps}, ben has {it.carried[0].1}")
+    == ["30-49, ben has 30-49", "0-14, ben has 0-9"]
+
+  _ = valley.pass(2, "ben", "village", Window { seconds: 4 })
+  expect valley.deliveries().map(it => it.message.label.name) == ["note"]
+}
+
 const farm_names: List<Text> = ["alp", "larch", "village"]
 const carrier_names: List<Text> = ["rosa", "ben", "ida"]
 
