@@ -183,3 +183,56 @@ fn positions(ranges: Ranges) -> List<Int> {
 
   all
 }
+
+// What the command should print, worded from the books. It has no text messages to show.
+pub fn Audit.summary(self) -> Text {
+  var delivered = List<Text>(), missing = List<Text>()
+  for label, entry in @entries {
+    var lines = "  {label.name}: {label.from} to {label.to}, {label.priority.name}, "
+      + "{label.size.with_noun("byte", "bytes")}, posted on day {label.day}\n"
+    if entry.delivered_on is some(day) {
+      delivered.push(lines + "    arrived on day {day}; {@receipt_words(entry)}\n")
+    } else {
+      lacked = entry.lacked_by(label.to)
+      lines.add("    missing {lacked.size.with_noun("byte", "bytes")}: {runs(lacked)}\n")
+      for carrier in @carriers {
+        carried = entry.carried_by(carrier)
+        if not carried.is_empty() { lines.add("    {carrier} is carrying {runs(carried)}\n") }
+      }
+
+      missing.push(lines)
+    }
+  }
+
+  "Delivered: {delivered.size}\n{delivered.join("")}\n"
+    + "Not delivered: {missing.size}\n{missing.join("")}"
+}
+
+fn Audit.receipt_words(self, entry: Entry) -> Text {
+  label = entry.original.label
+  if entry.receipt_on is some(day) { return "the receipt returned on day {day}" }
+  place = match @carriers.filter(carrier => entry.bearers.has(carrier))[..] {
+    [] => "waiting at {label.to}"
+    [only] => "with {only}"
+    [first, second] => "with {first} and {second}"
+    [first, second, third] => "with {first}, {second} and {third}"
+    else => panic("the tests have three carriers")
+  }
+
+  "{label.from} keeps it, as the receipt is {place}"
+}
+
+fn runs(bytes: [Int]) -> Text {
+  var out = ""
+  for at in bytes {
+    if not bytes.has(at - 1) {
+      out.add(if out.is_empty() { "{at}" } else { ", {at}" })
+    } else if not bytes.has(at + 1) {
+      out.add("-{at}")
+    }
+  }
+
+  out
+}
+
+expect runs([0, 2, 3, 5, 6, 7]) == "0, 2-3, 5-7"

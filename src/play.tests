@@ -1,0 +1,63 @@
+import ./audit { Audit }
+import ./contact { Window }
+import ./message { Envelope, Priority }
+
+const farms: List<Text> = ["alp", "village"]
+const carriers: List<Text> = ["rosa", "ben", "ida"]
+
+// A scenario's text, and the auditor's books for the same events in a valley of their own.
+type Rehearsal { text: Text, valley: Valley, books: Audit }
+
+fn Rehearsal.new(rate: Int) -> Rehearsal {
+  Rehearsal {
+    text: "farms {farms.join(" ")}\ncarriers {carriers.join(" ")}\nrate {rate}\n",
+    valley: Valley.new(farms, carriers, rate),
+    books: Audit.new(carriers, rate),
+  }
+}
+
+fn Rehearsal.send(edit self, envelope: Envelope, size: Size) {
+  Envelope { name, from, to, priority, .. } = envelope
+  @text.add("send {name} from {from} to {to} {priority.name} size {size}\n")
+  note = Message.seal(envelope, List.filled(size, u8(1)))
+  @valley.post(note)
+  @books.post(note)
+}
+
+fn Rehearsal.pass(edit self, day: Int, carrier: Str, farm: Str, window: Window) {
+  drop = if window.drop_at is some(at) { " drop {at}s" } else { "" }
+  @text.add("round {carrier}\npass {farm} {window.seconds}s{drop}\n")
+  @books.hear(@valley.pass(day, carrier, farm, window), day, carrier, farm, window)
+}
+
+fn Rehearsal.check(self) { expect play(scenario.parse(@text)) == @books.summary() }
+
+test "each day's summary says what the auditor's books say" {
+  var rng = random.new(each(0..30)), rehearsal = Rehearsal.new(1 + rng.below(4))
+  for day in 1..=12 {
+    rehearsal.text.add("day {day}\n")
+    if rng.chance(0.4) {
+      from = rng.below(2)
+      priority = if rng.chance(0.3) { Priority.urgent } else { Priority.routine }
+      envelope = Envelope { name: "m{day}", from: farms[from], to: farms[1 - from], priority, day }
+      rehearsal.send(envelope, 1 + rng.below(30))
+    }
+
+    for _ in 0..4 {
+      seconds = 1 + rng.below(8)
+      window = Window { seconds, drop_at: if rng.chance(0.3) { rng.below(seconds) } else { none } }
+      rehearsal.pass(day, carriers[rng.below(3)], farms[rng.below(2)], window)
+    }
+
+    rehearsal.check()
+  }
+}
+
+test "a rate above the usual one is used in full" {
+  var rehearsal = Rehearsal.new(250)
+  rehearsal.text.add("day 1\n")
+  rehearsal.send(Envelope { name: "m", from: "alp", to: "village", priority: :urgent, day: 1 }, 600)
+  rehearsal.pass(1, "rosa", "alp", Window { seconds: 4 })
+  rehearsal.check()
+  expect rehearsal.books.summary().ends_with("    rosa is carrying 0-499\n")
+}
