@@ -1,6 +1,6 @@
 // The rules that a carrier's device follows.
-import ./farm { Answer, Greeting, Receipt }
-import ./message { Label, Parcel, Piece }
+import ./farm { Answer, Greeting, Receipt, has_receipt }
+import ./message { Label, Message, Parcel, Piece }
 import ./plan { Holdings, PieceSize, Plan, Stock }
 
 pub type Carrier {
@@ -10,6 +10,12 @@ pub type Carrier {
   receipts_seen: Map<Text, Size> = Map(),              // by the farm that issued them
 }
   claim every label, parcel in @bag { parcel.label == label }
+  claim every label, receipt in @receipts { receipt.label == label }
+  claim every method { @name == old @name }
+  // Only an answer makes her forget a receipt.
+  claim every method except [hear_answer] {
+    every label, _ in old @receipts { @receipts.has(label) }
+  }
 
 pub fn Carrier.new(name: Str) -> Carrier { Carrier { name } }
 
@@ -17,7 +23,16 @@ pub spec fn Carrier.has_part(self, label: Label, at: Int) -> Bool {
   @bag.get(label) is some(parcel) and parcel.held.has(at)
 }
 
+// Whatever she holds of this message is as it was posted.
+pub spec fn Carrier.is_true_to(self, original: Message) -> Bool {
+  @bag.get(original.label) is not some(parcel) or parcel.is_from(original.body)
+}
+
 pub fn Carrier.greet(self, farm: Str) -> Greeting {
+  claim every label: Label {
+    has_receipt(result.receipts, label) == (label.from == farm and @receipts.has(label))
+  }
+
   claim every label: Label {
     every at: Size {
       result.holdings.has(label, at) == (label.from == farm and @has_part(label, at))
@@ -40,6 +55,18 @@ pub fn Carrier.greet(self, farm: Str) -> Greeting {
 pub fn Carrier.hear_answer(edit self, farm: Str, answer: Answer) {
   claim every receipt in answer.receipts { not @bag.has(receipt.label) }
 
+  // She keeps the pieces of every message that the answer has no receipt for.
+  claim every label: Label {
+    has_receipt(answer.receipts, label) or identical(@bag.get(label), (old @bag).get(label))
+  }
+
+  // She takes its receipts, and keeps all of her own but those that she has just handed over.
+  claim every label: Label {
+    @receipts.has(label)
+      == (has_receipt(answer.receipts, label)
+        or (label.from != farm and (old @receipts).has(label)))
+  }
+
   @receipts.retain((label, _) => label.from != farm)
   for receipt in answer.receipts { @take_receipt(receipt) }
   @receipts_seen[farm] = answer.receipts_issued
@@ -49,6 +76,10 @@ pub fn Carrier.take_receipt(edit self, receipt: Receipt) {
   claim @receipts.get(receipt.label) == receipt and not @bag.has(receipt.label)
   claim every label: Label {
     label == receipt.label or @bag.get(label) == (old @bag).get(label)
+  }
+
+  claim every label: Label {
+    @receipts.has(label) == (label == receipt.label or (old @receipts).has(label))
   }
 
   @bag.swap_remove(receipt.label)
@@ -80,6 +111,23 @@ pub fn Carrier.send(self, edit plan: Plan, piece_size: PieceSize) -> Piece {
 }
 
 pub fn Carrier.receive(edit self, piece: Piece) {
+  // Her receipts, and her pieces of every other message, are left alone.
+  claim identical(self, Carrier { ..old self, bag: @bag })
+  claim every label: Label {
+    label == piece.label or identical(@bag.get(label), (old @bag).get(label))
+  }
+
+  // Unless something was damaged, she has the new bytes and all that she had, as they were posted.
+  claim every original: Message {
+    if (old self).is_true_to(original) and piece.is_true_to(original) {
+      @is_true_to(original) and every at: Size {
+        @has_part(original.label, at)
+          == ((old self).has_part(original.label, at)
+            or (piece.label == original.label and piece.span.has(at)))
+      }
+    }
+  }
+
   label = piece.label
   edit parcel = @bag.get_or_insert_by(label, () => Parcel.empty(label))
   parcel.add(piece)

@@ -6,6 +6,10 @@ import ./ranges { Ranges }
 // A destination's word that it has delivered a message. Only this module can make one.
 pub type Receipt { pub readonly label: Label }
 
+pub spec fn has_receipt(receipts: [Receipt], label: Label) -> Bool {
+  any receipt in receipts { receipt.label == label }
+}
+
 // A carrier opens a contact with this.
 pub data Greeting {
   holdings: Holdings,       // of the messages from this farm

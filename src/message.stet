@@ -32,6 +32,11 @@ pub type Message { pub readonly label: Label, pub readonly body: List<u8> }
   // A message is whole, and has the digest that its sender put on the label.
   claim @body.size == @label.size and sha256.sha256(@body) == @label.digest
 
+// The piece was cut from this message, or else it's part of some other one.
+pub spec fn Piece.is_true_to(self, original: Message) -> Bool {
+  @label != original.label or @is_from(original.body)
+}
+
 pub data Envelope { name: Text, from: Text, to: Text, priority: Priority, day: Int }
 
 pub fn Message.seal(envelope: Envelope, take body: List<u8>) -> Message {
@@ -108,6 +113,13 @@ pub fn Parcel.open(self) -> Message? {
   claim if result is some(message) { message.label == @label }
   claim every body: List<u8> {
     if @is_from(body) and result is some(message) { message.body == body }
+  }
+
+  // A whole and faithful copy is never taken for a damaged one.
+  claim every original: Message {
+    if original.label == @label and @is_from(original.body) and @is_complete() {
+      result is not none
+    }
   }
 
   if not @is_complete() or sha256.sha256(@bytes) != @label.digest { return none }
