@@ -5,6 +5,7 @@ import ./farm { Farm }
 import ./message { Label }
 import ./plan { PieceSize, Plan }
 import ./ranges { Span }
+import ./rules { Pair }
 
 // How long the two are in range, and when the connection drops, if it does.
 pub data Window { seconds: Size, drop_at: Size? = none }
@@ -71,6 +72,11 @@ fn talk(edit carrier: Carrier, edit farm: Farm, edit radio: Radio, piece_size: P
       or any _, receipt in old carrier.receipts { receipt.label == label }
   }
 
+  claim carrier.name == old carrier.name and farm.name == old farm.name
+  claim rules.farm_keeps_messages(old Pair { carrier, farm }, Pair { carrier, farm })
+  claim rules.carrier_keeps_receipts(old Pair { carrier, farm }, Pair { carrier, farm })
+  claim rules.both_keep_pieces(old Pair { carrier, farm }, Pair { carrier, farm })
+
   greeting = carrier.greet(farm.name)
   radio.carry(:greeting(greeting.receipts.map(receipt => receipt.label)))
   farm.take_receipts(greeting.receipts)
@@ -82,6 +88,11 @@ fn talk(edit carrier: Carrier, edit farm: Farm, edit radio: Radio, piece_size: P
   var farm_plan = farm.plan(greeting.holdings)
   var carrier_plan = carrier.plan(farm.name, answer.holdings)
   while whose_turn(carrier_plan, farm_plan) is some(side) {
+    invariant carrier.name == old carrier.name and farm.name == old farm.name
+    invariant rules.farm_keeps_messages(old Pair { carrier, farm }, Pair { carrier, farm })
+    invariant rules.carrier_keeps_receipts(old Pair { carrier, farm }, Pair { carrier, farm })
+    invariant rules.both_keep_pieces(old Pair { carrier, farm }, Pair { carrier, farm })
+
     radio.check_range()  // This comes first, since a farm moves its resume point as it sends.
     match side {
       :farm => {
@@ -107,6 +118,11 @@ pub fn meet(
   window: Window,
   piece_size: PieceSize,
 ) -> Transcript {
+  claim carrier.name == old carrier.name and farm.name == old farm.name
+  claim rules.farm_keeps_messages(old Pair { carrier, farm }, Pair { carrier, farm })
+  claim rules.carrier_keeps_receipts(old Pair { carrier, farm }, Pair { carrier, farm })
+  claim rules.both_keep_pieces(old Pair { carrier, farm }, Pair { carrier, farm })
+
   var radio = Radio { window }
   talk(edit carrier, edit farm, edit radio, piece_size) catch ending {
     return Transcript { arrived: radio.arrived, ending }

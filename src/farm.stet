@@ -31,6 +31,14 @@ pub type Farm {
   claim every label, message in @outbox { message.label == label }
   claim every label, parcel in @arriving { parcel.label == label }
   claim every label, message in @inbox { message.label == label }
+  // A message is never left waiting once its last byte has come.
+  claim every label, parcel in @arriving {
+    any at in 0..label.size { not parcel.held.has(at) }
+  }
+  // It sends only its own messages, and delivers only those that are addressed to it.
+  claim every label, _ in @outbox { label.from == @name }
+  claim every label, _ in @inbox { label.to == @name }
+  claim every method { @name == old @name }
   // A message leaves the outbox only in `take_receipts`.
   claim every method except [take_receipts] {
     every label, _ in old @outbox { @outbox.get(label) == (old @outbox).get(label) }
@@ -124,6 +132,23 @@ pub fn Farm.receive(edit self, piece: Piece) -> Receipt? {
     }
   }
 
+  // Every other message is left alone.
+  claim identical(self, Farm { ..old self, arriving: @arriving, inbox: @inbox })
+  claim every label: Label {
+    label == piece.label or identical(@arriving.get(label), (old @arriving).get(label))
+  }
+
+  // Unless something was damaged, it lacks just what it lacked before, less this piece.
+  claim every original: Message {
+    if (old self).is_true_to(original) and piece.is_true_to(original) {
+      @is_true_to(original) and every at: Size {
+        @lacks(original.label, at)
+          == ((old self).lacks(original.label, at)
+            and not (piece.label == original.label and piece.span.has(at)))
+      }
+    }
+  }
+
   label = piece.label
   if @inbox.has(label) { return Receipt { label } }
 
@@ -145,6 +170,16 @@ pub spec fn Farm.has_part(self, label: Label, at: Int) -> Bool {
 spec fn Farm.has_only_parts_of(self, label: Label, body: [u8]) -> Bool {
   (@arriving.get(label) is not some(parcel) or parcel.is_from(body))
     and (@inbox.get(label) is not some(message) or message.body == body)
+}
+
+// Whatever it holds of this message, to send or to deliver, is as it was posted.
+pub spec fn Farm.is_true_to(self, original: Message) -> Bool {
+  @has_only_parts_of(original.label, original.body)
+    and (@outbox.get(original.label) is not some(message) or message.body == original.body)
+}
+
+pub spec fn Farm.lacks(self, label: Label, at: Size) -> Bool {
+  at < label.size and not @inbox.has(label) and not @has_part(label, at)
 }
 
 // The bytes of a message to this farm that it still lacks.
