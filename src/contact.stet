@@ -53,6 +53,8 @@ fn whose_turn(carrier_plan: Plan, farm_plan: Plan) -> Side? {
 }
 
 fn talk(edit carrier: Carrier, edit farm: Farm, edit radio: Radio, piece_size: PieceSize) {
+  proved require radio.arrived.is_empty()
+
   // No byte goes on the air that its receiver reported holding in this contact.
   claim before Radio.carry(_, frame) {
     match frame {
@@ -75,7 +77,9 @@ fn talk(edit carrier: Carrier, edit farm: Farm, edit radio: Radio, piece_size: P
   claim carrier.name == old carrier.name and farm.name == old farm.name
   claim rules.farm_keeps_messages(old Pair { carrier, farm }, Pair { carrier, farm })
   claim rules.carrier_keeps_receipts(old Pair { carrier, farm }, Pair { carrier, farm })
-  claim rules.both_keep_pieces(old Pair { carrier, farm }, Pair { carrier, farm })
+  claim rules.both_keep_pieces(old Pair { carrier, farm }, radio.arrived, Pair { carrier, farm })
+  claim every frame in radio.arrived { rules.is_news(old Pair { carrier, farm }, frame) }
+  claim if fails Ending.dropped(lost) { rules.is_news(old Pair { carrier, farm }, lost) }
 
   greeting = carrier.greet(farm.name)
   radio.carry(:greeting(greeting.receipts.map(receipt => receipt.label)))
@@ -91,7 +95,12 @@ fn talk(edit carrier: Carrier, edit farm: Farm, edit radio: Radio, piece_size: P
     invariant carrier.name == old carrier.name and farm.name == old farm.name
     invariant rules.farm_keeps_messages(old Pair { carrier, farm }, Pair { carrier, farm })
     invariant rules.carrier_keeps_receipts(old Pair { carrier, farm }, Pair { carrier, farm })
-    invariant rules.both_keep_pieces(old Pair { carrier, farm }, Pair { carrier, farm })
+    invariant rules.both_keep_pieces(old Pair { carrier, farm }, radio.arrived, Pair {
+      carrier,
+      farm,
+    })
+
+    invariant every frame in radio.arrived { rules.is_news(old Pair { carrier, farm }, frame) }
 
     radio.check_range()  // This comes first, since a farm moves its resume point as it sends.
     match side {
@@ -121,7 +130,9 @@ pub fn meet(
   claim carrier.name == old carrier.name and farm.name == old farm.name
   claim rules.farm_keeps_messages(old Pair { carrier, farm }, Pair { carrier, farm })
   claim rules.carrier_keeps_receipts(old Pair { carrier, farm }, Pair { carrier, farm })
-  claim rules.both_keep_pieces(old Pair { carrier, farm }, Pair { carrier, farm })
+  claim rules.both_keep_pieces(old Pair { carrier, farm }, result.arrived, Pair { carrier, farm })
+  claim every frame in result.arrived { rules.is_news(old Pair { carrier, farm }, frame) }
+  claim if result.ending is :dropped(lost) { rules.is_news(old Pair { carrier, farm }, lost) }
 
   var radio = Radio { window }
   talk(edit carrier, edit farm, edit radio, piece_size) catch ending {
