@@ -60,6 +60,10 @@ pub fn Carrier.hear_answer(edit self, farm: Str, answer: Answer) {
     has_receipt(answer.receipts, label) or identical(@bag.get(label), (old @bag).get(label))
   }
 
+  claim every original: Message {
+    if (old self).is_true_to(original) { @is_true_to(original) }
+  }
+
   // She takes its receipts, and keeps all of her own but those that she has just handed over.
   claim every label: Label {
     @receipts.has(label)
@@ -88,6 +92,12 @@ pub fn Carrier.take_receipt(edit self, receipt: Receipt) {
 
 pub fn Carrier.plan(self, farm: Str, reported: Holdings) -> Plan {
   claim identical(result.reported, reported)
+  claim every label: Label {
+    every at: Size {
+      result.will_send(label, at)
+        == (label.to == farm and @has_part(label, at) and not reported.has(label, at))
+    }
+  }
 
   stocks = @bag.filter_map((label, parcel) => {
     if label.to == farm { Stock { label, ranges: parcel.held } } else { none }
@@ -101,6 +111,7 @@ pub fn Carrier.send(self, edit plan: Plan, piece_size: PieceSize) -> Piece {
   claim identical(plan.reported, old plan.reported)
   claim plan.reported.has_none_of(result.label, result.span)
   claim if (old plan).has_urgent() { result.label.priority is :urgent }
+  claim plan.has_the_rest(old plan, result.label, result.span)
   claim every body: List<u8> {
     if @bag.get(result.label) is some(parcel) and parcel.is_from(body) { result.is_from(body) }
   }

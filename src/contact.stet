@@ -23,6 +23,14 @@ pub data Transcript { arrived: List<Frame>, ending: Ending }
 
 type Radio { window: Window, arrived: List<Frame> = [] }
 
+spec fn Radio.explains(self, ending: Ending) -> Bool {
+  match ending {
+    :finished => true
+    :out_of_range => @arrived.size >= @window.seconds
+    :dropped(_) => @window.drop_at == @arrived.size
+  }
+}
+
 fn Radio.check_range(self) {
   if @arrived.size >= @window.seconds { fail Ending.out_of_range }
 }
@@ -52,6 +60,15 @@ fn whose_turn(carrier_plan: Plan, farm_plan: Plan) -> Side? {
   }
 }
 
+spec fn is_all_planned(was: Pair, arrived: [Frame], carrier_plan: Plan, farm_plan: Plan) -> Bool {
+  every label: Label {
+    every at: Size {
+      (not rules.waits_for_carrier(was, arrived, label, at) or farm_plan.will_send(label, at))
+        and (not rules.waits_for_farm(was, arrived, label, at) or carrier_plan.will_send(label, at))
+    }
+  }
+}
+
 fn talk(edit carrier: Carrier, edit farm: Farm, edit radio: Radio, piece_size: PieceSize) {
   proved require radio.arrived.is_empty()
 
@@ -74,12 +91,13 @@ fn talk(edit carrier: Carrier, edit farm: Farm, edit radio: Radio, piece_size: P
       or any _, receipt in old carrier.receipts { receipt.label == label }
   }
 
-  claim carrier.name == old carrier.name and farm.name == old farm.name
-  claim rules.farm_keeps_messages(old Pair { carrier, farm }, Pair { carrier, farm })
-  claim rules.carrier_keeps_receipts(old Pair { carrier, farm }, Pair { carrier, farm })
-  claim rules.both_keep_pieces(old Pair { carrier, farm }, radio.arrived, Pair { carrier, farm })
-  claim every frame in radio.arrived { rules.is_news(old Pair { carrier, farm }, frame) }
-  claim if fails Ending.dropped(lost) { rules.is_news(old Pair { carrier, farm }, lost) }
+  // `meet` says what these mean.
+  spec was = old Pair { carrier, farm }
+  claim rules.all_hold(was, radio.arrived, Pair { carrier, farm })
+  claim if fails Ending.dropped(lost) { rules.may_send(was, radio.arrived, lost) }
+  claim if succeeds { rules.is_all_sent(was, radio.arrived) }
+  claim radio.window == old radio.window
+  claim if fails ending { ending is not :finished and radio.explains(ending) }
 
   greeting = carrier.greet(farm.name)
   radio.carry(:greeting(greeting.receipts.map(receipt => receipt.label)))
@@ -89,32 +107,43 @@ fn talk(edit carrier: Carrier, edit farm: Farm, edit radio: Radio, piece_size: P
   radio.carry(:answer(answer.receipts.map(receipt => receipt.label)))
   carrier.hear_answer(farm.name, answer)
 
+  prove identical(farm.arriving, was.farm.arriving) and identical(farm.inbox, was.farm.inbox)
+  prove every frame in radio.arrived { frame is :greeting(_) | :answer(_) }
+  prove rules.farm_keeps_pieces(was, radio.arrived, Pair { carrier, farm })
+
   var farm_plan = farm.plan(greeting.holdings)
   var carrier_plan = carrier.plan(farm.name, answer.holdings)
   while whose_turn(carrier_plan, farm_plan) is some(side) {
-    invariant carrier.name == old carrier.name and farm.name == old farm.name
-    invariant rules.farm_keeps_messages(old Pair { carrier, farm }, Pair { carrier, farm })
-    invariant rules.carrier_keeps_receipts(old Pair { carrier, farm }, Pair { carrier, farm })
-    invariant rules.both_keep_pieces(old Pair { carrier, farm }, radio.arrived, Pair {
-      carrier,
-      farm,
-    })
-
-    invariant every frame in radio.arrived { rules.is_news(old Pair { carrier, farm }, frame) }
+    invariant carrier.name == was.carrier.name and farm.name == was.farm.name
+    invariant rules.farm_keeps_messages(was, Pair { carrier, farm })
+    invariant rules.carrier_keeps_receipts(was, Pair { carrier, farm })
+    invariant rules.pieces_stay_true(was, Pair { carrier, farm })
+    invariant rules.farm_keeps_pieces(was, radio.arrived, Pair { carrier, farm })
+    invariant rules.carrier_keeps_pieces(was, radio.arrived, Pair { carrier, farm })
+    invariant rules.may_send_all(was, radio.arrived)
+    invariant is_all_planned(was, radio.arrived, carrier_plan, farm_plan)
 
     radio.check_range()  // This comes first, since a farm moves its resume point as it sends.
     match side {
       :farm => {
         piece = farm.send(edit farm_plan, piece_size)
+        proof rules.one_more_frame(was, radio.arrived, :to_carrier(piece.label, piece.span))
         radio.carry(:to_carrier(piece.label, piece.span))
         carrier.receive(piece)
+        prove rules.farm_keeps_pieces(was, radio.arrived, Pair { carrier, farm })
       }
       :carrier => {
         piece = carrier.send(edit carrier_plan, piece_size)
+        proof rules.one_more_frame(was, radio.arrived, :to_farm(piece.label, piece.span))
         radio.carry(:to_farm(piece.label, piece.span))
         if farm.receive(piece) is some(receipt) {
+          prove rules.pieces_stay_true(was, Pair { carrier, farm })
+          prove rules.farm_keeps_pieces(was, radio.arrived, Pair { carrier, farm })
+          prove rules.carrier_keeps_pieces(was, radio.arrived, Pair { carrier, farm })
+          proof rules.one_more_frame(was, radio.arrived, :receipt(receipt.label))
           radio.carry(:receipt(receipt.label))
           carrier.take_receipt(receipt)
+          prove rules.farm_keeps_pieces(was, radio.arrived, Pair { carrier, farm })
         }
       }
     }
@@ -127,12 +156,17 @@ pub fn meet(
   window: Window,
   piece_size: PieceSize,
 ) -> Transcript {
-  claim carrier.name == old carrier.name and farm.name == old farm.name
-  claim rules.farm_keeps_messages(old Pair { carrier, farm }, Pair { carrier, farm })
-  claim rules.carrier_keeps_receipts(old Pair { carrier, farm }, Pair { carrier, farm })
-  claim rules.both_keep_pieces(old Pair { carrier, farm }, result.arrived, Pair { carrier, farm })
-  claim every frame in result.arrived { rules.is_news(old Pair { carrier, farm }, frame) }
-  claim if result.ending is :dropped(lost) { rules.is_news(old Pair { carrier, farm }, lost) }
+  // Nothing is lost or changed that should be kept, and no frame is sent that shouldn't be.
+  spec was = old Pair { carrier, farm }
+  claim rules.all_hold(was, result.arrived, Pair { carrier, farm })
+  claim if result.ending is :dropped(lost) { rules.may_send(was, result.arrived, lost) }
+
+  // It only stops when all is sent, the time is up or the connection drops.
+  claim match result.ending {
+    :finished => rules.is_all_sent(was, result.arrived)
+    :out_of_range => result.arrived.size >= window.seconds
+    :dropped(_) => window.drop_at == result.arrived.size
+  }
 
   var radio = Radio { window }
   talk(edit carrier, edit farm, edit radio, piece_size) catch ending {

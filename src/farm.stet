@@ -68,6 +68,8 @@ pub fn Farm.take_receipts(edit self, receipts: [Receipt]) {
     }
   }
 
+  claim identical(self, Farm { ..old self, outbox: @outbox, resume_at: @resume_at })
+
   for receipt in receipts {
     @outbox.swap_remove(receipt.label)
     @resume_at.swap_remove(receipt.label)
@@ -89,6 +91,12 @@ pub fn Farm.answer(self, receipts_seen: Size) -> Answer {
 
 pub fn Farm.plan(self, reported: Holdings) -> Plan {
   claim identical(result.reported, reported)
+  claim every label: Label {
+    every at: Size {
+      result.will_send(label, at)
+        == (@outbox.has(label) and at < label.size and not reported.has(label, at))
+    }
+  }
 
   stocks = @outbox.map((label, _) => {
     Stock { label, ranges: label.every_byte(), resume_at: @resume_at.get(label) else 0 }
@@ -102,7 +110,9 @@ pub fn Farm.send(edit self, edit plan: Plan, piece_size: PieceSize) -> Piece {
   claim identical(plan.reported, old plan.reported)
   claim plan.reported.has_none_of(result.label, result.span)
   claim if (old plan).has_urgent() { result.label.priority is :urgent }
+  claim plan.has_the_rest(old plan, result.label, result.span)
   claim @outbox.get(result.label) is some(message) and result.is_from(message.body)
+  claim identical(self, Farm { ..old self, resume_at: @resume_at })
 
   (label, span) = plan.take_next(piece_size)
 

@@ -73,6 +73,15 @@ pub spec fn Plan.will_send(self, label: Label, at: Int) -> Bool {
   any transfer in @queue { transfer.label == label and transfer.unsent.has(at) }
 }
 
+// It will send all that the earlier plan would have, but for one piece.
+pub spec fn Plan.has_the_rest(self, earlier: Plan, sent: Label, span: Span) -> Bool {
+  every label: Label {
+    every at: Size {
+      if earlier.will_send(label, at) { @will_send(label, at) or (label == sent and span.has(at)) }
+    }
+  }
+}
+
 pub spec fn Plan.has_urgent(self) -> Bool {
   any transfer in @queue { transfer.label.priority is :urgent }
 }
@@ -110,6 +119,7 @@ pub fn Plan.take_next(edit self, piece_size: PieceSize) -> (Label, Span) {
   claim @reported.has_none_of(result.0, result.1)
   claim if (old self).has_urgent() { result.0.priority is :urgent }
   claim result.1.size() <= piece_size
+  claim @has_the_rest(old self, result.0, result.1)
 
   edit transfer = @queue[@queue.size - 1]
   label = transfer.label

@@ -7,6 +7,18 @@ import ./message { Label, Message }
 
 pub spec data Pair { carrier: Carrier, farm: Farm }
 
+// These hold after each frame, so it doesn't matter how or when the contact ends.
+pub spec fn all_hold(was: Pair, arrived: [Frame], now: Pair) -> Bool {
+  now.carrier.name == was.carrier.name
+    and now.farm.name == was.farm.name
+    and farm_keeps_messages(was, now)
+    and carrier_keeps_receipts(was, now)
+    and pieces_stay_true(was, now)
+    and farm_keeps_pieces(was, arrived, now)
+    and carrier_keeps_pieces(was, arrived, now)
+    and may_send_all(was, arrived)
+}
+
 // The farm lets go of a message only if this carrier came with the receipt for it, and never of
 // one that it has delivered.
 pub spec fn farm_keeps_messages(was: Pair, now: Pair) -> Bool {
@@ -46,18 +58,34 @@ pub spec fn went_to_farm(frames: [Frame], label: Label, at: Int) -> Bool {
   }
 }
 
-// Pieces stay true to the original. Each node has just what it had and what arrived, however the
-// contact ended, except that the carrier gives up her pieces for the receipt.
-pub spec fn both_keep_pieces(was: Pair, arrived: [Frame], now: Pair) -> Bool {
+pub spec fn pieces_stay_true(was: Pair, now: Pair) -> Bool {
   every original: Message {
-    if was.is_true_to(original) {
+    if was.is_true_to(original) { now.is_true_to(original) }
+  }
+}
+
+// The farm lacks just what it lacked before, less what arrived.
+pub spec fn farm_keeps_pieces(was: Pair, arrived: [Frame], now: Pair) -> Bool {
+  every original: Message {
+    every at: Size {
       label = original.label
-      now.is_true_to(original) and every at: Size {
+      if was.is_true_to(original) {
         now.farm.lacks(label, at)
-            == (was.farm.lacks(label, at) and not went_to_farm(arrived, label, at))
-          and (now.carrier.has_part(label, at)
-              == (was.carrier.has_part(label, at) or went_to_carrier(arrived, label, at))
-            or (now.carrier.receipts.has(label) and now.farm.inbox.has(label)))
+          == (was.farm.lacks(label, at) and not went_to_farm(arrived, label, at))
+      }
+    }
+  }
+}
+
+// The carrier has just what she had and what arrived, unless she gave it up for the receipt.
+pub spec fn carrier_keeps_pieces(was: Pair, arrived: [Frame], now: Pair) -> Bool {
+  every original: Message {
+    every at: Size {
+      label = original.label
+      if was.is_true_to(original) {
+        now.carrier.has_part(label, at)
+            == (was.carrier.has_part(label, at) or went_to_carrier(arrived, label, at))
+          or (now.carrier.receipts.has(label) and now.farm.inbox.has(label))
       }
     }
   }
@@ -72,4 +100,65 @@ pub spec fn is_news(was: Pair, frame: Frame) -> Bool {
     :to_farm(label, span) => every at in span.start..span.end { not was.farm.has_part(label, at) }
     :greeting(_) | :answer(_) | :receipt(_) => true
   }
+}
+
+// The farm has the byte to send, no receipt for it has come, and the carrier still lacks it.
+pub spec fn waits_for_carrier(was: Pair, arrived: [Frame], label: Label, at: Size) -> Bool {
+  was.farm.outbox.has(label)
+    and at < label.size
+    and not was.carrier.receipts.has(label)
+    and not was.carrier.has_part(label, at)
+    and not went_to_carrier(arrived, label, at)
+}
+
+// The carrier has the byte for this farm, which still lacks it.
+pub spec fn waits_for_farm(was: Pair, arrived: [Frame], label: Label, at: Size) -> Bool {
+  label.to == was.farm.name
+    and was.carrier.has_part(label, at)
+    and was.farm.lacks(label, at)
+    and not went_to_farm(arrived, label, at)
+}
+
+pub spec fn is_waiting(was: Pair, arrived: [Frame], label: Label) -> Bool {
+  any at: Size {
+    waits_for_carrier(was, arrived, label, at) or waits_for_farm(was, arrived, label, at)
+  }
+}
+
+// The frame has no routine bytes, or else no urgent ones are waiting on either side.
+pub spec fn respects_urgency(was: Pair, earlier: [Frame], frame: Frame) -> Bool {
+  if frame is :to_carrier(sent, _) | :to_farm(sent, _) and sent.priority is :routine {
+    every label: Label {
+      label.priority is :routine or not is_waiting(was, earlier, label)
+    }
+  } else {
+    true
+  }
+}
+
+pub spec fn may_send(was: Pair, earlier: [Frame], frame: Frame) -> Bool {
+  is_news(was, frame) and respects_urgency(was, earlier, frame)
+}
+
+pub spec fn may_send_all(was: Pair, frames: [Frame]) -> Bool {
+  opaque
+  every index, frame in frames { may_send(was, frames[..index], frame) }
+}
+
+pub proof fn one_more_frame(was: Pair, earlier: [Frame], frame: Frame) {
+  require may_send_all(was, earlier) and may_send(was, earlier, frame)
+  claim may_send_all(was, earlier + [frame])
+  claim every label: Label {
+    every at: Size {
+      went_to_farm(earlier + [frame], label, at)
+        == (went_to_farm(earlier, label, at)
+          or (frame is :to_farm(sent, span) and sent == label and span.has(at)))
+    }
+  }
+
+  prove every index in 0..=earlier.size { (earlier + [frame])[..index] == earlier[..index] }
+}
+
+pub spec fn is_all_sent(was: Pair, arrived: [Frame]) -> Bool {
+  every label: Label { not is_waiting(was, arrived, label) }
 }
