@@ -16,6 +16,10 @@ pub type Valley {
   histories: Map<Label, History> = Map(),  // in the order of posting
 }
 
+spec fn is_delivered(farms: Map<Text, Farm>, label: Label) -> Bool {
+  farms.get(label.to) is some(destination) and destination.inbox.has(label)
+}
+
 pub fn Valley.new(farms: [Text], carriers: [Text], piece_size: PieceSize) -> Valley {
   Valley {
     farms: Map.of(farms, name => (name, Farm.new(name))),
@@ -57,6 +61,14 @@ pub data Delivery { message: read Message, day: Int, receipt: ReceiptState }
 pub data Shortfall { label: Label, gaps: Ranges, carried: List<(Text, Ranges)> }
 
 pub fn Valley.deliveries(self) -> List<Delivery> {
+  // Each message that has been delivered is listed once, as its destination holds it.
+  claim result.map(delivery => delivery.message.label)
+    == @histories.keys().filter(label => is_delivered(@farms, label))
+  claim every delivery in result {
+    label = delivery.message.label
+    @farms.get(label.to) is some(destination) and destination.inbox.get(label) == delivery.message
+  }
+
   var deliveries = List<Delivery>()
   for label, history in @histories {
     message = @farms[label.to].inbox.get(label) else continue
@@ -77,21 +89,68 @@ fn Valley.receipt_state(self, label: Label, history: History) -> ReceiptState {
 }
 
 pub fn Valley.shortfalls(self) -> List<Shortfall> {
+  // Each message that hasn't been delivered is listed once, in the order of posting.
+  claim result.map(shortfall => shortfall.label)
+    == @histories.keys().filter(label => not is_delivered(@farms, label))
+  claim every shortfall in result { @is_exact(shortfall) }
+
   var shortfalls = List<Shortfall>()
   for label, _ in @histories {
     destination = @farms[label.to]
     if destination.inbox.has(label) { continue }
 
     gaps = destination.gaps(label)
-    var carried = List<(Text, Ranges)>()
-    for name, carrier in @carriers {
-      parcel = carrier.bag.get(label) else continue
-      useful = gaps.without(parcel.gaps())
-      if not useful.is_empty() { carried.push((name, useful)) }
-    }
-
-    shortfalls.push(Shortfall { label, gaps, carried })
+    shortfalls.push(Shortfall { label, gaps, carried: @carried(label, gaps) })
   }
 
   shortfalls
+}
+
+// The gaps are the bytes that the destination lacks, and each carrier is listed with just those of
+// them that she holds.
+pub spec fn Valley.is_exact(self, shortfall: Shortfall) -> Bool {
+  label = shortfall.label
+  @farms.get(label.to) is some(destination)
+    and every at: Size { shortfall.gaps.has(at) == destination.lacks(label, at) }
+    and @are_carrying(shortfall.carried, label, shortfall.gaps)
+}
+
+spec fn Valley.are_carrying(self, listed: [(Text, Ranges)], label: Label, gaps: Ranges) -> Bool {
+  every line in listed { @is_true_line(line.0, line.1, label, gaps) }
+    and every name, carrier in @carriers {
+      has_line(listed, name) or has_none_of(carrier, label, gaps)
+    }
+}
+
+spec fn Valley.is_true_line(self, name: Text, bytes: Ranges, label: Label, gaps: Ranges) -> Bool {
+  @carriers.get(name) is some(carrier) and not bytes.is_empty() and every at: Size {
+    bytes.has(at) == (gaps.has(at) and carrier.has_part(label, at))
+  }
+}
+
+spec fn has_line(listed: [(Text, Ranges)], name: Text) -> Bool {
+  any line in listed { line.0 == name }
+}
+
+spec fn has_none_of(carrier: Carrier, label: Label, gaps: Ranges) -> Bool {
+  every at: Size { not (gaps.has(at) and carrier.has_part(label, at)) }
+}
+
+fn Valley.carried(self, label: Label, gaps: Ranges) -> List<(Text, Ranges)> {
+  proved require every at: Size { at < label.size or not gaps.has(at) }
+  claim @are_carrying(result, label, gaps)
+
+  var carried = List<(Text, Ranges)>()
+  for name, carrier in @carriers {
+    invariant every line in carried { @is_true_line(line.0, line.1, label, gaps) }
+    invariant every other, her in @carriers {
+      _rest.has(other) or has_line(carried, other) or has_none_of(her, label, gaps)
+    }
+
+    parcel = carrier.bag.get(label) else continue
+    useful = gaps.without(parcel.gaps())
+    if not useful.is_empty() { carried.push((name, useful)) }
+  }
+
+  carried
 }
