@@ -159,14 +159,7 @@ pub fn meet(
   // Nothing is lost or changed that should be kept, and no frame is sent that shouldn't be.
   spec was = old Pair { carrier, farm }
   claim rules.all_hold(was, result.arrived, Pair { carrier, farm })
-  claim if result.ending is :dropped(lost) { rules.may_send(was, result.arrived, lost) }
-
-  // It only stops when all is sent, the time is up or the connection drops.
-  claim match result.ending {
-    :finished => rules.is_all_sent(was, result.arrived)
-    :out_of_range => result.arrived.size >= window.seconds
-    :dropped(_) => window.drop_at == result.arrived.size
-  }
+  claim rules.ends_well(was, window, result)
 
   var radio = Radio { window }
   talk(edit carrier, edit farm, edit radio, piece_size) catch ending {

@@ -1,7 +1,7 @@
 // What every contact is proved to do, in terms of the two nodes as they were and as they are now.
 // None of this runs.
 import ./carrier { Carrier }
-import ./contact { Frame }
+import ./contact { Frame, Transcript, Window }
 import ./farm { Farm }
 import ./message { Label, Message }
 
@@ -17,6 +17,17 @@ pub spec fn all_hold(was: Pair, arrived: [Frame], now: Pair) -> Bool {
     and farm_keeps_pieces(was, arrived, now)
     and carrier_keeps_pieces(was, arrived, now)
     and may_send_all(was, arrived)
+}
+
+// A contact only stops when all is sent, the time is up or the connection drops. The rules cover
+// the frame that's lost too.
+pub spec fn ends_well(was: Pair, window: Window, transcript: Transcript) -> Bool {
+  arrived = transcript.arrived
+  match transcript.ending {
+    :finished => is_all_sent(was, arrived)
+    :out_of_range => arrived.size >= window.seconds
+    :dropped(lost) => window.drop_at == arrived.size and may_send(was, arrived, lost)
+  }
 }
 
 // The farm lets go of a message only if this carrier came with the receipt for it, and never of

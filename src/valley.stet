@@ -6,14 +6,58 @@ import ./farm { Farm }
 import ./message { Label, Message }
 import ./plan { PieceSize }
 import ./ranges { Ranges }
+import ./rules { Pair }
 
-data History { delivered_on: Int? = none, receipt_on: Int? = none }
+data History { original: ProofOnly<Message>, delivered_on: Int? = none, receipt_on: Int? = none }
 
 pub type Valley {
   pub readonly farms: Map<Text, Farm>,
   pub readonly carriers: Map<Text, Carrier>,
   piece_size: PieceSize,
   histories: Map<Label, History> = Map(),  // in the order of posting
+}
+  claim every name, farm in @farms { farm.name == name }
+  claim every label, history in @histories { history.original.label == label }
+  // No message is ever lost: its sender has it until its destination does.
+  claim every label, _ in @histories { is_kept(@farms, label) or is_delivered(@farms, label) }
+  // A carrier never has a receipt for a message that hasn't been delivered.
+  claim every _, carrier in @carriers {
+    every label, _ in carrier.receipts { is_delivered(@farms, label) }
+  }
+  // Every copy is true to the message that was posted. Under a label that hasn't been posted, the
+  // nodes are true to any message, so nothing that they hold can spoil it later.
+  claim every message: Message {
+    if @histories.get(message.label) is not some(history) or history.original == message {
+      are_true_to(@farms, @carriers, message)
+    }
+  }
+  // The record of what was posted is never lost or changed.
+  claim every method {
+    every label, history in old @histories {
+      @histories.get(label) is some(later) and later.original == history.original
+    }
+  }
+  // A delivery is never undone, and only a pass can make a sender let go.
+  claim every method {
+    every label: Label {
+      is_delivered(@farms, label) or not is_delivered(old @farms, label)
+    }
+  }
+  claim every method except [pass] {
+    every label: Label { is_kept(@farms, label) or not is_kept(old @farms, label) }
+  }
+
+spec fn are_true_to(
+  farms: Map<Text, Farm>,
+  carriers: Map<Text, Carrier>,
+  original: Message,
+) -> Bool {
+  (every _, farm in farms { farm.is_true_to(original) })
+    and every _, carrier in carriers { carrier.is_true_to(original) }
+}
+
+spec fn is_kept(farms: Map<Text, Farm>, label: Label) -> Bool {
+  farms.get(label.from) is some(sender) and sender.outbox.has(label)
 }
 
 spec fn is_delivered(farms: Map<Text, Farm>, label: Label) -> Bool {
@@ -30,13 +74,28 @@ pub fn Valley.new(farms: [Text], carriers: [Text], piece_size: PieceSize) -> Val
 
 pub fn Valley.post(edit self, take message: Message) {
   require not @histories.has(message.label)
+  claim @histories.get(old message.label) is some(history) and history.original == old message
+  claim is_kept(@farms, old message.label)
 
-  @histories[message.label] = History {}
+  @histories[message.label] = History { original: proof_only(message) }
   edit sender = @farms[message.label.from]
   sender.post(message)
 }
 
 pub fn Valley.pass(edit self, day: Int, carrier: Str, farm: Str, window: Window) -> Transcript {
+  require @carriers.has(carrier) and @farms.has(farm)
+
+  // These two keep the rules of a contact, and no other node changes.
+  spec was = old Pair { carrier: @carriers[carrier], farm: @farms[farm] }
+  claim @carriers.get(carrier) is some(device)
+    and @farms.get(farm) is some(relay)
+    and rules.all_hold(was, result.arrived, Pair { carrier: device, farm: relay })
+  claim rules.ends_well(was, window, result)
+  claim every name: Text {
+    (name == farm or identical(@farms.get(name), (old @farms).get(name)))
+      and (name == carrier or identical(@carriers.get(name), (old @carriers).get(name)))
+  }
+
   transcript = contact.meet(edit @carriers[carrier], edit @farms[farm], window, @piece_size)
   for frame in transcript.arrived {
     match frame {
@@ -67,6 +126,11 @@ pub fn Valley.deliveries(self) -> List<Delivery> {
   claim every delivery in result {
     label = delivery.message.label
     @farms.get(label.to) is some(destination) and destination.inbox.get(label) == delivery.message
+  }
+
+  // It's the very message that was posted.
+  claim every delivery in result {
+    @histories.get(delivery.message.label) is some(history) and history.original == delivery.message
   }
 
   var deliveries = List<Delivery>()
