@@ -1,7 +1,7 @@
 // One contact between a carrier and a farm, over a simulated radio that carries a frame a second.
 // This is the only place where one node hears from another.
 import ./carrier { Carrier }
-import ./farm { Farm }
+import ./farm { Farm, Receipt, has_receipt }
 import ./message { Label }
 import ./plan { PieceSize, Plan }
 import ./ranges { Span }
@@ -69,6 +69,14 @@ spec fn is_all_planned(was: Pair, arrived: [Frame], carrier_plan: Plan, farm_pla
   }
 }
 
+spec fn leaves_out(plan: Plan, receipts: [Receipt]) -> Bool {
+  every label: Label {
+    every at: Size {
+      not (plan.will_send(label, at) and has_receipt(receipts, label))
+    }
+  }
+}
+
 fn talk(edit carrier: Carrier, edit farm: Farm, edit radio: Radio, piece_size: PieceSize) {
   proved require radio.arrived.is_empty()
 
@@ -80,6 +88,19 @@ fn talk(edit carrier: Carrier, edit farm: Farm, edit radio: Radio, piece_size: P
       }
       :to_farm(label, span) => {
         last Farm.answer returned answer and answer.holdings.has_none_of(label, span)
+      }
+      else => true
+    }
+  }
+
+  // A receipt in the receiver's report stands for the whole message, so none of that goes either.
+  claim before Radio.carry(_, frame) {
+    match frame {
+      :to_carrier(label, _) => {
+        last Carrier.greet returned greeting and not has_receipt(greeting.receipts, label)
+      }
+      :to_farm(label, _) => {
+        last Farm.answer returned answer and not has_receipt(answer.receipts, label)
       }
       else => true
     }
@@ -122,11 +143,13 @@ fn talk(edit carrier: Carrier, edit farm: Farm, edit radio: Radio, piece_size: P
     invariant rules.carrier_keeps_pieces(was, radio.arrived, Pair { carrier, farm })
     invariant rules.may_send_all(was, radio.arrived)
     invariant is_all_planned(was, radio.arrived, carrier_plan, farm_plan)
+    invariant leaves_out(farm_plan, greeting.receipts) and leaves_out(carrier_plan, answer.receipts)
 
     radio.check_range()  // This comes first, since a farm moves its resume point as it sends.
     match side {
       :farm => {
         piece = farm.send(edit farm_plan, piece_size)
+        prove piece.span.has(piece.span.start)
         proof rules.one_more_frame(was, radio.arrived, :to_carrier(piece.label, piece.span))
         radio.carry(:to_carrier(piece.label, piece.span))
         carrier.receive(piece)
@@ -134,6 +157,7 @@ fn talk(edit carrier: Carrier, edit farm: Farm, edit radio: Radio, piece_size: P
       }
       :carrier => {
         piece = carrier.send(edit carrier_plan, piece_size)
+        prove piece.span.has(piece.span.start)
         proof rules.one_more_frame(was, radio.arrived, :to_farm(piece.label, piece.span))
         radio.carry(:to_farm(piece.label, piece.span))
         if farm.receive(piece) is some(receipt) {

@@ -73,11 +73,11 @@ pub spec fn Plan.will_send(self, label: Label, at: Int) -> Bool {
   any transfer in @queue { transfer.label == label and transfer.unsent.has(at) }
 }
 
-// It will send all that the earlier plan would have, but for one piece.
+// The piece and what's left to send make up the earlier plan.
 pub spec fn Plan.has_the_rest(self, earlier: Plan, sent: Label, span: Span) -> Bool {
   every label: Label {
     every at: Size {
-      if earlier.will_send(label, at) { @will_send(label, at) or (label == sent and span.has(at)) }
+      earlier.will_send(label, at) == (@will_send(label, at) or (label == sent and span.has(at)))
     }
   }
 }

@@ -38,7 +38,11 @@ pub fn Ranges.of(span: Span) -> Ranges {
   Ranges { spans: [span] }
 }
 
-pub fn Ranges.is_empty(self) -> Bool { @spans.is_empty() }
+pub fn Ranges.is_empty(self) -> Bool {
+  claim result == every at: Size { not @has(at) }
+
+  @spans.is_empty()
+}
 
 pub fn Ranges.byte_count(self) -> Int { @spans.sum(span => span.size()) }
 
