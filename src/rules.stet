@@ -166,8 +166,6 @@ pub proof fn one_more_frame(was: Pair, earlier: [Frame], frame: Frame) {
           or (frame is :to_farm(sent, span) and sent == label and span.has(at)))
     }
   }
-
-  prove every index in 0..=earlier.size { (earlier + [frame])[..index] == earlier[..index] }
 }
 
 pub spec fn is_all_sent(was: Pair, arrived: [Frame]) -> Bool {
