@@ -70,6 +70,10 @@ test "lines that are out of place or incomplete are refused" {
   expect reason_for("day 2") == "day 2 can't follow day 2"
   expect reason_for("rate 5") == "the rate has to come before the first day"
   expect reason_for("round rosa\nday 3\npass alp 9s") == "a pass has to be part of that day's round"
+  expect reason_for("farms") == "expected farms NAME..."
+  expect reason_for("carriers") == "expected carriers NAME..."
+  expect reason_for("rate") == "expected rate BYTES"
+  expect reason_for("round rosa\npass alp") == "expected pass FARM 90s, or pass FARM 90s drop 30s"
   expect reason_for("round") == "expected round CARRIER"
   expect reason_for("send m from alp to village urgent text").starts_with("expected send NAME")
   expect reason_for("walk") == "expected farms, carriers, rate, day, send, round or pass"

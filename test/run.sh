@@ -27,3 +27,11 @@ code=0
 echo "round nobody" | "$PROGRAM" run - 2> err || code=$?
 test "$code" = 1
 grep -q 'line 1' err
+
+# A list of gaps that was cut short mustn't pass for a whole one.
+if [ -w /dev/full ]; then
+  code=0
+  "$PROGRAM" run in > /dev/full 2> err || code=$?
+  test "$code" = 3
+  grep -q 'the output is incomplete' err
+fi
