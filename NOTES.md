@@ -22,6 +22,9 @@
 ## Other rules
 - A report or a receipt takes one second, however long it is, and so does a piece, however short.
 - Messages that tie for the radio go in the order of the day they were posted, and then by name.
+- A piece is as long as the rate allows, but ends at a byte that the receiver has or the sender lacks.
+- A carrier hands a message over from its first missing byte. A farm that resumes one goes on to its
+  end, and then back to its start.
 - A dropped connection stays down for the rest of that pass. To reconnect, write a second pass.
 - A farm offers a message to every carrier until the receipt returns, even if it has already arrived.
 - A carrier keeps her pieces until she gets the message's receipt from its destination. She keeps a

@@ -23,8 +23,8 @@ The first run prints this. Bytes count from 0, and a range includes both its end
         missing 4,700 bytes: 1600-3699, 9400-11999
         rosa is carrying 1600-3699, 9400-10099
 
-It exits with 0 even if there are gaps, with 1 for a mistake in the scenario, and with 2 for a wrong
-option or a file that can't be read.
+It exits with 0 even if there are gaps, with 1 for a mistake in the scenario, with 2 for a wrong
+option or a file that can't be read, and with 3 if its output couldn't be written.
 
 ## Scenarios
 
@@ -56,24 +56,39 @@ The radio carries one frame a second, in either direction (src/contact.stet).
 
 ## What's proved and what's tested
 
-Proved, for every input:
-- A farm delivers a message only when every byte has come and its digest is the one on its label. If
-  the pieces were cut from the original, then it's the original, however they overlapped. What has
-  been delivered is never lost or replaced.
-- A farm keeps its message through any contact, unless the carrier came with the receipt for it. A
-  farm issues receipts only for messages that it has delivered.
-- No byte is sent that lies in a range which its receiver reported in that contact, and those reports
-  are true to what the nodes hold.
-- A plan has all that its sender offers and the receiver lacks. A side sends its plan's urgent bytes
-  first, and is chosen for the next turn ahead of a side that has none.
-- The gaps that a farm works out are exactly the bytes that it lacks.
+Proved, after any posts and passes (src/valley.stet):
+- A message is delivered only when every byte has come, and it's the very message that was posted,
+  however its pieces overlapped and whoever carried them. A delivery is never lost or replaced.
+- No message is lost: its sender has it until its destination does. The sender lets go only in a
+  contact with a carrier who came with the receipt, and a carrier only has receipts for messages that
+  were delivered.
+- Each message is listed once, as delivered or not. Its gaps are exactly the bytes that its
+  destination lacks. Each carrier who holds some of them is listed with just those, and no other is.
 
-Only tested, mostly by an auditor that follows generated rounds a byte at a time (src/audit.tests):
-- That each node offers all that it should, that a contact follows the turns that were chosen, and
-  that pieces stay intact in a carrier's bag.
-- That transfers resume after a drop, and that after enough clear rounds every message arrives, every
-  receipt returns and no pieces are left behind.
-- The order among equally urgent messages, reading a scenario, and all that's printed.
+Proved of every contact, however it ends (src/rules.stet):
+- No byte is sent that its receiver reported holding, or whose receipt was in that report. The ranges
+  in the reports are true to what the nodes hold.
+- No routine bytes are sent while urgent ones wait, on either side.
+- A contact only stops when the time is up, the connection drops or all that could move has been sent.
+- Each node ends with the bytes that it had and those that arrived, so a drop loses nothing that got
+  through. A carrier gives up pieces only for the message's receipt, and forgets a receipt only once
+  the sender has let the message go.
 
-Checked at run time: that a carrier only sends bytes that she holds, and a farm only accepts pieces
-that are addressed to it.
+Proved of one node, even if pieces are damaged: a farm delivers a message only if it's whole and has
+the digest on its label.
+
+The proofs stop at the valley's lists, and say nothing of a run that panics or never ends. The rest is
+only tested, mostly by an auditor that follows generated rounds a byte at a time, and predicts each
+piece and the printed summary (src/audit.tests):
+- The order among equally urgent messages. Only the judgment of whether the receiver can have a
+  message whole is proved.
+- Where a farm resumes, that pieces are as long as the rate allows, and that a contact keeps to its
+  time.
+- That no byte is sent twice in a contact, or to a farm that delivered its message in an earlier one.
+- That after enough clear rounds every message arrives, every receipt returns and no pieces are left
+  behind.
+- The days of a delivery and of its receipt's return, and where a receipt is said to be.
+- Reading a scenario, playing its lines in order, and putting the lists and the diary into words.
+
+Checked at run time: that a carrier only sends bytes that she holds, a farm only accepts pieces that
+are addressed to it, and no message is posted twice.

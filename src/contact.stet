@@ -112,7 +112,7 @@ fn talk(edit carrier: Carrier, edit farm: Farm, edit radio: Radio, piece_size: P
       or any _, receipt in old carrier.receipts { receipt.label == label }
   }
 
-  // `meet` says what these mean.
+  // These are what `meet` needs for its own claims.
   spec was = old Pair { carrier, farm }
   claim rules.all_hold(was, radio.arrived, Pair { carrier, farm })
   claim if fails Ending.dropped(lost) { rules.may_send(was, radio.arrived, lost) }

@@ -156,6 +156,7 @@ pub spec fn may_send_all(was: Pair, frames: [Frame]) -> Bool {
   every index, frame in frames { may_send(was, frames[..index], frame) }
 }
 
+// What one more frame adds to a transcript.
 pub proof fn one_more_frame(was: Pair, earlier: [Frame], frame: Frame) {
   require may_send_all(was, earlier) and may_send(was, earlier, frame)
   claim may_send_all(was, earlier + [frame])
