@@ -121,6 +121,28 @@ test "each carrier who could fill a gap is listed, with just those bytes" with s
   with_tool(() => expect run_command("run -", input: input) == CommandResult { stdout: expected })
 }
 
+// Neither carrier has the whole message, and the village could use all their time for its own.
+test "two carriers' halves of an urgent message don't wait for a long upload" with scenarios {
+  input = """
+    farms alp village town
+    carriers rosa ben
+    day 1
+    send vet from alp to village urgent size 1000
+    send survey from village to town urgent size 100000
+    round rosa
+    pass alp 90s drop 7s
+    pass village 120s
+    day 2
+    round ben
+    pass alp 90s drop 7s
+    pass village 120s
+    """
+  with_tool(() => {
+    expect run_command("run -", input: input).stdout
+      .contains("1,000 bytes, posted on day 1\n    arrived on day 2;")
+  })
+}
+
 test "run plays what invent prints, and invent needs two farms" with scenarios {
   with_tool(() => {
     invented = run_command("invent --seed 3 --farms 4 --days 2 --messages 3 --drops 50").stdout
