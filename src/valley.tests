@@ -66,6 +66,34 @@ type Step =
   | post(from: Index, is_to_next: Bool, priority: Priority, size: SmallSize)
   | pass(carrier: Index, farm: Index, seconds: Seconds, drop_at: Seconds?)
 
+// The carriers take the message in drawn shares, and don't pass its sender again. Each then has
+// just enough time at the village for the two reports and her share, at a byte a second.
+test "a message in parts isn't held up by longer ones that its destination is sending" (
+  priority: Priority,
+  shares: [SmallSize; 3],
+  order: Index,
+  longer_by: List<SmallSize>,
+) {
+  note = sample("note", shares.sum(), priority)
+  var valley = Valley.new(farm_names, carrier_names, 1)
+  valley.post(note)
+  for index, extra in longer_by {
+    envelope = Envelope { name: "m{index}", from: "village", to: "larch", priority, day: 1 }
+    valley.post(Message.seal(envelope, List.filled(note.label.size + extra, u8(0))))
+  }
+
+  for index, carrier in carrier_names {
+    _ = valley.pass(1, carrier, "alp", Window { seconds: 100, drop_at: 2 + shares[index] })
+  }
+
+  for turn in 0..3 {
+    index = (order + turn) % 3
+    _ = valley.pass(2, carrier_names[index], "village", Window { seconds: 2 + shares[index] })
+  }
+
+  expect valley.deliveries().map(it => it.message.body) == [note.body]
+}
+
 fn audited_pass(
   edit valley: Valley,
   edit books: Audit,
