@@ -1,9 +1,10 @@
 # Notes
 
 ## Open questions
-- **What does "finishing urgent messages first" mean among equally urgent ones?** For now, a message
-  that the receiver can have whole goes first, and then the one with the fewest bytes to send. So a
-  steady stream of short or urgent messages can hold a long one back for as long as it lasts.
+- **What does "finishing urgent messages first" mean among equally urgent ones?** For now, each side
+  offers a message that the receiver can have whole, if there is one, and then the one with the fewest
+  bytes to send. Of the two offers, the one with fewer bytes goes first. So a steady stream of short or
+  urgent messages can hold a long one back for as long as it lasts.
 - **May a farm hold other farms' pieces, or one carrier hand them to another?** For now, no. A message
   only arrives if carriers pass both its ends, and the same goes for its receipt.
 - **Can the radio damage bytes?** The spec only names dropped connections, so the simulated one

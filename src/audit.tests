@@ -39,13 +39,19 @@ fn Entry.could_move(self, carrier: Str, farm: Str) -> Bool {
   not @movable(carrier, farm).is_empty()
 }
 
-// The message with the lowest of these gets the radio, as NOTES.md says.
+// Each side offers its message with the lowest of these, as NOTES.md says.
 fn Entry.place_in_line(self, carrier: Str, farm: Str) -> (Bool, Bool, Int, Int, Text) {
   label = @original.label
   receiver = if farm == label.from { carrier } else { farm }
   movable = @movable(carrier, farm)
   can_be_whole = movable == @lacked_by(receiver)
   (label.priority is :routine, not can_be_whole, movable.size, label.day, label.name)
+}
+
+// Of the two offers, the one with the lower of these gets the radio.
+fn Entry.bid(self, carrier: Str, farm: Str) -> (Bool, Int, Int, Text) {
+  label = @original.label
+  (label.priority is :routine, @movable(carrier, farm).size, label.day, label.name)
 }
 
 // A farm resumes at the last piece that it sent to anyone, and a carrier starts at the beginning.
@@ -102,7 +108,15 @@ fn Audit.check_turn(edit self, frame: Frame, carrier: Str, farm: Str) {
     if entry.could_move(carrier, farm) { copy label } else { none }
   })
 
-  first = waiting.min_by(label => @entries[label].place_in_line(carrier, farm))
+  var offers = List<Label>()
+  for is_from_farm in [true, false] {
+    side = waiting.filter(label => (label.from == farm) == is_from_farm)
+    if side.min_by(label => @entries[label].place_in_line(carrier, farm)) is some(offer) {
+      offers.push(offer)
+    }
+  }
+
+  first = offers.min_by(label => @entries[label].bid(carrier, farm))
     else panic("a piece was sent when none could move")
   expect frame == @entries[first].next_piece(carrier, farm, @rate)
   if frame is :to_carrier(label, span) { @entries[label].last_sent_at = span.start }

@@ -53,7 +53,9 @@ fn whose_turn(carrier_plan: Plan, farm_plan: Plan) -> Side? {
   }
 
   match (carrier_plan.next_rank(), farm_plan.next_rank()) {
-    (some(carriers), some(farms)) => if farms < carriers { :farm } else { :carrier }
+    (some(carriers), some(farms)) => {
+      if farms.ignoring_gaps() < carriers.ignoring_gaps() { :farm } else { :carrier }
+    }
     (some(_), none) => :carrier
     (none, some(_)) => :farm
     (none, none) => none

@@ -23,6 +23,10 @@ pub data Rank { is_routine: Bool, leaves_gaps: Bool, bytes_to_send: Int, day: In
 
 pub Rank is Ordered
 
+// For comparing the two directions. A farm has every byte of what it sends, so if gaps counted, its
+// longest message would go before any part that a carrier has brought.
+pub fn Rank.ignoring_gaps(self) -> Rank { Rank { ..self, leaves_gaps: false } }
+
 // The part of a node's stock that the receiver lacks.
 pub data Transfer { label: Label, unsent: Ranges, resume_at: Size, rank: Rank }
 
