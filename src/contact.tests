@@ -53,6 +53,17 @@ test "a receipt survives a drop at each step of its way back" {
   expect alp.outbox.is_empty() and rosa.receipts.is_empty() and rosa.bag.is_empty()
 }
 
+test "a receipt that came with the last piece isn't carried back a second time" {
+  var rosa = Carrier.new("rosa"), alp = Farm.new("alp"), village = Farm.new("village")
+  alp.post(sample("a", 5))
+  _ = heard(edit rosa, edit alp, ample)
+  expect heard(edit rosa, edit village, ample)
+    == "greeting 0, answer 0, down a 0-4, receipt a, finished"
+  expect heard(edit rosa, edit alp, ample) == "greeting 1, answer 0, finished"
+  expect heard(edit rosa, edit village, ample) == "greeting 0, answer 0, finished"
+  expect heard(edit rosa, edit alp, ample) == "greeting 0, answer 0, finished"
+}
+
 test "urgent bytes go first, whichever side has them" {
   for is_reply_urgent in [true, false] {
     var rosa = Carrier.new("rosa"), village = Farm.new("village")
