@@ -74,14 +74,25 @@ pub fn Audit.new(carriers: [Text], rate: Int) -> Audit { Audit { carriers, rate 
 
 pub fn Audit.post(edit self, original: Message) { @entries[original.label] = Entry { original } }
 
+// The messages that this farm has delivered, and whose receipts this carrier hasn't heard.
+fn Audit.receipts_due(self, carrier: Str, farm: Str) -> Set<Label> {
+  Set.of(@entries.keys().filter(label => {
+    entry = @entries[label]
+    label.to == farm and entry.delivered_on is not none and not entry.bearers.has(carrier)
+  }))
+}
+
 // The frame is one that the rules allow, whether or not it goes on to arrive.
 fn Audit.check_sent(self, frame: Frame, carrier: Str, farm: Str) {
   match frame {
     :greeting(receipts) => for label in receipts {
       expect label.from == farm and @entries[label].bearers.has(carrier)
     }
-    :answer(receipts) => for label in receipts { @check_sent(:receipt(label), carrier, farm) }
-    :receipt(label) => expect label.to == farm and @entries[label].delivered_on is not none
+    :answer(receipts) => {
+      due = @receipts_due(carrier, farm)
+      expect Set.of(receipts) == due and receipts.size == due.size
+    }
+    :receipt(label) => expect @receipts_due(carrier, farm).has(label)
     :to_carrier(label, span) => {
       expect label.from == farm and @entries[label].receipt_on is none
       for at in span.start..span.end { expect not @entries[label].held.has((carrier, at)) }
