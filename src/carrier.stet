@@ -73,7 +73,6 @@ pub fn Carrier.hear_answer(edit self, farm: Str, answer: Answer) {
 
   @receipts.retain((label, _) => label.from != farm)
   for receipt in answer.receipts { @take_receipt(receipt) }
-  @receipts_seen[farm] = answer.receipts_issued
 }
 
 pub fn Carrier.take_receipt(edit self, receipt: Receipt) {
@@ -88,6 +87,10 @@ pub fn Carrier.take_receipt(edit self, receipt: Receipt) {
 
   @bag.swap_remove(receipt.label)
   @receipts[receipt.label] = receipt
+
+  // Only the next in line counts, so that a repeat can't make her miss a later one.
+  edit seen = @receipts_seen.get_or_insert(receipt.label.to, 0)
+  if receipt.number == seen { seen += 1 }
 }
 
 pub fn Carrier.plan(self, farm: Str, reported: Holdings) -> Plan {

@@ -31,6 +31,15 @@ test "a receipt empties the bag, and is carried until the sender has answered" {
   expect rosa.receipts.is_empty()
 }
 
+test "a receipt that's repeated, or out of turn, doesn't hide one that she hasn't had" {
+  var rosa = Carrier.new("rosa"), village = Farm.new("village")
+  for name in ["a", "b", "c"] { _ = village.receive(piece_of(sample(name, 1), 0, 1)) }
+
+  receipts = village.answer(0).receipts
+  for number in [0, 0, 2] { rosa.take_receipt(receipts[number]) }
+  expect village.answer(rosa.greet("village").receipts_seen).receipts == receipts[1..]
+}
+
 test "a carrier throws away a whole copy that's damaged" {
   note = sample("note", 30)
   var rosa = Carrier.new("rosa")

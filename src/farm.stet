@@ -4,7 +4,10 @@ import ./plan { Holdings, PieceSize, Plan, Stock }
 import ./ranges { Ranges }
 
 // A destination's word that it has delivered a message. Only this module can make one.
-pub type Receipt { pub readonly label: Label }
+pub type Receipt {
+  pub readonly label: Label,
+  pub readonly number: Size,  // how many messages the farm delivered before this one
+}
 
 pub spec fn has_receipt(receipts: [Receipt], label: Label) -> Bool {
   any receipt in receipts { receipt.label == label }
@@ -19,7 +22,7 @@ pub data Greeting {
 
 // The farm's reply. It leaves out the receipts that the carrier has seen, so that it doesn't grow
 // with the years.
-pub data Answer { holdings: Holdings, receipts: List<Receipt>, receipts_issued: Size }
+pub data Answer { holdings: Holdings, receipts: List<Receipt> }
 
 pub type Farm {
   pub readonly name: Text,
@@ -85,8 +88,11 @@ pub fn Farm.answer(self, receipts_seen: Size) -> Answer {
 
   var holdings = Holdings {}, receipts = List<Receipt>()
   for label, parcel in @arriving { holdings.by_label[label] = parcel.held }
-  for at in receipts_seen..@inbox.size { receipts.push(Receipt { label: @inbox.key_at(at) }) }
-  Answer { holdings, receipts, receipts_issued: @inbox.size }
+  for number in receipts_seen..@inbox.size {
+    receipts.push(Receipt { label: @inbox.key_at(number), number })
+  }
+
+  Answer { holdings, receipts }
 }
 
 pub fn Farm.plan(self, reported: Holdings) -> Plan {
@@ -160,7 +166,7 @@ pub fn Farm.receive(edit self, piece: Piece) -> Receipt? {
   }
 
   label = piece.label
-  if @inbox.has(label) { return Receipt { label } }
+  if @inbox.position(label) is some(number) { return Receipt { label, number } }
 
   edit parcel = @arriving.get_or_insert_by(label, () => Parcel.empty(label))
   parcel.add(piece)
@@ -170,7 +176,7 @@ pub fn Farm.receive(edit self, piece: Piece) -> Receipt? {
   opened = parcel.open()
   @arriving.swap_remove(label)
   @inbox[label] = try opened
-  Receipt { label }
+  Receipt { label, number: @inbox.size - 1 }
 }
 
 pub spec fn Farm.has_part(self, label: Label, at: Int) -> Bool {

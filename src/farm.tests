@@ -9,8 +9,8 @@ test "a message is delivered once, when its last gap is filled" {
   expect village.receive(piece_of(note, 15, 30)) is none
   expect village.inbox.is_empty()
 
-  expect village.receive(piece_of(note, 0, 12)) == Receipt { label: note.label }
-  expect village.receive(damaged(piece_of(note, 0, 30))) == Receipt { label: note.label }
+  expect village.receive(piece_of(note, 0, 12)) == Receipt { label: note.label, number: 0 }
+  expect village.receive(damaged(piece_of(note, 0, 30))) == Receipt { label: note.label, number: 0 }
   expect village.inbox.values() == [note] and village.arriving.is_empty()
   expect village.gaps(note.label).is_empty()
 }
@@ -31,9 +31,9 @@ test "a farm keeps a message that it has sent in full, until its own receipt com
   var plan = alp.plan(Holdings {})
   expect alp.send(edit plan, 10) == piece_of(note, 0, 5)
 
-  alp.take_receipts([Receipt { label: namesake.label }])
+  alp.take_receipts([Receipt { label: namesake.label, number: 0 }])
   expect alp.outbox.values() == [note]
-  alp.take_receipts([Receipt { label: note.label }])
+  alp.take_receipts([Receipt { label: note.label, number: 0 }])
   expect alp.outbox.is_empty() and alp.resume_at.is_empty()
 }
 
@@ -54,6 +54,6 @@ test "an answer has the parts that are held, and only the receipts that are new 
   for note in [first, second, third] { _ = village.receive(piece_of(note, 0, 1)) }
 
   answer = village.answer(1)
-  expect answer.receipts == [Receipt { label: second.label }] and answer.receipts_issued == 2
+  expect answer.receipts == [Receipt { label: second.label, number: 1 }]
   expect answer.holdings.by_label.map((label, held) => "{label.name} {held}") == ["c 0"]
 }
