@@ -151,6 +151,13 @@ test "run plays what invent prints, and invent needs two farms" with scenarios {
   })
 }
 
+test "a scenario whose lines end in CR alone isn't taken for one long comment" with scenarios {
+  with_tool(() => {
+    input = three_days.utf8_lossy().replace("\n", "\r")
+    expect run_command("run -", input: input) == run_command("run three-days.txt")
+  })
+}
+
 test "an empty scenario has nothing to list" with scenarios {
   with_tool(() => {
     expect run_command("run -", input: "")
