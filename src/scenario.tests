@@ -43,6 +43,21 @@ test "a byte-order mark, tabs and CR LF are ignored" {
   expect scenario.events is [:send(_, :text("hi"))]
 }
 
+table LineEnd | text: Str {
+  lf          | "\n"
+  cr_lf       | "\r\n"
+  cr          | "\r"
+}
+
+test "any mix of line endings gives the same lines, with the same numbers" (ends: [LineEnd; 6]) {
+  lines = ["# A", "farms a b", "day 1", "# B", "send m from a to b urgent text hi", "day 2"]
+  var text = ""
+  for index, line in lines { text.add(line + ends[index].text) }
+
+  expect parse(text) == parse(lines.join("\n"))
+  expect parse(text + "day 2") fails Mistake { line_number: 7, .. }
+}
+
 test "mistakes in names are refused" {
   send = "send m from alp to village urgent size 1"
   expect reason_for("farms rosa") == "there's already a farm or a carrier named rosa"
