@@ -34,5 +34,6 @@
 - A message has at least one byte, a name of its own, and a destination other than its sender.
 - Farms and carriers have different names, and are named before they're used. `rate` comes before the
   first day, and the last one counts.
+- A scenario's lines end in LF, CR LF or CR.
 - Every node that holds part of a message keeps room for all of it in memory. A scenario that needs
   more than the machine has ends with the exit code 102.

@@ -28,8 +28,9 @@ type Reader {
 }
 
 pub fn parse(text: Str) -> Scenario {
+  with_line_feeds = text.replace("\r\n", "\n").replace("\r", "\n")
   var reader = Reader {}
-  for index, line in text.trim_prefix("\u{feff}").lines() {
+  for index, line in with_line_feeds.trim_prefix("\u{feff}").lines() {
     if line.is_blank() or line.trim_start().starts_with("#") { continue }
     reader.read_line(line) catch e { fail Mistake { line_number: index + 1, reason: e.reason } }
   }
