@@ -92,6 +92,12 @@ test "a receipt may wait at the destination, and a text can't control the termin
   })
 }
 
+test "a text with a tab isn't shown as if it were damaged" with scenarios {
+  input = "farms a b\ncarriers c\nday 1\nsend m from a to b routine text milk\t40 l\n"
+    + "round c\npass a 9s\npass b 9s\n"
+  with_tool(() => expect run_command("run -", input: input).stdout.contains("    > milk\t40 l\n"))
+}
+
 // Ida holds only bytes that have arrived, and Ben holds some that have and some that haven't.
 test "each carrier who could fill a gap is listed, with just those bytes" with scenarios {
   input = """
