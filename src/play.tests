@@ -61,3 +61,19 @@ test "a rate above the usual one is used in full" {
   rehearsal.check()
   expect rehearsal.books.summary().ends_with("    rosa is carrying 0-499\n")
 }
+
+fn shown(text: Str) -> Text {
+  input = "farms a b\ncarriers c\nday 1\nsend m from a to b urgent text {text}\n"
+    + "round c\npass a 9s\npass b 9s\n"
+  play(scenario.parse(input)).lines()[3].trim_prefix("    > ")
+}
+
+test "a text is shown as it was written, but for what could control a terminal" {
+  for code in u32(0)..0x300 {
+    c = Char.of(code) else panic("no surrogate is this low")
+    if c is '\n' | '\r' { continue }  // These end the scenario's line.
+
+    is_harmless = c is '\t' | ' '..='~' or code >= 0xa0
+    expect shown("x{c}{c} y") == if is_harmless { "x{c}{c} y" } else { "x\u{fffd}\u{fffd} y" }
+  }
+}
