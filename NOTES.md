@@ -35,5 +35,7 @@
 - Farms and carriers have different names, and are named before they're used. `rate` comes before the
   first day, and the last one counts.
 - A scenario's lines end in LF, CR LF or CR.
+- A delivered text is shown with U+FFFD in place of each direction mark, line separator or control
+  character other than a tab, so that it can't control the terminal. The message itself is unchanged.
 - Every node that holds part of a message keeps room for all of it in memory. A scenario that needs
   more than the machine has ends with the exit code 102.

@@ -64,10 +64,15 @@ fn delivery_lines(delivery: Delivery, is_text: Bool) -> Text {
 
   var out = heading(label) + "    arrived on day {delivery.day}; {receipt}\n"
   if is_text {
-    out.add("    > {printf.replace_control_chars(delivery.message.body.utf8_lossy())}\n")
+    out.add("    > {safe_to_show(delivery.message.body.utf8_lossy())}\n")
   }
 
   out
+}
+
+// A tab is the one control character that's ordinary text.
+fn safe_to_show(text: Str) -> Text {
+  text.split('\t').map(part => printf.replace_control_chars(part)).join("\t")
 }
 
 fn in_words(names: [Text]) -> Text {
