@@ -82,6 +82,7 @@ pub fn Farm.take_receipts(edit self, receipts: [Receipt]) {
 pub fn Farm.answer(self, receipts_seen: Size) -> Answer {
   require receipts_seen <= @inbox.size
   claim every receipt in result.receipts { @inbox.has(receipt.label) }
+  claim result.receipts.map(receipt => receipt.label) == @inbox.keys()[receipts_seen..]
   claim every label: Label {
     every at: Size { result.holdings.has(label, at) == @has_part(label, at) }
   }

@@ -42,6 +42,9 @@ pub data Envelope { name: Text, from: Text, to: Text, priority: Priority, day: I
 pub fn Message.seal(envelope: Envelope, take body: List<u8>) -> Message {
   require not body.is_empty()
   claim result.body == old body
+  claim result.label.name == envelope.name and result.label.day == envelope.day
+  claim result.label.from == envelope.from and result.label.to == envelope.to
+  claim result.label.priority == envelope.priority
 
   Envelope { name, from, to, priority, day } = envelope
   label = Label { name, from, to, priority, day, size: body.size, digest: sha256.sha256(body) }
