@@ -51,7 +51,8 @@ The radio carries one frame a second, in either direction (src/contact.stet).
    over the receipts for them.
 2. The farm (src/farm.stet) reports the ranges that it holds of messages to it, and its new receipts.
 3. Each sends what the other lacks, with urgent messages first (src/plan.stet). A farm resumes a
-   message at the last piece that it sent to anyone, so a substitute first takes what nobody has yet.
+   message at the last piece that it sent to anyone, so a substitute repeats at most that piece before
+   she takes what nobody has yet.
 4. When a message is whole and has the right SHA-256 digest, the farm delivers it and sends a receipt.
 
 ## What's proved and what's tested
@@ -65,11 +66,12 @@ Proved, after any posts and passes (src/valley.stet):
 - Each message is listed once, as delivered or not. Its gaps are exactly the bytes that its
   destination lacks. Each carrier who holds some of them is listed with just those, and no other is.
 
-Proved of every contact, however it ends (src/rules.stet):
+Proved of every contact, however it ends (src/contact.stet and src/rules.stet):
 - No byte is sent that its receiver reported holding, or whose receipt was in that report. The ranges
   in the reports are true to what the nodes hold.
 - No routine bytes are sent while urgent ones wait, on either side.
-- A contact only stops when the time is up, the connection drops or all that could move has been sent.
+- A contact only stops when the time is up, the connection drops or every byte that could move has
+  been sent.
 - Each node ends with the bytes that it had and those that arrived, so a drop loses nothing that got
   through. A carrier gives up pieces only for the message's receipt, and forgets a receipt only once
   the sender has let the message go.
@@ -84,6 +86,8 @@ piece and the printed summary (src/audit.tests):
   message whole is proved.
 - Where a farm resumes, that pieces are as long as the rate allows, and that a contact keeps to its
   time.
+- That receipts are passed on: a carrier hears each one once, and the sender lets go just when she
+  gets it through.
 - That no byte is sent twice in a contact, or to a farm that delivered its message in an earlier one.
 - That after enough clear rounds every message arrives, every receipt returns and no pieces are left
   behind.
