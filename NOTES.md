@@ -1,40 +1,40 @@
 # Notes
 
-## Open questions
-- **What does "finishing urgent messages first" mean among equally urgent ones?** For now, each side
-  offers a message that the receiver can have whole, if there is one, and then the one with the fewest
-  bytes to send. Of the two offers, the one with fewer bytes goes first. So a steady stream of short or
-  urgent messages can hold a long one back for as long as it lasts, even one that the carrier has
-  brought whole to its destination. The alternative is to hand over first, which would make a short
-  upload wait for a long delivery.
-- **Should a carrier tell the sender which bytes the destination has?** For now, she only brings back
-  a receipt for the whole message. So she may spend a contact on bytes that she has heard the
-  destination report, and a substitute takes a delivered urgent message before a waiting routine one.
-- **May a farm hold other farms' pieces, or one carrier hand them to another?** For now, no. A message
-  only arrives if carriers pass both its ends, and the same goes for its receipt.
-- **Can the radio damage bytes?** The spec only names dropped connections, so the simulated one
-  doesn't. The nodes still check each whole message against its SHA-256 digest. On a radio that did,
-  they would need a checksum for each piece too: a carrier with one damaged piece spoils the message
-  each time that she's the first to reach its destination.
-
 ## Rules that must always hold
 1. A message is delivered only when every byte is there, and it matches the original.
 2. A farm keeps its message until the destination's receipt returns.
-3. Nothing that the receiver has just reported holding is sent during that contact.
-4. No routine bytes are sent, in either direction, while urgent ones could be.
+3. Nothing that the receiver has just reported holding is sent during that contact, and no byte is
+   sent twice in a contact.
+4. No routine bytes are sent, in either direction, while urgent ones could be, however overdue they
+   are.
 5. A dropped connection costs only the frame that was in the air. The transfer resumes on a later day,
    or through another carrier.
 6. The gaps that are listed are exactly the bytes that the destination lacks.
 7. No message is delivered twice.
+8. In a contact that carries eleven or more pieces of one urgency, the oldest overdue message of that
+   urgency with bytes to move gets at least one.
 
 ## Other rules
 - A report or a receipt takes one second, however long it is, and so does a piece, however short.
-- Messages that tie for the radio go in the order of the day they were posted, and then by name.
+- Among equally urgent messages, each side offers its first unfinished one: one that the receiver can
+  have whole, if there is one, and then the one with the fewest bytes to send. Of the two offers, the
+  one with fewer bytes goes first. Messages are compared as they stood at the start of the contact,
+  and those that tie go in the order of the day they were posted, and then by name.
+- A message is overdue from the seventh day after it was posted, so one from day 1 is on day 8.
+- A contact's pieces are counted from 1, both directions together, without reports and receipts.
+  Pieces 11 to 20, 31 to 40 and so on go to the oldest overdue message that still has bytes to move, in
+  either direction. Oldest means the earliest day, and then the first name. While urgent bytes could
+  move, only urgent messages qualify. If none does, those pieces go in the usual order, as the rest do.
+- Urgent messages may hold routine ones back for as long as they keep coming.
+- A message that's interrupted in a contact goes on from where it stopped.
 - A piece is as long as the rate allows, but ends at a byte that the receiver has or the sender lacks.
 - A carrier hands a message over from its first missing byte. A farm that resumes one goes on to its
   end, and then back to its start.
 - A dropped connection stays down for the rest of that pass. To reconnect, write a second pass.
 - A farm offers a message to every carrier until the receipt returns, even if it has already arrived.
+- A carrier brings back only receipts, and doesn't tell a sender which bytes the destination has.
+- Farms don't hold other farms' pieces, and carriers don't hand pieces to each other.
+- The radio drops connections, and never damages bytes.
 - A carrier keeps her pieces until she gets the message's receipt from its destination. She keeps a
   receipt until the sender has answered the report that held it, and is never sent it again.
 - A node that finds the wrong digest on a whole message throws all of it away, and is sent it again.

@@ -17,7 +17,7 @@ at once and a message of 300 MB; every remaining guard; and each gap that the no
 4. The text `milk<TAB>40 l` arrived whole, but was shown with U+FFFD for its tab.
 
 ### For the owner to decide
-The first four are the open questions in NOTES.md.
+The owner has since decided each of these, and NOTES.md has the rules.
 - **Long messages can wait without end.** A carrier who had all 6,000 bytes of an urgent message passed
   its destination for a minute on 365 days and handed over none, because that farm posted 5,800 urgent
   bytes each day. In a model of invented rounds, handing over first delivered 1 to 3% more messages.
