@@ -198,3 +198,88 @@ test "a reader that goes away ends the tool with 141" with scenarios {
     expect process.wait_for_exit(1m) == 141
   })
 }
+
+fn expect_diary(input: Str, expected: Str) {
+  with_tool(() => {
+    expect run_command("run - --diary", input: input) == CommandResult { stdout: expected }
+  })
+}
+
+test "a long message arrives, though its destination posts a shorter one each day" with scenarios {
+  input = """
+    farms alp larch village
+    carriers rosa ben
+    day 1
+    send xray from village to alp urgent size 6000
+    round rosa
+    pass village 90s
+    day 7
+    send log7 from alp to larch urgent size 5800
+    round rosa
+    pass alp 60s
+    day 8
+    send log8 from alp to larch urgent size 5800
+    round rosa
+    pass alp 60s
+    day 9
+    send log9 from alp to larch urgent size 5800
+    round rosa
+    pass alp 60s
+    day 10
+    send log10 from alp to larch urgent size 5800
+    round rosa
+    pass alp 60s
+    """
+  expected = """
+    Day 1, rosa at village
+      takes xray 0-5999
+      done in 62s
+
+    Day 7, rosa at alp
+      takes log7 0-5799
+      out of range after 60s
+
+    Day 8, rosa at alp
+      takes log8 0-999
+      gives xray 0-999
+      takes log8 1000-1999
+      gives xray 1000-1999
+      takes log8 2000-2999
+      gives xray 2000-2799
+      out of range after 60s
+
+    Day 9, rosa at alp
+      takes log8 3000-3999
+      gives xray 2800-3799
+      takes log8 4000-4999
+      gives xray 3800-4799
+      takes log8 5000-5799
+      gives xray 4800-5799
+      out of range after 60s
+
+    Day 10, rosa at alp
+      gives xray 5800-5999
+      takes the receipt for xray
+      takes log9 0-5499
+      out of range after 60s
+
+    Delivered: 1
+      xray: village to alp, urgent, 6,000 bytes, posted on day 1
+        arrived on day 10; village keeps it, as the receipt is with rosa
+
+    Not delivered: 4
+      log7: alp to larch, urgent, 5,800 bytes, posted on day 7
+        missing 5,800 bytes: 0-5799
+        rosa is carrying 0-5799
+      log8: alp to larch, urgent, 5,800 bytes, posted on day 8
+        missing 5,800 bytes: 0-5799
+        rosa is carrying 0-5799
+      log9: alp to larch, urgent, 5,800 bytes, posted on day 9
+        missing 5,800 bytes: 0-5799
+        rosa is carrying 0-5499
+      log10: alp to larch, urgent, 5,800 bytes, posted on day 10
+        missing 5,800 bytes: 0-5799
+
+    """
+  expect_diary(input, expected)
+}
