@@ -1,7 +1,7 @@
 // An auditor that listens to every frame, and keeps its own books a byte at a time. It's written
 // from the spec, and uses none of the program's ranges, parcels or plans.
 import ./contact { Frame, Transcript, Window }
-import ./message { Label, Message }
+import ./message { Label, Message, Priority }
 import ./ranges { Ranges, Span }
 import ./valley { Valley }
 
@@ -133,6 +133,26 @@ fn Audit.check_turn(edit self, frame: Frame, carrier: Str, farm: Str) {
   if frame is :to_carrier(label, span) { @entries[label].last_sent_at = span.start }
 }
 
+// Whatever the order, a contact with eleven pieces of one urgency has one for the message of that
+// urgency that's longest overdue. This is asked once the contact is over.
+fn Audit.check_none_starved(self, frames: [Frame], day: Int, carrier: Str, farm: Str) {
+  sent = frames.filter_map(frame => {
+    if frame is :to_carrier(label, _) | :to_farm(label, _) { copy label } else { none }
+  })
+
+  for priority in Priority.all {
+    if sent.count(label => label.priority == priority) < 11 { continue }
+    overdue = @entries.keys().filter(label => {
+      had_bytes_to_move = sent.has(label) or @entries[label].could_move(carrier, farm)
+      label.priority == priority and day >= label.day + 7 and had_bytes_to_move
+    })
+
+    if overdue.min_by(label => (label.day, label.name[..])) is some(oldest) {
+      expect sent.has(oldest)
+    }
+  }
+}
+
 fn Audit.note_arrival(edit self, frame: Frame, day: Int, carrier: Str, farm: Str) {
   match frame {
     :greeting(receipts) => for label in receipts {
@@ -163,6 +183,7 @@ pub fn Audit.hear(edit self, heard: Transcript, day: Int, carrier: Str, farm: St
     @note_arrival(frame, day, carrier, farm)
   }
 
+  @check_none_starved(heard.arrived, day, carrier, farm)
   expect heard.arrived.size <= min(window.seconds, window.drop_at else window.seconds)
   match heard.ending {
     :finished => expect not @entries.any((_, entry) => entry.could_move(carrier, farm))

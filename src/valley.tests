@@ -94,6 +94,30 @@ test "a message in parts isn't held up by longer ones that its destination is se
   expect valley.deliveries().map(it => it.message.body) == [note.body]
 }
 
+// Each day, both farms post enough shorter messages to fill Rosa's time, which is twenty pieces of
+// a byte. From day 8, ten of those are the note's.
+test "a message arrives, however many newer ones are posted at its two ends" (
+  priority: Priority,
+  rival_size: SmallSize,
+  longer_by: SmallSize,
+) {
+  note = sample("note", rival_size + longer_by, priority)
+  var valley = Valley.new(farm_names, carrier_names, 1)
+  valley.post(note)
+  for day in 2..=7 + note.label.size.ceil_div(10) {
+    for from in ["alp", "village"] {
+      for index in 0..=20 / rival_size {
+        envelope = Envelope { name: "{from}{day}.{index}", from, to: "larch", priority, day }
+        valley.post(Message.seal(envelope, List.filled(rival_size, u8(0))))
+      }
+
+      _ = valley.pass(day, "rosa", from, Window { seconds: 22 })
+    }
+  }
+
+  expect valley.deliveries().map(it => it.message.body) == [note.body]
+}
+
 fn audited_pass(
   edit valley: Valley,
   edit books: Audit,
@@ -178,4 +202,35 @@ test "crowded rounds pass the audit" {
   var rng = random.new(each(0..30))
   steps = random_steps(edit rng, count: 80, post_chance: 0.3, max_size: 8)
   audit_steps(steps, 1 + rng.below(2))
+}
+
+// The contacts above are too short to reach an eleventh piece. Here they end anywhere in the first
+// fifty, while messages of every age wait on both sides.
+test "weeks of long contacts with a backlog pass the audit" {
+  var rng = random.new(each(0..40))
+  (rate, urgent_chance) = (1 + rng.below(2), rng.float())
+  var valley = Valley.new(farm_names, carrier_names, rate), books = Audit.new(carrier_names, rate)
+  for day in 1..=16 {
+    for index in 0..rng.below(4) {
+      from = rng.below(3)
+      envelope = Envelope {
+        name: "m{rng.below(10)}.{day}.{index}",
+        from: farm_names[from],
+        to: farm_names[(from + 1 + rng.below(2)) % 3],
+        priority: if rng.chance(urgent_chance) { :urgent } else { :routine },
+        day,
+      }
+
+      note = Message.seal(envelope, rng.bytes(1 + rng.below(40)))
+      valley.post(note)
+      books.post(note)
+    }
+
+    for _ in 0..rng.below(4) {
+      drop_at: Size? = if rng.chance(0.3) { rng.below(50) } else { none }
+      window = Window { seconds: rng.below(53), drop_at }
+      (carrier, farm) = (carrier_names[rng.below(3)], farm_names[rng.below(3)])
+      audited_pass(edit valley, edit books, day, carrier, farm, window)
+    }
+  }
 }
