@@ -53,7 +53,10 @@ The radio carries one frame a second, in either direction (src/contact.stet).
 3. Each sends what the other lacks, with urgent messages first (src/plan.stet). A farm resumes a
    message at the last piece that it sent to anyone, so a substitute repeats at most that piece before
    she takes what nobody has yet.
-4. When a message is whole and has the right SHA-256 digest, the farm delivers it and sends a receipt.
+4. A message is overdue from the seventh day after it was posted. Pieces 11 to 20, 31 to 40 and so on
+   go to the oldest overdue message on either side, though never to a routine one while urgent bytes
+   could move. A contact of ten pieces or fewer has no such share.
+5. When a message is whole and has the right SHA-256 digest, the farm delivers it and sends a receipt.
 
 ## What's proved and what's tested
 

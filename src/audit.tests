@@ -110,26 +110,51 @@ fn Audit.check_sent(self, frame: Frame, carrier: Str, farm: Str) {
   }
 }
 
-// Of all the pieces that the rules allow, this is the one whose turn it is. The order is worked out
-// afresh for each piece, where the program plans a whole contact at its start.
-fn Audit.check_turn(edit self, frame: Frame, carrier: Str, farm: Str) {
-  if frame is not :to_carrier(_, _) | :to_farm(_, _) { return }
+// A contact so far. Messages are compared as they stood in `at_start`.
+data Contact {
+  day: Int,
+  carrier: Text,
+  farm: Text,
+  at_start: Map<Label, Entry>,
+  piece_number: Int = 0,
+}
 
-  waiting = @entries.filter_map((label, entry) => {
-    if entry.could_move(carrier, farm) { copy label } else { none }
-  })
-
+fn Contact.usual_choice(self, waiting: [Label]) -> Label? {
   var offers = List<Label>()
   for is_from_farm in [true, false] {
-    side = waiting.filter(label => (label.from == farm) == is_from_farm)
-    if side.min_by(label => @entries[label].place_in_line(carrier, farm)) is some(offer) {
+    side = waiting.filter(label => (label.from == @farm) == is_from_farm)
+    if side.min_by(label => @at_start[label].place_in_line(@carrier, @farm)) is some(offer) {
       offers.push(offer)
     }
   }
 
-  first = offers.min_by(label => @entries[label].bid(carrier, farm))
+  offers.min_by(label => @at_start[label].bid(@carrier, @farm))
+}
+
+// Pieces 11 to 20, 31 to 40 and so on go to the oldest overdue message that qualifies.
+fn Contact.overdue_choice(self, waiting: [Label]) -> Label? {
+  if @piece_number % 20 is 1..=10 { return none }
+
+  is_any_urgent = waiting.any(label => label.priority is :urgent)
+  waiting
+    .filter(label => @day >= label.day + 7 and (label.priority is :urgent or not is_any_urgent))
+    .min_by(label => (label.day, label.name[..]))
+}
+
+// Of all the pieces that the rules allow, this is the one whose turn it is. The order is worked out
+// afresh for each piece, where the program plans a whole contact at its start.
+fn Audit.check_turn(edit self, frame: Frame, edit contact: Contact) {
+  if frame is not :to_carrier(_, _) | :to_farm(_, _) { return }
+
+  contact.piece_number += 1
+  waiting = @entries.filter_map((label, entry) => {
+    if entry.could_move(contact.carrier, contact.farm) { copy label } else { none }
+  })
+
+  first = contact.overdue_choice(waiting)
+    else contact.usual_choice(waiting)
     else panic("a piece was sent when none could move")
-  expect frame == @entries[first].next_piece(carrier, farm, @rate)
+  expect frame == @entries[first].next_piece(contact.carrier, contact.farm, @rate)
   if frame is :to_carrier(label, span) { @entries[label].last_sent_at = span.start }
 }
 
@@ -177,9 +202,10 @@ fn Audit.note_arrival(edit self, frame: Frame, day: Int, carrier: Str, farm: Str
 }
 
 pub fn Audit.hear(edit self, heard: Transcript, day: Int, carrier: Str, farm: Str, window: Window) {
+  var contact = Contact { day, carrier, farm, at_start: @entries }
   for frame in heard.arrived {
     @check_sent(frame, carrier, farm)
-    @check_turn(frame, carrier, farm)
+    @check_turn(frame, edit contact)
     @note_arrival(frame, day, carrier, farm)
   }
 
@@ -191,7 +217,7 @@ pub fn Audit.hear(edit self, heard: Transcript, day: Int, carrier: Str, farm: St
     :dropped(lost) => {
       expect window.drop_at == heard.arrived.size
       @check_sent(lost, carrier, farm)
-      @check_turn(lost, carrier, farm)
+      @check_turn(lost, edit contact)
     }
   }
 }

@@ -1,7 +1,7 @@
 // The rules that a carrier's device follows.
 import ./farm { Answer, Greeting, Receipt, has_receipt }
 import ./message { Label, Message, Parcel, Piece }
-import ./plan { Holdings, PieceSize, Plan, Stock }
+import ./plan { Holdings, Order, PieceSize, Plan, Stock }
 
 pub type Carrier {
   pub readonly name: Text,
@@ -109,8 +109,8 @@ pub fn Carrier.plan(self, farm: Str, reported: Holdings) -> Plan {
   Plan.new(stocks, reported)
 }
 
-pub fn Carrier.send(self, edit plan: Plan, piece_size: PieceSize) -> Piece {
-  require not plan.queue.is_empty()
+pub fn Carrier.send(self, edit plan: Plan, order: Order, piece_size: PieceSize) -> Piece {
+  require not plan.is_done()
   claim identical(plan.reported, old plan.reported)
   claim plan.reported.has_none_of(result.label, result.span)
   claim if (old plan).has_urgent() { result.label.priority is :urgent }
@@ -119,7 +119,7 @@ pub fn Carrier.send(self, edit plan: Plan, piece_size: PieceSize) -> Piece {
     if @bag.get(result.label) is some(parcel) and parcel.is_from(body) { result.is_from(body) }
   }
 
-  (label, span) = plan.take_next(piece_size)
+  (label, span) = plan.take_next(order, piece_size)
   parcel = @bag.get(label) else panic("a receipt only comes after the last piece that was planned")
   parcel.piece(span)
 }

@@ -7,10 +7,10 @@ test "a carrier reports its pieces to the sender, and offers them only to the de
   rosa.receive(piece_of(note, 5, 20))
   expect rosa.greet("alp").holdings.by_label.map((_, held) => "{held}") == ["5-19"]
   expect rosa.greet("larch").holdings == Holdings {}
-  expect rosa.plan("larch", Holdings {}).next_rank() is none
+  expect rosa.plan("larch", Holdings {}).is_done()
 
   var plan = rosa.plan("village", Holdings {})
-  expect rosa.send(edit plan, 100) == piece_of(note, 5, 20)
+  expect rosa.send(edit plan, :by_rank, 100) == piece_of(note, 5, 20)
   expect rosa.bag.has(note.label)
 }
 

@@ -3,7 +3,7 @@
 import ./carrier { Carrier }
 import ./farm { Farm, Receipt, has_receipt }
 import ./message { Label }
-import ./plan { PieceSize, Plan }
+import ./plan { Order, PieceSize, Plan }
 import ./ranges { Span }
 import ./rules { Pair }
 
@@ -44,22 +44,41 @@ fn Radio.carry(edit self, take frame: Frame) {
 
 type Side = carrier | farm
 
-// The two directions share the radio, so each second goes to the side with the better rank.
-fn whose_turn(carrier_plan: Plan, farm_plan: Plan) -> Side? {
-  claim match result {
-    some(:carrier) => carrier_plan.has_urgent() or not farm_plan.has_urgent()
-    some(:farm) => farm_plan.has_urgent() or not carrier_plan.has_urgent()
-    none => carrier_plan.queue.is_empty() and farm_plan.queue.is_empty()
+// Who sends the next piece, how they choose its message, and the day when that was posted.
+data Turn { side: Side, order: Order, posted_on: Int }
+
+// The two directions share the radio, so a piece goes to the side whose message comes first.
+fn first_turn(carrier_plan: Plan, farm_plan: Plan, order: Order) -> Turn? {
+  (side, posted_on) = match (carrier_plan.next_rank(order), farm_plan.next_rank(order)) {
+    (some(carriers), some(farms)) => {
+      is_farm_first = farms.ignoring_gaps().is_before(carriers.ignoring_gaps(), order)
+      if is_farm_first { (Side.farm, farms.day) } else { (Side.carrier, carriers.day) }
+    }
+    (some(carriers), none) => (Side.carrier, carriers.day)
+    (none, some(farms)) => (Side.farm, farms.day)
+    (none, none) => return none
   }
 
-  match (carrier_plan.next_rank(), farm_plan.next_rank()) {
-    (some(carriers), some(farms)) => {
-      if farms.ignoring_gaps() < carriers.ignoring_gaps() { :farm } else { :carrier }
-    }
-    (some(_), none) => :carrier
-    (none, some(_)) => :farm
-    (none, none) => none
+  Turn { side, order, posted_on }
+}
+
+const overdue_after_days = 7
+const pieces_in_a_run = 10
+
+// Every second run of pieces goes to the oldest of the most urgent messages, if that's overdue.
+fn whose_turn(carrier_plan: Plan, farm_plan: Plan, today: Int, pieces_sent: Size) -> Turn? {
+  claim match result?.side {
+    some(:carrier) => carrier_plan.has_urgent() or not farm_plan.has_urgent()
+    some(:farm) => farm_plan.has_urgent() or not carrier_plan.has_urgent()
+    none => carrier_plan.is_done() and farm_plan.is_done()
   }
+
+  if (pieces_sent / pieces_in_a_run) % 2 == 1 {
+    oldest = try first_turn(carrier_plan, farm_plan, :by_age)
+    if today - oldest.posted_on >= overdue_after_days { return oldest }
+  }
+
+  first_turn(carrier_plan, farm_plan, :by_rank)
 }
 
 spec fn is_all_planned(was: Pair, arrived: [Frame], carrier_plan: Plan, farm_plan: Plan) -> Bool {
@@ -79,7 +98,13 @@ spec fn leaves_out(plan: Plan, receipts: [Receipt]) -> Bool {
   }
 }
 
-fn talk(edit carrier: Carrier, edit farm: Farm, edit radio: Radio, piece_size: PieceSize) {
+fn talk(
+  edit carrier: Carrier,
+  edit farm: Farm,
+  edit radio: Radio,
+  today: Int,
+  piece_size: PieceSize,
+) {
   proved require radio.arrived.is_empty()
 
   // No byte goes on the air that its receiver reported holding in this contact.
@@ -136,7 +161,8 @@ fn talk(edit carrier: Carrier, edit farm: Farm, edit radio: Radio, piece_size: P
 
   var farm_plan = farm.plan(greeting.holdings)
   var carrier_plan = carrier.plan(farm.name, answer.holdings)
-  while whose_turn(carrier_plan, farm_plan) is some(side) {
+  var pieces_sent: Size = 0
+  while whose_turn(carrier_plan, farm_plan, today, pieces_sent) is some(turn) {
     invariant carrier.name == was.carrier.name and farm.name == was.farm.name
     invariant rules.farm_keeps_messages(was, Pair { carrier, farm })
     invariant rules.carrier_keeps_receipts(was, Pair { carrier, farm })
@@ -148,9 +174,10 @@ fn talk(edit carrier: Carrier, edit farm: Farm, edit radio: Radio, piece_size: P
     invariant leaves_out(farm_plan, greeting.receipts) and leaves_out(carrier_plan, answer.receipts)
 
     radio.check_range()  // This comes first, since a farm moves its resume point as it sends.
-    match side {
+    pieces_sent += 1
+    match turn.side {
       :farm => {
-        piece = farm.send(edit farm_plan, piece_size)
+        piece = farm.send(edit farm_plan, turn.order, piece_size)
         prove piece.span.has(piece.span.start)
         proof rules.one_more_frame(was, radio.arrived, :to_carrier(piece.label, piece.span))
         radio.carry(:to_carrier(piece.label, piece.span))
@@ -158,7 +185,7 @@ fn talk(edit carrier: Carrier, edit farm: Farm, edit radio: Radio, piece_size: P
         prove rules.farm_keeps_pieces(was, radio.arrived, Pair { carrier, farm })
       }
       :carrier => {
-        piece = carrier.send(edit carrier_plan, piece_size)
+        piece = carrier.send(edit carrier_plan, turn.order, piece_size)
         prove piece.span.has(piece.span.start)
         proof rules.one_more_frame(was, radio.arrived, :to_farm(piece.label, piece.span))
         radio.carry(:to_farm(piece.label, piece.span))
@@ -179,6 +206,7 @@ fn talk(edit carrier: Carrier, edit farm: Farm, edit radio: Radio, piece_size: P
 pub fn meet(
   edit carrier: Carrier,
   edit farm: Farm,
+  today: Int,
   window: Window,
   piece_size: PieceSize,
 ) -> Transcript {
@@ -188,7 +216,7 @@ pub fn meet(
   claim rules.ends_well(was, window, result)
 
   var radio = Radio { window }
-  talk(edit carrier, edit farm, edit radio, piece_size) catch ending {
+  talk(edit carrier, edit farm, edit radio, today, piece_size) catch ending {
     return Transcript { arrived: radio.arrived, ending }
   }
 

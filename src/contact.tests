@@ -15,7 +15,7 @@ fn Frame.brief(self) -> Text {
 
 // Runs a contact at ten bytes a piece, and lists its frames and how it ended.
 fn heard(edit carrier: Carrier, edit farm: Farm, window: Window) -> Text {
-  transcript = meet(edit carrier, edit farm, window, 10)
+  transcript = meet(edit carrier, edit farm, 1, window, 10)
   ending = match transcript.ending {
     :finished => "finished"
     :out_of_range => "out of range"

@@ -1,6 +1,6 @@
 // The rules that a farm's relay follows.
 import ./message { Label, Message, Parcel, Piece }
-import ./plan { Holdings, PieceSize, Plan, Stock }
+import ./plan { Holdings, Order, PieceSize, Plan, Stock }
 import ./ranges { Ranges }
 
 // A destination's word that it has delivered a message. Only this module can make one.
@@ -112,8 +112,8 @@ pub fn Farm.plan(self, reported: Holdings) -> Plan {
   Plan.new(stocks, reported)
 }
 
-pub fn Farm.send(edit self, edit plan: Plan, piece_size: PieceSize) -> Piece {
-  require not plan.queue.is_empty()
+pub fn Farm.send(edit self, edit plan: Plan, order: Order, piece_size: PieceSize) -> Piece {
+  require not plan.is_done()
   claim identical(plan.reported, old plan.reported)
   claim plan.reported.has_none_of(result.label, result.span)
   claim if (old plan).has_urgent() { result.label.priority is :urgent }
@@ -121,7 +121,7 @@ pub fn Farm.send(edit self, edit plan: Plan, piece_size: PieceSize) -> Piece {
   claim @outbox.get(result.label) is some(message) and result.is_from(message.body)
   claim identical(self, Farm { ..old self, resume_at: @resume_at })
 
-  (label, span) = plan.take_next(piece_size)
+  (label, span) = plan.take_next(order, piece_size)
 
   // The next carrier starts here, so that a substitute takes what nobody has yet. The farm can't
   // know that its last piece arrived, so that one is offered again.

@@ -29,7 +29,7 @@ test "a farm keeps a message that it has sent in full, until its own receipt com
   var alp = Farm.new("alp")
   alp.post(note)
   var plan = alp.plan(Holdings {})
-  expect alp.send(edit plan, 10) == piece_of(note, 0, 5)
+  expect alp.send(edit plan, :by_rank, 10) == piece_of(note, 0, 5)
 
   alp.take_receipts([Receipt { label: namesake.label, number: 0 }])
   expect alp.outbox.values() == [note]
@@ -42,10 +42,10 @@ test "a substitute starts with the last piece that was sent" {
   var alp = Farm.new("alp")
   alp.post(note)
   var regular = alp.plan(Holdings {})
-  for _ in 0..3 { _ = alp.send(edit regular, 10) }
+  for _ in 0..3 { _ = alp.send(edit regular, :by_rank, 10) }
 
   var substitute = alp.plan(Holdings {})
-  expect alp.send(edit substitute, 10) == piece_of(note, 20, 30)
+  expect alp.send(edit substitute, :by_rank, 10) == piece_of(note, 20, 30)
 }
 
 test "an answer has the parts that are held, and only the receipts that are new to the carrier" {

@@ -283,3 +283,147 @@ test "a long message arrives, though its destination posts a shorter one each da
     """
   expect_diary(input, expected)
 }
+
+test "an overdue routine message waits for urgent bytes, which count as pieces" with scenarios {
+  input = """
+    farms alp larch village
+    carriers rosa ben
+    day 1
+    send photos from alp to village routine size 9000
+    day 8
+    send vet from alp to village urgent size 1500
+    send order from alp to larch routine size 2500
+    round rosa
+    pass alp 60s
+    """
+  expected = """
+    Day 8, rosa at alp
+      takes vet 0-1499
+      takes photos 0-499
+      takes order 0-999
+      takes photos 500-1499
+      takes order 1000-1999
+      takes photos 1500-2299
+      out of range after 60s
+
+    Delivered: 0
+
+    Not delivered: 3
+      photos: alp to village, routine, 9,000 bytes, posted on day 1
+        missing 9,000 bytes: 0-8999
+        rosa is carrying 0-2299
+      vet: alp to village, urgent, 1,500 bytes, posted on day 8
+        missing 1,500 bytes: 0-1499
+        rosa is carrying 0-1499
+      order: alp to larch, routine, 2,500 bytes, posted on day 8
+        missing 2,500 bytes: 0-2499
+        rosa is carrying 0-1999
+
+    """
+  expect_diary(input, expected)
+}
+
+test "the first name is the older, the next takes over, and receipts aren't pieces" with scenarios {
+  input = """
+    farms alp larch village
+    carriers rosa ben
+    rate 10
+    day 1
+    send maps from village to alp routine size 230
+    send forms from village to alp routine size 235
+    round ben
+    pass village 60s
+    day 2
+    send bills from alp to larch routine size 400
+    day 9
+    send note from alp to village routine size 220
+    round ben
+    pass alp 90s drop 75s
+    """
+  expected = """
+    Day 1, ben at village
+      takes maps 0-229
+      takes forms 0-234
+      done in 49s
+
+    Day 9, ben at alp
+      takes note 0-99
+      gives forms 0-99
+      takes note 100-199
+      gives forms 100-199
+      takes note 200-219
+      gives maps 0-79
+      gives forms 200-234
+      takes the receipt for forms
+      gives maps 80-229
+      takes the receipt for maps
+      takes bills 0-19
+      dropped at 75s, losing bills 20-29
+
+    Delivered: 2
+      maps: village to alp, routine, 230 bytes, posted on day 1
+        arrived on day 9; village keeps it, as the receipt is with ben
+      forms: village to alp, routine, 235 bytes, posted on day 1
+        arrived on day 9; village keeps it, as the receipt is with ben
+
+    Not delivered: 2
+      bills: alp to larch, routine, 400 bytes, posted on day 2
+        missing 400 bytes: 0-399
+        ben is carrying 0-19
+      note: alp to village, routine, 220 bytes, posted on day 9
+        missing 220 bytes: 0-219
+        ben is carrying 0-219
+
+    """
+  expect_diary(input, expected)
+}
+
+test "a substitute resumes each interrupted message at its last piece" with scenarios {
+  input = """
+    farms alp larch village
+    carriers rosa ben
+    day 1
+    send film from alp to village urgent size 50000
+    day 20
+    send vet from alp to village urgent size 1200
+    round rosa
+    pass alp 90s drop 17s
+    day 21
+    round ben
+    pass alp 30s
+    pass village 60s
+    """
+  expected = """
+    Day 20, rosa at alp
+      takes vet 0-999
+      takes film 0-499
+      dropped at 17s, losing film 500-599
+
+    Day 21, ben at alp
+      takes vet 900-1199
+      takes vet 0-699
+      takes film 500-1499
+      takes vet 700-899
+      takes film 1500-2099
+      out of range after 30s
+
+    Day 21, ben at village
+      gives vet 0-999
+      gives film 500-1499
+      gives vet 1000-1199
+      takes the receipt for vet
+      gives film 1500-2099
+      done in 31s
+
+    Delivered: 1
+      vet: alp to village, urgent, 1,200 bytes, posted on day 20
+        arrived on day 21; alp keeps it, as the receipt is with ben
+
+    Not delivered: 1
+      film: alp to village, urgent, 50,000 bytes, posted on day 1
+        missing 48,400 bytes: 0-499, 2100-49999
+        rosa is carrying 0-499
+
+    """
+  expect_diary(input, expected)
+}

@@ -27,6 +27,16 @@ pub Rank is Ordered
 // longest message would go before any part that a carrier has brought.
 pub fn Rank.ignoring_gaps(self) -> Rank { Rank { ..self, leaves_gaps: false } }
 
+// A transfer is chosen by its whole rank, or as the oldest. Either way, urgent ones come first.
+pub type Order = by_rank | by_age
+
+pub fn Rank.is_before(self, other: Rank, order: Order) -> Bool {
+  match order {
+    :by_rank => self < other
+    :by_age => (@is_routine, @day, @name[..]) < (other.is_routine, other.day, other.name[..])
+  }
+}
+
 // The part of a node's stock that the receiver lacks.
 pub data Transfer { label: Label, unsent: Ranges, resume_at: Size, rank: Rank }
 
@@ -56,25 +66,61 @@ fn transfer_of(stock: Stock, reported: Holdings) -> Transfer {
   Transfer { label, unsent, resume_at: stock.resume_at, rank }
 }
 
-// The next transfer is the last in the queue.
-pub type Plan { pub readonly reported: Holdings, pub readonly queue: List<Transfer> }
-  claim every transfer in @queue { not transfer.unsent.is_empty() }
+// Positions in a plan's list of transfers, with the next one last. A transfer that was finished by
+// way of the other queue stays in this one until it's reached, so that nothing has to search.
+type Queue = List<Size>
+
+spec fn is_queue_of(queue: Queue, transfers: [Transfer]) -> Bool {
+  every position in queue { position < transfers.size }
+    and every position, transfer in transfers { transfer.unsent.is_empty() or queue.has(position) }
+    and every j in 0..queue.size {
+      // Every urgent transfer comes before every routine one.
+      every i in 0..j {
+        transfers[queue[i]].rank.is_routine or not transfers[queue[j]].rank.is_routine
+      }
+    }
+}
+
+spec fn is_ready(queue: Queue, transfers: [Transfer]) -> Bool {
+  queue.last() is not some(next)
+    or (transfers.get(next) is some(transfer) and not transfer.unsent.is_empty())
+}
+
+fn queue_of(transfers: [Transfer], order: Order) -> Queue {
+  claim is_queue_of(result, transfers)
+
+  var queue: Queue = List.filled_by(transfers.size, position => position)
+  queue.sort_with((a, b) => transfers[b].rank.is_before(transfers[a].rank, order))
+  queue
+}
+
+fn skip_finished(edit queue: Queue, transfers: [Transfer]) {
+  proved require is_queue_of(queue, transfers)
+  claim is_queue_of(queue, transfers) and is_ready(queue, transfers)
+
+  while queue.last() is some(next) and transfers[next].unsent.is_empty() { _ = queue.pop() }
+}
+
+pub type Plan {
+  pub readonly reported: Holdings,
+  transfers: List<Transfer>,
+  by_rank: Queue,
+  by_age: Queue,
+}
   // Nothing that the receiver reported holding is waiting to be sent.
-  claim every transfer in @queue {
+  claim every transfer in @transfers {
     every at: Size {
       not (transfer.unsent.has(at) and @reported.has(transfer.label, at))
     }
   }
-  // Every urgent transfer comes before every routine one.
-  claim every transfer in @queue {
+  claim every transfer in @transfers {
     transfer.rank.is_routine == (transfer.label.priority is :routine)
   }
-  claim every j in 0..@queue.size {
-    every i in 0..j { @queue[i].rank.is_routine or not @queue[j].rank.is_routine }
-  }
+  claim is_queue_of(@by_rank, @transfers) and is_ready(@by_rank, @transfers)
+  claim is_queue_of(@by_age, @transfers) and is_ready(@by_age, @transfers)
 
 pub spec fn Plan.will_send(self, label: Label, at: Int) -> Bool {
-  any transfer in @queue { transfer.label == label and transfer.unsent.has(at) }
+  any transfer in @transfers { transfer.label == label and transfer.unsent.has(at) }
 }
 
 // The piece and what's left to send make up the earlier plan.
@@ -87,7 +133,9 @@ pub spec fn Plan.has_the_rest(self, earlier: Plan, sent: Label, span: Span) -> B
 }
 
 pub spec fn Plan.has_urgent(self) -> Bool {
-  any transfer in @queue { transfer.label.priority is :urgent }
+  any transfer in @transfers {
+    transfer.label.priority is :urgent and not transfer.unsent.is_empty()
+  }
 }
 
 pub fn Plan.new(stocks: [Stock], reported: Holdings) -> Plan {
@@ -102,35 +150,50 @@ pub fn Plan.new(stocks: [Stock], reported: Holdings) -> Plan {
     }
   }
 
-  var queue = stocks.map(stock => transfer_of(stock, reported))
-  queue.retain(transfer => not transfer.unsent.is_empty())
-  queue.sort_with((a, b) => b.rank < a.rank)
-  Plan { reported, queue }
+  var transfers = stocks.map(stock => transfer_of(stock, reported))
+  transfers.retain(transfer => not transfer.unsent.is_empty())
+  (by_rank, by_age) = (queue_of(transfers, :by_rank), queue_of(transfers, :by_age))
+  Plan { reported, transfers, by_rank, by_age }
+}
+
+pub fn Plan.is_done(self) -> Bool {
+  claim result == every transfer in @transfers { transfer.unsent.is_empty() }
+
+  @by_rank.is_empty()
+}
+
+fn Plan.next_position(self, order: Order) -> Size? {
+  match order {
+    :by_rank => @by_rank.last()
+    :by_age => @by_age.last()
+  }
 }
 
 // Returns none once there's nothing left to send.
-pub fn Plan.next_rank(self) -> Rank? {
-  claim (result is none) == @queue.is_empty()
+pub fn Plan.next_rank(self, order: Order) -> read Rank? {
+  claim (result is none) == @is_done()
   claim @has_urgent() == (result is some(rank) and not rank.is_routine)
 
-  @queue.last()?.rank
+  @transfers[try @next_position(order)].rank
 }
 
 // Chooses the next piece, and takes it off the plan.
-pub fn Plan.take_next(edit self, piece_size: PieceSize) -> (Label, Span) {
-  require not @queue.is_empty()
+pub fn Plan.take_next(edit self, order: Order, piece_size: PieceSize) -> (Label, Span) {
+  require not @is_done()
   claim identical(@reported, old @reported)
   claim @reported.has_none_of(result.0, result.1)
   claim if (old self).has_urgent() { result.0.priority is :urgent }
   claim result.1.size() <= piece_size
   claim @has_the_rest(old self, result.0, result.1)
 
-  edit transfer = @queue[@queue.size - 1]
+  position = @next_position(order) else panic("both queues have every unfinished transfer")
+  edit transfer = @transfers[position]
   label = transfer.label
   span = next_span(transfer.unsent, transfer.resume_at, piece_size)
   transfer.unsent = transfer.unsent.without(Ranges.of(span))
   transfer.resume_at = span.end
-  if transfer.unsent.is_empty() { _ = @queue.pop() }
+  skip_finished(edit @by_rank, @transfers)
+  skip_finished(edit @by_age, @transfers)
   (label, span)
 }
 

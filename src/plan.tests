@@ -7,8 +7,8 @@ fn whole(label: Label) -> Stock { Stock { label, ranges: label.every_byte() } }
 // Lists every piece of the plan, at ten bytes a piece.
 fn pieces(stocks: [Stock], reported: [(Label, Ranges)] = []) -> Text {
   var plan = Plan.new(stocks, Holdings { by_label: Map.of_pairs(reported) }), sent = List<Text>()
-  while plan.next_rank() is not none {
-    (label, span) = plan.take_next(10)
+  while not plan.is_done() {
+    (label, span) = plan.take_next(:by_rank, 10)
     sent.push("{label.name} {span}")
   }
 

@@ -96,7 +96,7 @@ pub fn Valley.pass(edit self, day: Int, carrier: Str, farm: Str, window: Window)
       and (name == carrier or identical(@carriers.get(name), (old @carriers).get(name)))
   }
 
-  transcript = contact.meet(edit @carriers[carrier], edit @farms[farm], window, @piece_size)
+  transcript = contact.meet(edit @carriers[carrier], edit @farms[farm], day, window, @piece_size)
   for frame in transcript.arrived {
     match frame {
       :greeting(receipts) => for label in receipts {
