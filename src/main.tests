@@ -427,3 +427,13 @@ test "a substitute resumes each interrupted message at its last piece" with scen
     """
   expect_diary(input, expected)
 }
+
+test "a mistyped size is refused like any other mistake" with scenarios {
+  input = "farms alp larch village\ncarriers rosa ben\nday 1\n"
+    + "send film from alp to village routine size 1000000000000\n"
+  stderr = "postround: line 4: "
+    + "a size has to be a whole number from 1 to 1,000,000,000, not 1000000000000\n"
+  with_tool(() => {
+    expect run_command("run -", input: input) == CommandResult { exit_code: 1, stderr }
+  })
+}
