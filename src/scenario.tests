@@ -81,6 +81,44 @@ test "mistakes in numbers are refused" {
     == "the drop has to come before the pass ends"
 }
 
+type Few = Int where 1 <= it <= 9
+type Load = letters(Few) | bytes(Few) | nearly_all(short_by: Few) | any_size(u64)
+
+// Each letter takes two bytes, and the spaces around a text aren't part of it.
+fn Load.words_and_size(self) -> (Text, i128) {
+  match self {
+    :letters(count) => ("text  {"é".repeat(count)} ", 2 * count)
+    :bytes(size) => ("size {size}", size)
+    :nearly_all(short_by) => ("size {1_000_000_000 - short_by}", 1_000_000_000 - short_by)
+    :any_size(less_one) => ("size {i128(less_one) + 1}", i128(less_one) + 1)
+  }
+}
+
+test "the first send that passes a billion bytes in all is refused, and no other" (
+  loads: List<Load>,
+) {
+  var lines = List<Text>(), total: i128 = 0
+  for index, load in loads {
+    (words, size) = load.words_and_size()
+    route = if index % 2 == 0 {
+      "from alp to village urgent"
+    } else {
+      "from village to alp routine"
+    }
+
+    lines.push("day {3 + index}\nsend m{index} {route} {words}")
+    total += size
+
+    reason = reason_for(lines.join("\n"))
+    if total > 1_000_000_000 {
+      expect reason.contains(" 1,000,000,000") and not reason.contains("2^56")
+      return
+    }
+
+    expect reason == "accepted"
+  }
+}
+
 test "lines that are out of place or incomplete are refused" {
   expect reason_for("day 2") == "day 2 can't follow day 2"
   expect reason_for("rate 5") == "the rate has to come before the first day"
