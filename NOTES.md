@@ -44,5 +44,7 @@
 - A scenario's lines end in LF, CR LF or CR.
 - A delivered text is shown with U+FFFD in place of each direction mark, line separator or control
   character other than a tab, so that it can't control the terminal. The message itself is unchanged.
-- Every node that holds part of a message keeps room for all of it in memory. A scenario that needs
-  more than the machine has ends with the exit code 102, unless the system kills it first.
+- A text counts toward a scenario's limit by its bytes in UTF-8. `invent` doesn't apply the limit, so
+  `run` refuses an invented scenario of more than about 125,000 messages.
+- A scenario that needs more memory than the machine has ends with the exit code 102, unless the
+  system kills it first.

@@ -43,6 +43,10 @@ begins with `#`.
 | `pass alp 90s` | The carrier is in range for 90 seconds. |
 | `pass alp 90s drop 40s` | The connection drops after 40, and the frame in the air is lost. |
 
+A scenario's messages, texts included, may have 1,000,000,000 bytes in all. The first `send` that goes
+over is refused, before anything is played. A scenario within the limit can still run out of memory,
+since each node that holds part of a message keeps room for all of it.
+
 ## A contact
 
 The radio carries one frame a second, in either direction (src/contact.stet).

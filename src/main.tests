@@ -437,3 +437,20 @@ test "a mistyped size is refused like any other mistake" with scenarios {
     expect run_command("run -", input: input) == CommandResult { exit_code: 1, stderr }
   })
 }
+
+test "a text counts toward the limit, and nothing is played once it's passed" with scenarios {
+  input = """
+    farms alp larch village
+    carriers rosa ben
+    day 1
+    send film from alp to village routine size 999999998
+    send ok from alp to larch urgent text ok
+    day 2
+    send more from larch to alp urgent text x
+    """
+  stderr = "postround: line 7: "
+    + "a scenario's messages can't have more than 1,000,000,000 bytes in all\n"
+  with_tool(() => {
+    expect run_command("run -", input: input) == CommandResult { exit_code: 1, stderr }
+  })
+}

@@ -4,9 +4,18 @@ import ./contact { Window }
 import ./message { Envelope, MessageSize, Priority }
 import ./plan { PieceSize }
 
+const max_total_bytes = 1_000_000_000  // in all of a scenario's messages
+
 pub type Content = text(Text) | filler(MessageSize)
 pub data Pass { day: Int, carrier: Text, farm: Text, window: Window }
 pub type Event = send(Envelope, Content) | pass(Pass)
+
+fn Content.size(self) -> Size {
+  match self {
+    :text(text) => text.size
+    :filler(size) => size
+  }
+}
 
 pub data Scenario {
   farms: Set<Text> = Set(),
@@ -23,6 +32,7 @@ fn refuse(reason: Str) -> never { fail Refusal { reason } }
 type Reader {
   scenario: Scenario = Scenario {},
   messages: Set<Text> = Set(),
+  total_bytes: Size = 0,
   day: Int? = none,
   carrier: Text? = none,  // whose round it is
 }
@@ -49,7 +59,7 @@ fn Reader.read_line(edit self, line: Str) {
     }
     ["day", day] => @start_day(positive(day, "a day"))
     ["send", name, "from", from, "to", to, priority, "size", size] => {
-      @send(name, from, to, priority, :filler(positive(size, "a size")))
+      @send(name, from, to, priority, :filler(filler_size(size)))
     }
     ["send", name, "from", from, "to", to, priority, "text", _, ..] => {
       @send(name, from, to, priority, :text(after_words(line, words[..8])))
@@ -107,6 +117,13 @@ fn Reader.send(edit self, name: Str, from: Str, to: Str, priority: Str, take con
 
   if from == to { refuse("a farm can't send a message to itself") }
   if not @messages.add(name) { refuse("there's already a message named {name}") }
+  if content.size() > max_total_bytes - @total_bytes {
+    refuse(
+      "a scenario's messages can't have more than {max_total_bytes.with_commas()} bytes in all"
+    )
+  }
+
+  @total_bytes += content.size()
   @scenario.events.push(:send(envelope, content))
 }
 
@@ -135,6 +152,11 @@ fn number(word: Str) -> Size? { Size.of(try word.parse_digits(10)) }
 fn positive(word: Str, what: Str) -> MessageSize {
   if number(word) is some(n) and n > 0 { return n }
   refuse("{what} has to be a whole number from 1 to 2^56, not {word}")
+}
+
+fn filler_size(word: Str) -> MessageSize {
+  if number(word) is some(n) and 1 <= n <= max_total_bytes { return n }
+  refuse("a size has to be a whole number from 1 to {max_total_bytes.with_commas()}, not {word}")
 }
 
 fn seconds(word: Str) -> Size {

@@ -73,7 +73,7 @@ test "mistakes in names are refused" {
 test "mistakes in numbers are refused" {
   for size in ["0", "-1", "1.5", "99999999999999999999"] {
     expect reason_for("send m from alp to village urgent size {size}")
-      == "a size has to be a whole number from 1 to 2^56, not {size}"
+      == "a size has to be a whole number from 1 to 1,000,000,000, not {size}"
   }
 
   expect reason_for("round rosa\npass alp 90") == "expected whole seconds, such as 90s, not 90"
@@ -117,6 +117,13 @@ test "the first send that passes a billion bytes in all is refused, and no other
 
     expect reason == "accepted"
   }
+}
+
+test "one message may have all of the billion bytes, and days and rates aren't sizes" {
+  send = "send m from alp to village urgent size"
+  expect reason_for("{send} 1000000000") == "accepted"
+  expect reason_for("{send} 1000000001").contains("from 1 to 1,000,000,000")
+  expect parse("rate 1000000001\nday 1000000001").rate == 1_000_000_001
 }
 
 test "lines that are out of place or incomplete are refused" {

@@ -1,5 +1,5 @@
 #!/bin/sh
-# Runs the built program, $PROGRAM, on a year of a long round, and on one very long message.
+# Runs the built program, $PROGRAM, on a year of a long round, and on very long messages.
 set -eu
 
 # Sixty clear days at the end give everything the time to arrive, and every receipt to return.
@@ -25,3 +25,13 @@ test "$(grep -c 'the receipt returned' out)" = 3650
 # A day moves 98 pieces of 100 bytes, so the 100,000 pieces take 1,021 days from day 2.
 "$PROGRAM" run film > out
 grep -qx '    arrived on day 1022; the receipt returned on day 1025' out
+
+# The most bytes that a scenario may have. Two minutes move 118 pieces of them.
+{
+  printf 'farms alp village\ncarriers rosa\n'
+  printf 'day 1\nsend film from alp to village routine size 1000000000\n'
+  printf 'round rosa\npass alp 120s\npass village 120s\n'
+} > largest
+
+"$PROGRAM" run largest > out
+grep -qx '    missing 999,988,200 bytes: 11800-999999999' out
