@@ -454,3 +454,20 @@ test "a text counts toward the limit, and nothing is played once it's passed" wi
     expect run_command("run -", input: input) == CommandResult { exit_code: 1, stderr }
   })
 }
+
+test "a text with plain direction marks isn't shown as if it were damaged" with scenarios {
+  greeting = "\u{5e9}\u{5dc}\u{5d5}\u{5dd}\u{200f}! a\u{200e}b\u{61c}c"
+  input = "farms alp larch village\ncarriers rosa ben\nday 1\n"
+    + "send hello from alp to village urgent text {greeting}\u{202e}d\u{2066}e\n"
+    + "round rosa\npass alp 10s\npass village 10s\n"
+  expected = """
+    Delivered: 1
+      hello: alp to village, urgent, 29 bytes, posted on day 1
+        arrived on day 1; alp keeps it, as the receipt is with rosa
+        > {greeting}\u{fffd}d\u{fffd}e
+
+    Not delivered: 0
+
+    """
+  with_tool(() => expect run_command("run -", input: input) == CommandResult { stdout: expected })
+}
