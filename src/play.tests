@@ -63,17 +63,30 @@ test "a rate above the usual one is used in full" {
 }
 
 fn shown(text: Str) -> Text {
-  input = "farms a b\ncarriers c\nday 1\nsend m from a to b urgent text {text}\n"
+  input = "farms a b\ncarriers c\nrate {text.size}\nday 1\nsend m from a to b urgent text {text}\n"
     + "round c\npass a 9s\npass b 9s\n"
   play(scenario.parse(input)).lines()[3].trim_prefix("    > ")
 }
 
+table could_control_a_terminal(code: u32) -> Bool {
+  0..=0x8 or 0xa..=0x1f or 0x7f..=0x9f => true  // control characters other than a tab
+  0x2028..=0x2029                      => true  // separators of lines and paragraphs
+  0x202a..=0x202e                      => true  // embeddings and overrides
+  0x2066..=0x2069                      => true  // isolates
+  0x10fe80..=0x10feff                  => true  // Stet's stand-ins for bytes that aren't UTF-8
+  else                                 => false
+}
+
 test "a text is shown as it was written, but for what could control a terminal" {
-  for code in u32(0)..0x300 {
-    c = Char.of(code) else panic("no surrogate is this low")
+  first = 0x1000 * each(0..0x110)
+  var written = "x", expected = "x"
+  for code in u32(first)..u32(first + 0x1000) {
+    c = Char.of(code) else continue
     if c is '\n' | '\r' { continue }  // These end the scenario's line.
 
-    is_harmless = c is '\t' | ' '..='~' or code >= 0xa0
-    expect shown("x{c}{c} y") == if is_harmless { "x{c}{c} y" } else { "x\u{fffd}\u{fffd} y" }
+    written.add("{c}{c} y")
+    expected.add(if could_control_a_terminal(code) { "\u{fffd}\u{fffd} y" } else { "{c}{c} y" })
   }
+
+  expect shown(written) == expected
 }

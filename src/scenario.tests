@@ -70,6 +70,12 @@ test "mistakes in names are refused" {
   expect reason_for("{send}\n{send}") == "there's already a message named m"
 }
 
+test "a name can't have a direction mark, though a text can" {
+  name = "a{each("\u{200e}", "\u{200f}", "\u{61c}")}"
+  line = each("farms {name}", "carriers {name}", "send {name} from alp to village urgent size 1")
+  expect reason_for(line) == "a name can't have control characters"
+}
+
 test "mistakes in numbers are refused" {
   for size in ["0", "-1", "1.5", "99999999999999999999"] {
     expect reason_for("send m from alp to village urgent size {size}")
