@@ -42,8 +42,10 @@
 - Farms and carriers have different names, and are named before they're used. `rate` comes before the
   first day, and the last one counts.
 - A scenario's lines end in LF, CR LF or CR.
-- A delivered text is shown with U+FFFD in place of each direction mark, line separator or control
-  character other than a tab, so that it can't control the terminal. The message itself is unchanged.
+- A delivered text is shown with U+FFFD in place of each line separator, control character other than
+  a tab, and direction override, embedding or isolate, so that it can't control the terminal. The plain
+  marks U+200E, U+200F and U+061C are shown as they are, but a name can't have them. The message itself
+  is unchanged.
 - A text counts toward a scenario's limit by its bytes in UTF-8. `invent` doesn't apply the limit, so
   `run` refuses an invented scenario of more than about 125,000 messages.
 - A scenario that needs more memory than the machine has ends with the exit code 102, unless the

@@ -1,5 +1,4 @@
 // Plays a scenario in a simulated valley, and puts the outcome into words.
-import printf
 import random
 import ./diary
 import ./message { Label, Message }
@@ -70,9 +69,16 @@ fn delivery_lines(delivery: Delivery, is_text: Bool) -> Text {
   out
 }
 
-// A tab is the one control character that's ordinary text.
+// A tab and the three plain direction marks are ordinary text. Unlike an override, an embedding or
+// an isolate, a mark only acts as an invisible letter would.
 fn safe_to_show(text: Str) -> Text {
-  text.split('\t').map(part => printf.replace_control_chars(part)).join("\t")
+  var out = ""
+  for c in text.chars {
+    is_ordinary = not c.is_unsafe_to_print() or c is '\t' | '\u{200e}' | '\u{200f}' | '\u{61c}'
+    out.push_char(if is_ordinary { c } else { '\u{fffd}' })
+  }
+
+  out
 }
 
 fn in_words(names: [Text]) -> Text {
