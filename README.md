@@ -76,7 +76,9 @@ Proved, after any posts and passes (src/valley.stet):
 Proved of every contact, however it ends (src/contact.stet and src/rules.stet):
 - No byte is sent that its receiver reported holding, or whose receipt was in that report. The ranges
   in the reports are true to what the nodes hold.
-- No routine bytes are sent while urgent ones wait, on either side.
+- No routine bytes are sent while urgent ones wait, on either side, however overdue they are.
+- None of pieces 11 to 20, 31 to 40 and so on goes to a message while an older one of the same urgency
+  is overdue and has bytes to move.
 - A contact only stops when the time is up, the connection drops or every byte that could move has
   been sent.
 - Each node ends with the bytes that it had and those that arrived, so a drop loses nothing that got
@@ -89,17 +91,20 @@ the digest on its label.
 The proofs stop at the valley's lists, and say nothing of a run that panics or never ends. The rest is
 only tested, mostly by an auditor that follows generated rounds a byte at a time, and predicts each
 piece and the printed summary (src/audit.tests):
-- The order among equally urgent messages. Only the judgment of whether the receiver can have a
-  message whole is proved.
-- Where a farm resumes, that pieces are as long as the rate allows, and that a contact keeps to its
-  time.
+- The order of all other pieces among equally urgent messages. Only the judgment of whether the
+  receiver can have a message whole is proved.
+- That eleven pieces of one urgency always include one for its oldest overdue message, and that a
+  stream of newer messages can't stop that one from arriving.
+- Where a farm or an interrupted message resumes, that pieces are as long as the rate allows, and that
+  a contact keeps to its time.
 - That receipts are passed on: a carrier hears each one once, and the sender lets go just when she
   gets it through.
 - That no byte is sent twice in a contact, or to a farm that delivered its message in an earlier one.
 - That after enough clear rounds every message arrives, every receipt returns and no pieces are left
   behind.
 - The days of a delivery and of its receipt's return, and where a receipt is said to be.
-- Reading a scenario, playing its lines in order, and putting the lists and the diary into words.
+- Reading a scenario and holding it to its limit, playing its lines in order, and putting the lists
+  and the diary into words.
 
 Checked at run time: that a carrier only sends bytes that she holds, a farm only accepts pieces that
 are addressed to it, and no message is posted twice.

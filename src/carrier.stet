@@ -113,7 +113,7 @@ pub fn Carrier.send(self, edit plan: Plan, order: Order, piece_size: PieceSize) 
   require not plan.is_done()
   claim identical(plan.reported, old plan.reported)
   claim plan.reported.has_none_of(result.label, result.span)
-  claim if (old plan).has_urgent() { result.label.priority is :urgent }
+  claim (old plan).next_label(order) == result.label
   claim plan.has_the_rest(old plan, result.label, result.span)
   claim every body: List<u8> {
     if @bag.get(result.label) is some(parcel) and parcel.is_from(body) { result.is_from(body) }

@@ -2,7 +2,7 @@
 // This is the only place where one node hears from another.
 import ./carrier { Carrier }
 import ./farm { Farm, Receipt, has_receipt }
-import ./message { Label }
+import ./message { Label, Message }
 import ./plan { Order, PieceSize, Plan }
 import ./ranges { Span }
 import ./rules { Pair }
@@ -47,6 +47,22 @@ type Side = carrier | farm
 // Who sends the next piece, how they choose its message, and the day when that was posted.
 data Turn { side: Side, order: Order, posted_on: Int }
 
+spec fn Turn.label(self, carrier_plan: Plan, farm_plan: Plan) -> Label? {
+  match @side {
+    :carrier => carrier_plan.next_label(@order)
+    :farm => farm_plan.next_label(@order)
+  }
+}
+
+spec fn may_pass_all(sent: Label, plan: Plan, today: Int, piece_number: Int) -> Bool {
+  opaque
+  every label: Label {
+    every at: Size {
+      not plan.will_send(label, at) or rules.may_pass(sent, label, today, piece_number)
+    }
+  }
+}
+
 // The two directions share the radio, so a piece goes to the side whose message comes first.
 fn first_turn(carrier_plan: Plan, farm_plan: Plan, order: Order) -> Turn? {
   (side, posted_on) = match (carrier_plan.next_rank(order), farm_plan.next_rank(order)) {
@@ -67,10 +83,11 @@ const pieces_in_a_run = 10
 
 // Every second run of pieces goes to the oldest of the most urgent messages, if that's overdue.
 fn whose_turn(carrier_plan: Plan, farm_plan: Plan, today: Int, pieces_sent: Size) -> Turn? {
-  claim match result?.side {
-    some(:carrier) => carrier_plan.has_urgent() or not farm_plan.has_urgent()
-    some(:farm) => farm_plan.has_urgent() or not carrier_plan.has_urgent()
-    none => carrier_plan.is_done() and farm_plan.is_done()
+  claim (result is none) == (carrier_plan.is_done() and farm_plan.is_done())
+  claim if result is some(turn) {
+    turn.label(carrier_plan, farm_plan) is some(next)
+      and may_pass_all(next, carrier_plan, today, pieces_sent + 1)
+      and may_pass_all(next, farm_plan, today, pieces_sent + 1)
   }
 
   if (pieces_sent / pieces_in_a_run) % 2 == 1 {
@@ -88,6 +105,24 @@ spec fn is_all_planned(was: Pair, arrived: [Frame], carrier_plan: Plan, farm_pla
         and (not rules.waits_for_farm(was, arrived, label, at) or carrier_plan.will_send(label, at))
     }
   }
+}
+
+// All that's waiting is in the plans, so a message that may pass those may pass it all.
+proof fn passes_all_waiting(
+  was: Pair,
+  today: Int,
+  arrived: [Frame],
+  carrier_plan: Plan,
+  farm_plan: Plan,
+  sent: Label,
+) {
+  spec number = rules.piece_count(arrived) + 1
+
+  require is_all_planned(was, arrived, carrier_plan, farm_plan)
+  require may_pass_all(sent, carrier_plan, today, number)
+  require may_pass_all(sent, farm_plan, today, number)
+
+  claim rules.is_in_turn(was, today, arrived, sent)
 }
 
 spec fn leaves_out(plan: Plan, receipts: [Receipt]) -> Bool {
@@ -141,8 +176,8 @@ fn talk(
 
   // These are what `meet` needs for its own claims.
   spec was = old Pair { carrier, farm }
-  claim rules.all_hold(was, radio.arrived, Pair { carrier, farm })
-  claim if fails Ending.dropped(lost) { rules.may_send(was, radio.arrived, lost) }
+  claim rules.all_hold(was, today, radio.arrived, Pair { carrier, farm })
+  claim if fails Ending.dropped(lost) { rules.may_send(was, today, radio.arrived, lost) }
   claim if succeeds { rules.is_all_sent(was, radio.arrived) }
   claim radio.window == old radio.window
   claim if fails ending { ending is not :finished and radio.explains(ending) }
@@ -169,9 +204,15 @@ fn talk(
     invariant rules.pieces_stay_true(was, Pair { carrier, farm })
     invariant rules.farm_keeps_pieces(was, radio.arrived, Pair { carrier, farm })
     invariant rules.carrier_keeps_pieces(was, radio.arrived, Pair { carrier, farm })
-    invariant rules.may_send_all(was, radio.arrived)
+    invariant rules.may_send_all(was, today, radio.arrived)
+    invariant pieces_sent == rules.piece_count(radio.arrived)
     invariant is_all_planned(was, radio.arrived, carrier_plan, farm_plan)
     invariant leaves_out(farm_plan, greeting.receipts) and leaves_out(carrier_plan, answer.receipts)
+
+    spec next = turn.label(carrier_plan, farm_plan)
+    proof if next is some(sent) {
+      passes_all_waiting(was, today, radio.arrived, carrier_plan, farm_plan, sent)
+    }
 
     radio.check_range()  // This comes first, since a farm moves its resume point as it sends.
     pieces_sent += 1
@@ -179,7 +220,8 @@ fn talk(
       :farm => {
         piece = farm.send(edit farm_plan, turn.order, piece_size)
         prove piece.span.has(piece.span.start)
-        proof rules.one_more_frame(was, radio.arrived, :to_carrier(piece.label, piece.span))
+        prove rules.is_in_turn(was, today, radio.arrived, piece.label)
+        proof rules.one_more_frame(was, today, radio.arrived, :to_carrier(piece.label, piece.span))
         radio.carry(:to_carrier(piece.label, piece.span))
         carrier.receive(piece)
         prove rules.farm_keeps_pieces(was, radio.arrived, Pair { carrier, farm })
@@ -187,13 +229,30 @@ fn talk(
       :carrier => {
         piece = carrier.send(edit carrier_plan, turn.order, piece_size)
         prove piece.span.has(piece.span.start)
-        proof rules.one_more_frame(was, radio.arrived, :to_farm(piece.label, piece.span))
+        prove rules.is_in_turn(was, today, radio.arrived, piece.label)
+        proof rules.one_more_frame(was, today, radio.arrived, :to_farm(piece.label, piece.span))
         radio.carry(:to_farm(piece.label, piece.span))
-        if farm.receive(piece) is some(receipt) {
-          prove rules.pieces_stay_true(was, Pair { carrier, farm })
-          prove rules.farm_keeps_pieces(was, radio.arrived, Pair { carrier, farm })
-          prove rules.carrier_keeps_pieces(was, radio.arrived, Pair { carrier, farm })
-          proof rules.one_more_frame(was, radio.arrived, :receipt(receipt.label))
+        prove every original: Message {
+          if was.is_true_to(original) { farm.is_true_to(original) and piece.is_true_to(original) }
+        }
+
+        spec earlier_farm = farm
+        delivered = farm.receive(piece)
+        prove every original: Message {
+          every at: Size {
+            if was.is_true_to(original) {
+              farm.lacks(original.label, at)
+                == (earlier_farm.lacks(original.label, at)
+                  and not (piece.label == original.label and piece.span.has(at)))
+            }
+          }
+        }
+
+        prove rules.pieces_stay_true(was, Pair { carrier, farm })
+        prove rules.farm_keeps_pieces(was, radio.arrived, Pair { carrier, farm })
+        prove rules.carrier_keeps_pieces(was, radio.arrived, Pair { carrier, farm })
+        if delivered is some(receipt) {
+          proof rules.one_more_frame(was, today, radio.arrived, :receipt(receipt.label))
           radio.carry(:receipt(receipt.label))
           carrier.take_receipt(receipt)
           prove rules.farm_keeps_pieces(was, radio.arrived, Pair { carrier, farm })
@@ -212,8 +271,8 @@ pub fn meet(
 ) -> Transcript {
   // Nothing is lost or changed that should be kept, and no frame is sent that shouldn't be.
   spec was = old Pair { carrier, farm }
-  claim rules.all_hold(was, result.arrived, Pair { carrier, farm })
-  claim rules.ends_well(was, window, result)
+  claim rules.all_hold(was, today, result.arrived, Pair { carrier, farm })
+  claim rules.ends_well(was, today, window, result)
 
   var radio = Radio { window }
   talk(edit carrier, edit farm, edit radio, today, piece_size) catch ending {

@@ -116,7 +116,7 @@ pub fn Farm.send(edit self, edit plan: Plan, order: Order, piece_size: PieceSize
   require not plan.is_done()
   claim identical(plan.reported, old plan.reported)
   claim plan.reported.has_none_of(result.label, result.span)
-  claim if (old plan).has_urgent() { result.label.priority is :urgent }
+  claim (old plan).next_label(order) == result.label
   claim plan.has_the_rest(old plan, result.label, result.span)
   claim @outbox.get(result.label) is some(message) and result.is_from(message.body)
   claim identical(self, Farm { ..old self, resume_at: @resume_at })

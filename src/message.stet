@@ -19,6 +19,11 @@ pub data Label {
 
 pub fn Label.every_byte(self) -> Ranges { Ranges.of(Span { start: 0, end: @size }) }
 
+// The older of two messages has the earlier day, or else the first name.
+pub spec fn Label.is_as_old_as(self, other: Label) -> Bool {
+  @day < other.day or (@day == other.day and @name <= other.name)
+}
+
 pub data Piece { label: Label, span: Span, bytes: List<u8> }
   where span.end <= label.size and bytes.size == span.end - span.start
 

@@ -37,12 +37,22 @@ pub fn Rank.is_before(self, other: Rank, order: Order) -> Bool {
   }
 }
 
+// What an order ensures of a message and one that comes after it.
+pub spec fn Order.allows(self, first: Label, later: Label) -> Bool {
+  if first.priority != later.priority { return first.priority is :urgent }
+  self is :by_rank or first.is_as_old_as(later)
+}
+
 // The part of a node's stock that the receiver lacks.
 pub data Transfer { label: Label, unsent: Ranges, resume_at: Size, rank: Rank }
 
+pub spec fn Rank.is_of(self, label: Label) -> Bool {
+  @is_routine == (label.priority is :routine) and @day == label.day and @name == label.name
+}
+
 fn transfer_of(stock: Stock, reported: Holdings) -> Transfer {
   claim result.label == stock.label
-  claim result.rank.is_routine == (stock.label.priority is :routine)
+  claim result.rank.is_of(stock.label)
   claim every at: Size {
     result.unsent.has(at) == (stock.ranges.has(at) and not reported.has(stock.label, at))
   }
@@ -70,13 +80,12 @@ fn transfer_of(stock: Stock, reported: Holdings) -> Transfer {
 // way of the other queue stays in this one until it's reached, so that nothing has to search.
 type Queue = List<Size>
 
-spec fn is_queue_of(queue: Queue, transfers: [Transfer]) -> Bool {
+spec fn is_queue_of(queue: Queue, transfers: [Transfer], order: Order) -> Bool {
   every position in queue { position < transfers.size }
     and every position, transfer in transfers { transfer.unsent.is_empty() or queue.has(position) }
     and every j in 0..queue.size {
-      // Every urgent transfer comes before every routine one.
       every i in 0..j {
-        transfers[queue[i]].rank.is_routine or not transfers[queue[j]].rank.is_routine
+        order.allows(transfers[queue[j]].label, transfers[queue[i]].label)
       }
     }
 }
@@ -87,7 +96,8 @@ spec fn is_ready(queue: Queue, transfers: [Transfer]) -> Bool {
 }
 
 fn queue_of(transfers: [Transfer], order: Order) -> Queue {
-  claim is_queue_of(result, transfers)
+  proved require every transfer in transfers { transfer.rank.is_of(transfer.label) }
+  claim is_queue_of(result, transfers, order)
 
   var queue: Queue = List.filled_by(transfers.size, position => position)
   queue.sort_with((a, b) => transfers[b].rank.is_before(transfers[a].rank, order))
@@ -95,8 +105,11 @@ fn queue_of(transfers: [Transfer], order: Order) -> Queue {
 }
 
 fn skip_finished(edit queue: Queue, transfers: [Transfer]) {
-  proved require is_queue_of(queue, transfers)
-  claim is_queue_of(queue, transfers) and is_ready(queue, transfers)
+  proved require every position in queue { position < transfers.size }
+  claim is_ready(queue, transfers)
+  claim every order: Order {
+    if is_queue_of(old queue, transfers, order) { is_queue_of(queue, transfers, order) }
+  }
 
   while queue.last() is some(next) and transfers[next].unsent.is_empty() { _ = queue.pop() }
 }
@@ -113,11 +126,9 @@ pub type Plan {
       not (transfer.unsent.has(at) and @reported.has(transfer.label, at))
     }
   }
-  claim every transfer in @transfers {
-    transfer.rank.is_routine == (transfer.label.priority is :routine)
-  }
-  claim is_queue_of(@by_rank, @transfers) and is_ready(@by_rank, @transfers)
-  claim is_queue_of(@by_age, @transfers) and is_ready(@by_age, @transfers)
+  claim every transfer in @transfers { transfer.rank.is_of(transfer.label) }
+  claim is_queue_of(@by_rank, @transfers, :by_rank) and is_ready(@by_rank, @transfers)
+  claim is_queue_of(@by_age, @transfers, :by_age) and is_ready(@by_age, @transfers)
 
 pub spec fn Plan.will_send(self, label: Label, at: Int) -> Bool {
   any transfer in @transfers { transfer.label == label and transfer.unsent.has(at) }
@@ -129,12 +140,6 @@ pub spec fn Plan.has_the_rest(self, earlier: Plan, sent: Label, span: Span) -> B
     every at: Size {
       earlier.will_send(label, at) == (@will_send(label, at) or (label == sent and span.has(at)))
     }
-  }
-}
-
-pub spec fn Plan.has_urgent(self) -> Bool {
-  any transfer in @transfers {
-    transfer.label.priority is :urgent and not transfer.unsent.is_empty()
   }
 }
 
@@ -157,7 +162,9 @@ pub fn Plan.new(stocks: [Stock], reported: Holdings) -> Plan {
 }
 
 pub fn Plan.is_done(self) -> Bool {
-  claim result == every transfer in @transfers { transfer.unsent.is_empty() }
+  claim result == every label: Label {
+    every at: Size { not @will_send(label, at) }
+  }
 
   @by_rank.is_empty()
 }
@@ -169,10 +176,21 @@ fn Plan.next_position(self, order: Order) -> Size? {
   }
 }
 
+pub spec fn Plan.next_label(self, order: Order) -> Label? {
+  opaque
+  @transfers.get(try @next_position(order))?.label
+}
+
 // Returns none once there's nothing left to send.
 pub fn Plan.next_rank(self, order: Order) -> read Rank? {
   claim (result is none) == @is_done()
-  claim @has_urgent() == (result is some(rank) and not rank.is_routine)
+
+  // It's the rank of a message that may go before all the others.
+  claim if result is some(rank) {
+    @next_label(order) is some(next) and rank.is_of(next) and every label: Label {
+      every at: Size { not @will_send(label, at) or order.allows(next, label) }
+    }
+  }
 
   @transfers[try @next_position(order)].rank
 }
@@ -182,7 +200,7 @@ pub fn Plan.take_next(edit self, order: Order, piece_size: PieceSize) -> (Label,
   require not @is_done()
   claim identical(@reported, old @reported)
   claim @reported.has_none_of(result.0, result.1)
-  claim if (old self).has_urgent() { result.0.priority is :urgent }
+  claim (old self).next_label(order) == result.0
   claim result.1.size() <= piece_size
   claim @has_the_rest(old self, result.0, result.1)
 

@@ -8,7 +8,7 @@ import ./message { Label, Message }
 pub spec data Pair { carrier: Carrier, farm: Farm }
 
 // These hold after each frame, so it doesn't matter how or when the contact ends.
-pub spec fn all_hold(was: Pair, arrived: [Frame], now: Pair) -> Bool {
+pub spec fn all_hold(was: Pair, today: Int, arrived: [Frame], now: Pair) -> Bool {
   now.carrier.name == was.carrier.name
     and now.farm.name == was.farm.name
     and farm_keeps_messages(was, now)
@@ -16,17 +16,17 @@ pub spec fn all_hold(was: Pair, arrived: [Frame], now: Pair) -> Bool {
     and pieces_stay_true(was, now)
     and farm_keeps_pieces(was, arrived, now)
     and carrier_keeps_pieces(was, arrived, now)
-    and may_send_all(was, arrived)
+    and may_send_all(was, today, arrived)
 }
 
 // A contact only stops when all is sent, the time is up or the connection drops. The rules cover
 // the frame that's lost too.
-pub spec fn ends_well(was: Pair, window: Window, transcript: Transcript) -> Bool {
+pub spec fn ends_well(was: Pair, today: Int, window: Window, transcript: Transcript) -> Bool {
   arrived = transcript.arrived
   match transcript.ending {
     :finished => is_all_sent(was, arrived)
     :out_of_range => arrived.size >= window.seconds
-    :dropped(lost) => window.drop_at == arrived.size and may_send(was, arrived, lost)
+    :dropped(lost) => window.drop_at == arrived.size and may_send(was, today, arrived, lost)
   }
 }
 
@@ -136,30 +136,41 @@ pub spec fn is_waiting(was: Pair, arrived: [Frame], label: Label) -> Bool {
   }
 }
 
-// The frame has no routine bytes, or else no urgent ones are waiting on either side.
-pub spec fn respects_urgency(was: Pair, earlier: [Frame], frame: Frame) -> Bool {
-  if frame is :to_carrier(sent, _) | :to_farm(sent, _) and sent.priority is :routine {
-    every label: Label {
-      label.priority is :routine or not is_waiting(was, earlier, label)
-    }
-  } else {
-    true
+// Routine bytes never pass urgent ones. Among equally urgent messages, pieces 11 to 20, 31 to 40
+// and so on never pass one that's older and overdue.
+pub spec fn may_pass(sent: Label, waiting: Label, today: Int, piece_number: Int) -> Bool {
+  if sent.priority != waiting.priority { return sent.priority is :urgent }
+  1 <= piece_number % 20 <= 10 or today < waiting.day + 7 or sent.is_as_old_as(waiting)
+}
+
+pub spec fn piece_count(frames: [Frame]) -> Int {
+  frames.count(frame => frame is :to_carrier(_, _) | :to_farm(_, _))
+}
+
+// The message may pass every one that's waiting, on either side.
+pub spec fn is_in_turn(was: Pair, today: Int, earlier: [Frame], sent: Label) -> Bool {
+  opaque
+  every label: Label {
+    not is_waiting(was, earlier, label) or may_pass(sent, label, today, piece_count(earlier) + 1)
   }
 }
 
-pub spec fn may_send(was: Pair, earlier: [Frame], frame: Frame) -> Bool {
-  is_news(was, frame) and respects_urgency(was, earlier, frame)
+pub spec fn may_send(was: Pair, today: Int, earlier: [Frame], frame: Frame) -> Bool {
+  is_news(was, frame) and match frame {
+    :to_carrier(sent, _) | :to_farm(sent, _) => is_in_turn(was, today, earlier, sent)
+    :greeting(_) | :answer(_) | :receipt(_) => true
+  }
 }
 
-pub spec fn may_send_all(was: Pair, frames: [Frame]) -> Bool {
+pub spec fn may_send_all(was: Pair, today: Int, frames: [Frame]) -> Bool {
   opaque
-  every index, frame in frames { may_send(was, frames[..index], frame) }
+  every index, frame in frames { may_send(was, today, frames[..index], frame) }
 }
 
 // What one more frame adds to a transcript.
-pub proof fn one_more_frame(was: Pair, earlier: [Frame], frame: Frame) {
-  require may_send_all(was, earlier) and may_send(was, earlier, frame)
-  claim may_send_all(was, earlier + [frame])
+pub proof fn one_more_frame(was: Pair, today: Int, earlier: [Frame], frame: Frame) {
+  require may_send_all(was, today, earlier) and may_send(was, today, earlier, frame)
+  claim may_send_all(was, today, earlier + [frame])
   claim every label: Label {
     every at: Size {
       went_to_farm(earlier + [frame], label, at)

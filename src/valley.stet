@@ -89,8 +89,8 @@ pub fn Valley.pass(edit self, day: Int, carrier: Str, farm: Str, window: Window)
   spec was = old Pair { carrier: @carriers[carrier], farm: @farms[farm] }
   claim @carriers.get(carrier) is some(device)
     and @farms.get(farm) is some(relay)
-    and rules.all_hold(was, result.arrived, Pair { carrier: device, farm: relay })
-  claim rules.ends_well(was, window, result)
+    and rules.all_hold(was, day, result.arrived, Pair { carrier: device, farm: relay })
+  claim rules.ends_well(was, day, window, result)
   claim every name: Text {
     (name == farm or identical(@farms.get(name), (old @farms).get(name)))
       and (name == carrier or identical(@carriers.get(name), (old @carriers).get(name)))
