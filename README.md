@@ -76,6 +76,7 @@ Proved, after any posts and passes (src/valley.stet):
 Proved of every contact, however it ends (src/contact.stet and src/rules.stet):
 - No byte is sent that its receiver reported holding, or whose receipt was in that report. The ranges
   in the reports are true to what the nodes hold.
+- No byte is sent twice in the same direction.
 - No routine bytes are sent while urgent ones wait, on either side, however overdue they are.
 - None of pieces 11 to 20, 31 to 40 and so on goes to a message while an older one of the same urgency
   is overdue and has bytes to move.
@@ -99,7 +100,8 @@ piece and the printed summary (src/audit.tests):
   a contact keeps to its time.
 - That receipts are passed on: a carrier hears each one once, and the sender lets go just when she
   gets it through.
-- That no byte is sent twice in a contact, or to a farm that delivered its message in an earlier one.
+- That no byte is sent to a farm that delivered its message in an earlier contact, or straight back to
+  the node that it came from.
 - That after enough clear rounds every message arrives, every receipt returns and no pieces are left
   behind.
 - The days of a delivery and of its receipt's return, and where a receipt is said to be.

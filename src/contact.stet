@@ -125,6 +125,40 @@ proof fn passes_all_waiting(
   claim rules.is_in_turn(was, today, arrived, sent)
 }
 
+spec fn plans_no_repeat(arrived: [Frame], carrier_plan: Plan, farm_plan: Plan) -> Bool {
+  opaque
+  every label: Label {
+    every at: Size {
+      not (farm_plan.will_send(label, at) and rules.went_to_carrier(arrived, label, at))
+        and not (carrier_plan.will_send(label, at) and rules.went_to_farm(arrived, label, at))
+    }
+  }
+}
+
+// A piece comes off its sender's plan, so it repeats nothing, and nothing will repeat it.
+proof fn is_sent_once(
+  arrived: [Frame],
+  carrier_plan: Plan,
+  farm_plan: Plan,
+  frame: Frame,
+  rest: Plan,
+) {
+  require plans_no_repeat(arrived, carrier_plan, farm_plan)
+  require match frame {
+    :to_carrier(label, span) => rest.has_the_rest(farm_plan, label, span)
+    :to_farm(label, span) => rest.has_the_rest(carrier_plan, label, span)
+    :greeting(_) | :answer(_) | :receipt(_) => true
+  }
+
+  claim rules.is_no_repeat(arrived, frame)
+  claim match frame {
+    :to_carrier(_, _) => plans_no_repeat(arrived + [frame], carrier_plan, rest)
+    :to_farm(_, _) => plans_no_repeat(arrived + [frame], rest, farm_plan)
+    :greeting(_) | :answer(_) | :receipt(_) =>
+      plans_no_repeat(arrived + [frame], carrier_plan, farm_plan)
+  }
+}
+
 spec fn leaves_out(plan: Plan, receipts: [Receipt]) -> Bool {
   every label: Label {
     every at: Size {
@@ -196,6 +230,7 @@ fn talk(
 
   var farm_plan = farm.plan(greeting.holdings)
   var carrier_plan = carrier.plan(farm.name, answer.holdings)
+  prove plans_no_repeat(radio.arrived, carrier_plan, farm_plan)
   var pieces_sent: Size = 0
   while whose_turn(carrier_plan, farm_plan, today, pieces_sent) is some(turn) {
     invariant carrier.name == was.carrier.name and farm.name == was.farm.name
@@ -207,6 +242,7 @@ fn talk(
     invariant rules.may_send_all(was, today, radio.arrived)
     invariant pieces_sent == rules.piece_count(radio.arrived)
     invariant is_all_planned(was, radio.arrived, carrier_plan, farm_plan)
+    invariant plans_no_repeat(radio.arrived, carrier_plan, farm_plan)
     invariant leaves_out(farm_plan, greeting.receipts) and leaves_out(carrier_plan, answer.receipts)
 
     spec next = turn.label(carrier_plan, farm_plan)
@@ -218,19 +254,25 @@ fn talk(
     pieces_sent += 1
     match turn.side {
       :farm => {
+        spec earlier_plan = farm_plan
         piece = farm.send(edit farm_plan, turn.order, piece_size)
+        spec frame = Frame.to_carrier(piece.label, piece.span)
+        proof is_sent_once(radio.arrived, carrier_plan, earlier_plan, frame, farm_plan)
         prove piece.span.has(piece.span.start)
         prove rules.is_in_turn(was, today, radio.arrived, piece.label)
-        proof rules.one_more_frame(was, today, radio.arrived, :to_carrier(piece.label, piece.span))
+        proof rules.one_more_frame(was, today, radio.arrived, frame)
         radio.carry(:to_carrier(piece.label, piece.span))
         carrier.receive(piece)
         prove rules.farm_keeps_pieces(was, radio.arrived, Pair { carrier, farm })
       }
       :carrier => {
+        spec earlier_plan = carrier_plan
         piece = carrier.send(edit carrier_plan, turn.order, piece_size)
+        spec frame = Frame.to_farm(piece.label, piece.span)
+        proof is_sent_once(radio.arrived, earlier_plan, farm_plan, frame, carrier_plan)
         prove piece.span.has(piece.span.start)
         prove rules.is_in_turn(was, today, radio.arrived, piece.label)
-        proof rules.one_more_frame(was, today, radio.arrived, :to_farm(piece.label, piece.span))
+        proof rules.one_more_frame(was, today, radio.arrived, frame)
         radio.carry(:to_farm(piece.label, piece.span))
         prove every original: Message {
           if was.is_true_to(original) { farm.is_true_to(original) and piece.is_true_to(original) }
@@ -252,6 +294,13 @@ fn talk(
         prove rules.farm_keeps_pieces(was, radio.arrived, Pair { carrier, farm })
         prove rules.carrier_keeps_pieces(was, radio.arrived, Pair { carrier, farm })
         if delivered is some(receipt) {
+          proof is_sent_once(
+            radio.arrived,
+            carrier_plan,
+            farm_plan,
+            :receipt(receipt.label),
+            farm_plan,
+          )
           proof rules.one_more_frame(was, today, radio.arrived, :receipt(receipt.label))
           radio.carry(:receipt(receipt.label))
           carrier.take_receipt(receipt)

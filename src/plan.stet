@@ -127,6 +127,9 @@ pub type Plan {
     }
   }
   claim every transfer in @transfers { transfer.rank.is_of(transfer.label) }
+  claim every j in 0..@transfers.size {
+    every i in 0..j { @transfers[i].label != @transfers[j].label }
+  }
   claim is_queue_of(@by_rank, @transfers, :by_rank) and is_ready(@by_rank, @transfers)
   claim is_queue_of(@by_age, @transfers, :by_age) and is_ready(@by_age, @transfers)
 
@@ -134,16 +137,24 @@ pub spec fn Plan.will_send(self, label: Label, at: Int) -> Bool {
   any transfer in @transfers { transfer.label == label and transfer.unsent.has(at) }
 }
 
-// The piece and what's left to send make up the earlier plan.
+// The piece and what's left to send make up the earlier plan, and have no byte in common.
 pub spec fn Plan.has_the_rest(self, earlier: Plan, sent: Label, span: Span) -> Bool {
   every label: Label {
     every at: Size {
-      earlier.will_send(label, at) == (@will_send(label, at) or (label == sent and span.has(at)))
+      if label == sent and span.has(at) {
+        earlier.will_send(label, at) and not @will_send(label, at)
+      } else {
+        earlier.will_send(label, at) == @will_send(label, at)
+      }
     }
   }
 }
 
 pub fn Plan.new(stocks: [Stock], reported: Holdings) -> Plan {
+  proved require every j in 0..stocks.size {
+    every i in 0..j { stocks[i].label != stocks[j].label }
+  }
+
   claim identical(result.reported, reported)
 
   // It plans to send all that the sender has and the receiver lacks, and nothing else.

@@ -113,6 +113,20 @@ pub spec fn is_news(was: Pair, frame: Frame) -> Bool {
   }
 }
 
+// The frame has no byte that has already gone the same way in this contact.
+pub spec fn is_no_repeat(earlier: [Frame], frame: Frame) -> Bool {
+  opaque
+  match frame {
+    :to_carrier(label, span) => every at in span.start..span.end {
+      not went_to_carrier(earlier, label, at)
+    }
+    :to_farm(label, span) => every at in span.start..span.end {
+      not went_to_farm(earlier, label, at)
+    }
+    :greeting(_) | :answer(_) | :receipt(_) => true
+  }
+}
+
 // The farm has the byte to send, no receipt for it has come, and the carrier still lacks it.
 pub spec fn waits_for_carrier(was: Pair, arrived: [Frame], label: Label, at: Size) -> Bool {
   was.farm.outbox.has(label)
@@ -156,7 +170,7 @@ pub spec fn is_in_turn(was: Pair, today: Int, earlier: [Frame], sent: Label) -> 
 }
 
 pub spec fn may_send(was: Pair, today: Int, earlier: [Frame], frame: Frame) -> Bool {
-  is_news(was, frame) and match frame {
+  is_news(was, frame) and is_no_repeat(earlier, frame) and match frame {
     :to_carrier(sent, _) | :to_farm(sent, _) => is_in_turn(was, today, earlier, sent)
     :greeting(_) | :answer(_) | :receipt(_) => true
   }
