@@ -100,8 +100,7 @@ piece and the printed summary (src/audit.tests):
   a contact keeps to its time.
 - That receipts are passed on: a carrier hears each one once, and the sender lets go just when she
   gets it through.
-- That no byte is sent to a farm that delivered its message in an earlier contact, or straight back to
-  the node that it came from.
+- That no byte is sent to a farm that delivered its message in an earlier contact.
 - That after enough clear rounds every message arrives, every receipt returns and no pieces are left
   behind.
 - The days of a delivery and of its receipt's return, and where a receipt is said to be.

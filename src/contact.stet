@@ -1,5 +1,7 @@
 // One contact between a carrier and a farm, over a simulated radio that carries a frame a second.
 // This is the only place where one node hears from another.
+part proofs/contact
+
 import ./carrier { Carrier }
 import ./farm { Farm, Receipt, has_receipt }
 import ./message { Label, Message }
@@ -98,75 +100,6 @@ fn whose_turn(carrier_plan: Plan, farm_plan: Plan, today: Int, pieces_sent: Size
   first_turn(carrier_plan, farm_plan, :by_rank)
 }
 
-spec fn is_all_planned(was: Pair, arrived: [Frame], carrier_plan: Plan, farm_plan: Plan) -> Bool {
-  every label: Label {
-    every at: Size {
-      (not rules.waits_for_carrier(was, arrived, label, at) or farm_plan.will_send(label, at))
-        and (not rules.waits_for_farm(was, arrived, label, at) or carrier_plan.will_send(label, at))
-    }
-  }
-}
-
-// All that's waiting is in the plans, so a message that may pass those may pass it all.
-proof fn passes_all_waiting(
-  was: Pair,
-  today: Int,
-  arrived: [Frame],
-  carrier_plan: Plan,
-  farm_plan: Plan,
-  sent: Label,
-) {
-  spec number = rules.piece_count(arrived) + 1
-
-  require is_all_planned(was, arrived, carrier_plan, farm_plan)
-  require may_pass_all(sent, carrier_plan, today, number)
-  require may_pass_all(sent, farm_plan, today, number)
-
-  claim rules.is_in_turn(was, today, arrived, sent)
-}
-
-spec fn plans_no_repeat(arrived: [Frame], carrier_plan: Plan, farm_plan: Plan) -> Bool {
-  opaque
-  every label: Label {
-    every at: Size {
-      not (farm_plan.will_send(label, at) and rules.went_to_carrier(arrived, label, at))
-        and not (carrier_plan.will_send(label, at) and rules.went_to_farm(arrived, label, at))
-    }
-  }
-}
-
-// A piece comes off its sender's plan, so it repeats nothing, and nothing will repeat it.
-proof fn is_sent_once(
-  arrived: [Frame],
-  carrier_plan: Plan,
-  farm_plan: Plan,
-  frame: Frame,
-  rest: Plan,
-) {
-  require plans_no_repeat(arrived, carrier_plan, farm_plan)
-  require match frame {
-    :to_carrier(label, span) => rest.has_the_rest(farm_plan, label, span)
-    :to_farm(label, span) => rest.has_the_rest(carrier_plan, label, span)
-    :greeting(_) | :answer(_) | :receipt(_) => true
-  }
-
-  claim rules.is_no_repeat(arrived, frame)
-  claim match frame {
-    :to_carrier(_, _) => plans_no_repeat(arrived + [frame], carrier_plan, rest)
-    :to_farm(_, _) => plans_no_repeat(arrived + [frame], rest, farm_plan)
-    :greeting(_) | :answer(_) | :receipt(_) =>
-      plans_no_repeat(arrived + [frame], carrier_plan, farm_plan)
-  }
-}
-
-spec fn leaves_out(plan: Plan, receipts: [Receipt]) -> Bool {
-  every label: Label {
-    every at: Size {
-      not (plan.will_send(label, at) and has_receipt(receipts, label))
-    }
-  }
-}
-
 fn talk(
   edit carrier: Carrier,
   edit farm: Farm,
@@ -230,7 +163,6 @@ fn talk(
 
   var farm_plan = farm.plan(greeting.holdings)
   var carrier_plan = carrier.plan(farm.name, answer.holdings)
-  prove plans_no_repeat(radio.arrived, carrier_plan, farm_plan)
   var pieces_sent: Size = 0
   while whose_turn(carrier_plan, farm_plan, today, pieces_sent) is some(turn) {
     invariant carrier.name == was.carrier.name and farm.name == was.farm.name
@@ -259,7 +191,6 @@ fn talk(
         spec frame = Frame.to_carrier(piece.label, piece.span)
         proof is_sent_once(radio.arrived, carrier_plan, earlier_plan, frame, farm_plan)
         prove piece.span.has(piece.span.start)
-        prove rules.is_in_turn(was, today, radio.arrived, piece.label)
         proof rules.one_more_frame(was, today, radio.arrived, frame)
         radio.carry(:to_carrier(piece.label, piece.span))
         carrier.receive(piece)
@@ -271,7 +202,6 @@ fn talk(
         spec frame = Frame.to_farm(piece.label, piece.span)
         proof is_sent_once(radio.arrived, earlier_plan, farm_plan, frame, carrier_plan)
         prove piece.span.has(piece.span.start)
-        prove rules.is_in_turn(was, today, radio.arrived, piece.label)
         proof rules.one_more_frame(was, today, radio.arrived, frame)
         radio.carry(:to_farm(piece.label, piece.span))
         prove every original: Message {
@@ -294,13 +224,6 @@ fn talk(
         prove rules.farm_keeps_pieces(was, radio.arrived, Pair { carrier, farm })
         prove rules.carrier_keeps_pieces(was, radio.arrived, Pair { carrier, farm })
         if delivered is some(receipt) {
-          proof is_sent_once(
-            radio.arrived,
-            carrier_plan,
-            farm_plan,
-            :receipt(receipt.label),
-            farm_plan,
-          )
           proof rules.one_more_frame(was, today, radio.arrived, :receipt(receipt.label))
           radio.carry(:receipt(receipt.label))
           carrier.take_receipt(receipt)

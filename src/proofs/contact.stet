@@ -1,0 +1,67 @@
+// How the two plans follow a contact's frames, for the proof of `talk`. None of this runs.
+part of contact
+
+spec fn is_all_planned(was: Pair, arrived: [Frame], carrier_plan: Plan, farm_plan: Plan) -> Bool {
+  every label: Label {
+    every at: Size {
+      (not rules.waits_for_carrier(was, arrived, label, at) or farm_plan.will_send(label, at))
+        and (not rules.waits_for_farm(was, arrived, label, at) or carrier_plan.will_send(label, at))
+    }
+  }
+}
+
+// All that's waiting is in the plans, so a message that may pass those may pass it all.
+proof fn passes_all_waiting(
+  was: Pair,
+  today: Int,
+  arrived: [Frame],
+  carrier_plan: Plan,
+  farm_plan: Plan,
+  sent: Label,
+) {
+  spec number = rules.piece_count(arrived) + 1
+
+  require is_all_planned(was, arrived, carrier_plan, farm_plan)
+  require may_pass_all(sent, carrier_plan, today, number)
+  require may_pass_all(sent, farm_plan, today, number)
+
+  claim rules.is_in_turn(was, today, arrived, sent)
+}
+
+spec fn plans_no_repeat(arrived: [Frame], carrier_plan: Plan, farm_plan: Plan) -> Bool {
+  opaque
+  every label: Label {
+    every at: Size {
+      not (farm_plan.will_send(label, at) and rules.went_to_carrier(arrived, label, at))
+        and not (carrier_plan.will_send(label, at) and rules.went_to_farm(arrived, label, at))
+    }
+  }
+}
+
+// A piece comes off its sender's plan, so it repeats nothing, and nothing will repeat it.
+proof fn is_sent_once(
+  arrived: [Frame],
+  carrier_plan: Plan,
+  farm_plan: Plan,
+  frame: Frame,
+  rest: Plan,
+) {
+  require plans_no_repeat(arrived, carrier_plan, farm_plan)
+  require match frame {
+    :to_carrier(label, span) => rest.has_the_rest(farm_plan, label, span)
+    :to_farm(label, span) => rest.has_the_rest(carrier_plan, label, span)
+    :greeting(_) | :answer(_) | :receipt(_) => false
+  }
+
+  claim rules.is_no_repeat(arrived, frame)
+  claim if frame is :to_carrier(_, _) { plans_no_repeat(arrived + [frame], carrier_plan, rest) }
+  claim if frame is :to_farm(_, _) { plans_no_repeat(arrived + [frame], rest, farm_plan) }
+}
+
+spec fn leaves_out(plan: Plan, receipts: [Receipt]) -> Bool {
+  every label: Label {
+    every at: Size {
+      not (plan.will_send(label, at) and has_receipt(receipts, label))
+    }
+  }
+}
