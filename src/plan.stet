@@ -16,7 +16,7 @@ pub spec fn Holdings.has_none_of(self, label: Label, span: Span) -> Bool {
 }
 
 // Part of a message that a node could send. It would start at `resume_at`, and wrap around.
-pub data Stock { label: Label, ranges: Ranges, resume_at: Size = 0 }
+pub data Stock { label: read Label, ranges: Ranges, resume_at: Size = 0 }
 
 // The lowest rank goes first. Its fields are compared in this order.
 pub data Rank { is_routine: Bool, leaves_gaps: Bool, bytes_to_send: Int, day: Int, name: Text }
