@@ -1,7 +1,10 @@
 # Notes
 
 ## Rules that must always hold
-1. A message is delivered only when every byte is there, and it matches the original.
+They hold at farms and at depots alike.
+
+1. A message is delivered only when every byte is at its destination, and it matches the original.
+   Reaching a depot is never delivery.
 2. A farm keeps its message until the destination's receipt returns.
 3. Nothing that the receiver has just reported holding is sent during that contact, and no byte is
    sent twice in a contact.
@@ -13,6 +16,11 @@
 7. No message is delivered twice.
 8. In a contact that carries eleven or more pieces of one urgency, the oldest overdue message of that
    urgency with bytes to move gets at least one.
+9. A depot gives up bytes only for their message's receipt, and keeps receipts for good.
+10. No depot or carrier is sent bytes of a message whose receipt it has had.
+11. When carriers keep making long, clear passes of the farms that they serve and one shared depot,
+    every message between those farms arrives, its receipt returns, and none of them or the depot
+    keeps its pieces.
 
 ## Other rules
 - A report or a receipt takes one second, however long it is, and so does a piece, however short.
@@ -28,19 +36,27 @@
 - Urgent messages may hold routine ones back for as long as they keep coming.
 - A message that's interrupted in a contact goes on from where it stopped.
 - A piece is as long as the rate allows, but ends at a byte that the receiver has or the sender lacks.
-- A carrier hands a message over from its first missing byte. A farm that resumes one goes on to its
-  end, and then back to its start.
+- A carrier or a depot hands a message over from the first byte that it has and the other lacks. A farm
+  that resumes one goes on to its end, and then back to its start.
 - A dropped connection stays down for the rest of that pass. To reconnect, write a second pass.
 - A farm offers a message to every carrier until the receipt returns, even if it has already arrived.
 - A carrier brings back only receipts, and doesn't tell a sender which bytes the destination has.
-- Farms don't hold other farms' pieces, and carriers don't hand pieces to each other.
+- Farms don't hold other farms' pieces, and carriers hand pieces to each other only by way of a depot.
 - The radio drops connections, and never damages bytes.
-- A carrier keeps her pieces until she gets the message's receipt from its destination. She keeps a
-  receipt until the sender has answered the report that held it, and is never sent it again.
-- A node that finds the wrong digest on a whole message throws all of it away, and is sent it again.
+- A carrier keeps her pieces until she gets the message's receipt, from its destination or a depot. She
+  carries a receipt until the sender has answered the report that held it. She remembers it for good,
+  to tell depots, and is never sent it again.
+- At a depot, the diary lists only the receipts that are new to their receiver, in the order that the
+  giver got them. At a farm it lists each one that she brings, even if the farm has had it.
+- A receipt has returned only once it reaches the sender. Until then it's listed as with the carriers
+  and then the depots that have it, each in the order of naming.
+- A farm or a carrier that finds the wrong digest on a whole message throws all of it away, and is sent
+  it again. A depot doesn't look at digests, since it gives up bytes only for a receipt.
 - A message has at least one byte, a name of its own, and a destination other than its sender.
-- Farms and carriers have different names, and are named before they're used. `rate` comes before the
-  first day, and the last one counts.
+- Farms, carriers and depots have different names, and are named before they're used. `rate` comes
+  before the first day, and the last one counts.
+- A carrier without a `serves` line serves even the farms that are named later. A farm that's twice in
+  a list counts once.
 - A scenario's lines end in LF, CR LF or CR.
 - A delivered text is shown with U+FFFD in place of each line separator, control character other than
   a tab, and direction override, embedding or isolate, so that it can't control the terminal. The plain
