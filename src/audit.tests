@@ -65,7 +65,7 @@ fn Entry.next_piece(self, carrier: Str, farm: Str, rate: Int) -> Frame {
   while end - start < rate and movable.has(end) { end += 1 }
 
   span = Span { start, end }
-  if farm == label.from { :to_carrier(label, span) } else { :to_farm(label, span) }
+  if farm == label.from { :to_carrier(label, span) } else { :to_stop(label, span) }
 }
 
 pub type Audit { carriers: List<Text>, rate: Int, entries: Map<Label, Entry> = Map() }
@@ -97,13 +97,13 @@ fn Audit.check_sent(self, frame: Frame, carrier: Str, farm: Str) {
       expect label.from == farm and @entries[label].receipt_on is none
       for at in span.start..span.end { expect not @entries[label].held.has((carrier, at)) }
     }
-    :to_farm(label, span) => for at in span.start..span.end {
+    :to_stop(label, span) => for at in span.start..span.end {
       expect label.to == farm and @entries[label].held.has((carrier, at))
       expect not @entries[label].held.has((farm, at))
     }
   }
 
-  if frame is :to_carrier(label, _) | :to_farm(label, _) and label.priority is :routine {
+  if frame is :to_carrier(label, _) | :to_stop(label, _) and label.priority is :routine {
     expect not @entries.any((other, entry) => {
       other.priority is :urgent and entry.could_move(carrier, farm)
     })
@@ -144,7 +144,7 @@ fn Contact.overdue_choice(self, waiting: [Label]) -> Label? {
 // Of all the pieces that the rules allow, this is the one whose turn it is. The order is worked out
 // afresh for each piece, where the program plans a whole contact at its start.
 fn Audit.check_turn(edit self, frame: Frame, edit contact: Contact) {
-  if frame is not :to_carrier(_, _) | :to_farm(_, _) { return }
+  if frame is not :to_carrier(_, _) | :to_stop(_, _) { return }
 
   contact.piece_number += 1
   waiting = @entries.filter_map((label, entry) => {
@@ -162,7 +162,7 @@ fn Audit.check_turn(edit self, frame: Frame, edit contact: Contact) {
 // urgency that's longest overdue. This is asked once the contact is over.
 fn Audit.check_none_starved(self, frames: [Frame], day: Int, carrier: Str, farm: Str) {
   sent = frames.filter_map(frame => {
-    if frame is :to_carrier(label, _) | :to_farm(label, _) { copy label } else { none }
+    if frame is :to_carrier(label, _) | :to_stop(label, _) { copy label } else { none }
   })
 
   for priority in Priority.all {
@@ -193,7 +193,7 @@ fn Audit.note_arrival(edit self, frame: Frame, day: Int, carrier: Str, farm: Str
     :to_carrier(label, span) => for at in span.start..span.end {
       @entries[label].held.add((carrier, at))
     }
-    :to_farm(label, span) => {
+    :to_stop(label, span) => {
       edit entry = @entries[label]
       for at in span.start..span.end { entry.held.add((farm, at)) }
       if entry.lacked_by(farm).is_empty() { entry.delivered_on = day }

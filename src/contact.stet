@@ -12,12 +12,12 @@ import ./rules { Pair }
 // How long the two are in range, and when the connection drops, if it does.
 pub data Window { seconds: Size, drop_at: Size? = none }
 
-// What a listener would note of each frame.
+// What a listener would note of each frame. A stop is the node that the carrier is passing.
 pub type Frame =
   | greeting(receipts: List<Label>)
   | answer(receipts: List<Label>)
   | to_carrier(Label, Span)
-  | to_farm(Label, Span)
+  | to_stop(Label, Span)
   | receipt(Label)
 
 pub type Ending = finished | out_of_range | dropped(lost: Frame)
@@ -44,15 +44,15 @@ fn Radio.carry(edit self, take frame: Frame) {
   @arrived.push(frame)
 }
 
-type Side = carrier | farm
+type Side = carrier | stop
 
 // Who sends the next piece, how they choose its message, and the day when that was posted.
 data Turn { side: Side, order: Order, posted_on: Int }
 
-spec fn Turn.label(self, carrier_plan: Plan, farm_plan: Plan) -> Label? {
+spec fn Turn.label(self, carrier_plan: Plan, stop_plan: Plan) -> Label? {
   match @side {
     :carrier => carrier_plan.next_label(@order)
-    :farm => farm_plan.next_label(@order)
+    :stop => stop_plan.next_label(@order)
   }
 }
 
@@ -66,14 +66,14 @@ spec fn may_pass_all(sent: Label, plan: Plan, today: Int, piece_number: Int) -> 
 }
 
 // The two directions share the radio, so a piece goes to the side whose message comes first.
-fn first_turn(carrier_plan: Plan, farm_plan: Plan, order: Order) -> Turn? {
-  (side, posted_on) = match (carrier_plan.next_rank(order), farm_plan.next_rank(order)) {
-    (some(carriers), some(farms)) => {
-      is_farm_first = farms.ignoring_gaps().is_before(carriers.ignoring_gaps(), order)
-      if is_farm_first { (Side.farm, farms.day) } else { (Side.carrier, carriers.day) }
+fn first_turn(carrier_plan: Plan, stop_plan: Plan, order: Order) -> Turn? {
+  (side, posted_on) = match (carrier_plan.next_rank(order), stop_plan.next_rank(order)) {
+    (some(carriers), some(stops)) => {
+      is_stop_first = stops.ignoring_gaps().is_before(carriers.ignoring_gaps(), order)
+      if is_stop_first { (Side.stop, stops.day) } else { (Side.carrier, carriers.day) }
     }
     (some(carriers), none) => (Side.carrier, carriers.day)
-    (none, some(farms)) => (Side.farm, farms.day)
+    (none, some(stops)) => (Side.stop, stops.day)
     (none, none) => return none
   }
 
@@ -84,20 +84,20 @@ const overdue_after_days = 7
 const pieces_in_a_run = 10
 
 // Every second run of pieces goes to the oldest of the most urgent messages, if that's overdue.
-fn whose_turn(carrier_plan: Plan, farm_plan: Plan, today: Int, pieces_sent: Size) -> Turn? {
-  claim (result is none) == (carrier_plan.is_done() and farm_plan.is_done())
+fn whose_turn(carrier_plan: Plan, stop_plan: Plan, today: Int, pieces_sent: Size) -> Turn? {
+  claim (result is none) == (carrier_plan.is_done() and stop_plan.is_done())
   claim if result is some(turn) {
-    turn.label(carrier_plan, farm_plan) is some(next)
+    turn.label(carrier_plan, stop_plan) is some(next)
       and may_pass_all(next, carrier_plan, today, pieces_sent + 1)
-      and may_pass_all(next, farm_plan, today, pieces_sent + 1)
+      and may_pass_all(next, stop_plan, today, pieces_sent + 1)
   }
 
   if (pieces_sent / pieces_in_a_run) % 2 == 1 {
-    oldest = try first_turn(carrier_plan, farm_plan, :by_age)
+    oldest = try first_turn(carrier_plan, stop_plan, :by_age)
     if today - oldest.posted_on >= overdue_after_days { return oldest }
   }
 
-  first_turn(carrier_plan, farm_plan, :by_rank)
+  first_turn(carrier_plan, stop_plan, :by_rank)
 }
 
 fn talk(
@@ -115,7 +115,7 @@ fn talk(
       :to_carrier(label, span) => {
         last Carrier.greet returned greeting and greeting.holdings.has_none_of(label, span)
       }
-      :to_farm(label, span) => {
+      :to_stop(label, span) => {
         last Farm.answer returned answer and answer.holdings.has_none_of(label, span)
       }
       else => true
@@ -128,7 +128,7 @@ fn talk(
       :to_carrier(label, _) => {
         last Carrier.greet returned greeting and not has_receipt(greeting.receipts, label)
       }
-      :to_farm(label, _) => {
+      :to_stop(label, _) => {
         last Farm.answer returned answer and not has_receipt(answer.receipts, label)
       }
       else => true
@@ -185,7 +185,7 @@ fn talk(
     radio.check_range()  // This comes first, since a farm moves its resume point as it sends.
     pieces_sent += 1
     match turn.side {
-      :farm => {
+      :stop => {
         spec earlier_plan = farm_plan
         piece = farm.send(edit farm_plan, turn.order, piece_size)
         spec frame = Frame.to_carrier(piece.label, piece.span)
@@ -199,11 +199,11 @@ fn talk(
       :carrier => {
         spec earlier_plan = carrier_plan
         piece = carrier.send(edit carrier_plan, turn.order, piece_size)
-        spec frame = Frame.to_farm(piece.label, piece.span)
+        spec frame = Frame.to_stop(piece.label, piece.span)
         proof is_sent_once(radio.arrived, earlier_plan, farm_plan, frame, carrier_plan)
         prove piece.span.has(piece.span.start)
         proof rules.one_more_frame(was, today, radio.arrived, frame)
-        radio.carry(:to_farm(piece.label, piece.span))
+        radio.carry(:to_stop(piece.label, piece.span))
         prove every original: Message {
           if was.is_true_to(original) { farm.is_true_to(original) and piece.is_true_to(original) }
         }

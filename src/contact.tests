@@ -8,7 +8,7 @@ fn Frame.brief(self) -> Text {
     :greeting(receipts) => "greeting {receipts.size}"
     :answer(receipts) => "answer {receipts.size}"
     :to_carrier(label, span) => "up {label.name} {span}"
-    :to_farm(label, span) => "down {label.name} {span}"
+    :to_stop(label, span) => "down {label.name} {span}"
     :receipt(label) => "receipt {label.name}"
   }
 }

@@ -4,13 +4,13 @@ import ./ranges { Span }
 import ./scenario { Pass }
 
 pub fn entry(pass: Pass, transcript: Transcript) -> Text {
-  var out = "Day {pass.day}, {pass.carrier} at {pass.farm}\n"
+  var out = "Day {pass.day}, {pass.carrier} at {pass.stop}\n"
   for frame in join_pieces(transcript.arrived) {
     match frame {
       :greeting(receipts) => for label in receipts { out.add("  gives {name(:receipt(label))}\n") }
       :answer(receipts) => for label in receipts { out.add("  takes {name(:receipt(label))}\n") }
       :to_carrier(_, _) | :receipt(_) => out.add("  takes {name(frame)}\n")
-      :to_farm(_, _) => out.add("  gives {name(frame)}\n")
+      :to_stop(_, _) => out.add("  gives {name(frame)}\n")
     }
   }
 
@@ -26,7 +26,7 @@ fn name(frame: Frame) -> Text {
   match frame {
     :greeting(_) => "the carrier's report"
     :answer(_) => "the farm's report"
-    :to_carrier(label, span) | :to_farm(label, span) => "{label.name} {span}"
+    :to_carrier(label, span) | :to_stop(label, span) => "{label.name} {span}"
     :receipt(label) => "the receipt for {label.name}"
   }
 }
@@ -50,8 +50,8 @@ fn join(first: Frame, second: Frame) -> Frame? {
     (:to_carrier(label, a), :to_carrier(other, b)) if label == other and a.end == b.start => {
       :to_carrier(label, Span { start: a.start, end: b.end })
     }
-    (:to_farm(label, a), :to_farm(other, b)) if label == other and a.end == b.start => {
-      :to_farm(label, Span { start: a.start, end: b.end })
+    (:to_stop(label, a), :to_stop(other, b)) if label == other and a.end == b.start => {
+      :to_stop(label, Span { start: a.start, end: b.end })
     }
     else => none
   }

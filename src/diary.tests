@@ -6,10 +6,10 @@ test "pieces share a line only if they follow on, in one message and one directi
   (a, b) = (sample("a", 50).label, sample("b", 50).label)
   pieces = [(a, 0, 5), (a, 5, 10), (a, 11, 15), (b, 15, 20), (b, 0, 15)]
   ups = pieces.map(((label, start, end)) => Frame.to_carrier(label, Span { start, end }))
-  downs = pieces.map(((label, start, end)) => Frame.to_farm(label, Span { start, end }))
-  arrived = ups + [Frame.to_farm(b, Span { start: 15, end: 16 })] + downs
+  downs = pieces.map(((label, start, end)) => Frame.to_stop(label, Span { start, end }))
+  arrived = ups + [Frame.to_stop(b, Span { start: 15, end: 16 })] + downs
 
-  pass = Pass { day: 1, carrier: "rosa", farm: "alp", window: Window { seconds: 60 } }
+  pass = Pass { day: 1, carrier: "rosa", stop: "alp", window: Window { seconds: 60 } }
   expect entry(pass, Transcript { arrived, ending: :finished }) == """
     Day 1, rosa at alp
       takes a 0-9

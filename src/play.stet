@@ -15,7 +15,7 @@ pub fn play(scenario: Scenario, with_diary: Bool = false) -> Text {
         valley.post(Message.seal(envelope, body_of(content, seed: index)))
       }
       :pass(pass) => {
-        transcript = valley.pass(pass.day, pass.carrier, pass.farm, pass.window)
+        transcript = valley.pass(pass.day, pass.carrier, pass.stop, pass.window)
         if with_diary { out.add(diary.entry(pass, transcript)) }
       }
     }

@@ -63,9 +63,9 @@ pub spec fn went_to_carrier(frames: [Frame], label: Label, at: Int) -> Bool {
   }
 }
 
-pub spec fn went_to_farm(frames: [Frame], label: Label, at: Int) -> Bool {
+pub spec fn went_to_stop(frames: [Frame], label: Label, at: Int) -> Bool {
   any frame in frames {
-    frame is :to_farm(its_label, span) and its_label == label and span.has(at)
+    frame is :to_stop(its_label, span) and its_label == label and span.has(at)
   }
 }
 
@@ -82,7 +82,7 @@ pub spec fn farm_keeps_pieces(was: Pair, arrived: [Frame], now: Pair) -> Bool {
       label = original.label
       if was.is_true_to(original) {
         now.farm.lacks(label, at)
-          == (was.farm.lacks(label, at) and not went_to_farm(arrived, label, at))
+          == (was.farm.lacks(label, at) and not went_to_stop(arrived, label, at))
       }
     }
   }
@@ -108,7 +108,7 @@ pub spec fn is_news(was: Pair, frame: Frame) -> Bool {
     :to_carrier(label, span) => every at in span.start..span.end {
       not was.carrier.has_part(label, at)
     }
-    :to_farm(label, span) => every at in span.start..span.end { not was.farm.has_part(label, at) }
+    :to_stop(label, span) => every at in span.start..span.end { not was.farm.has_part(label, at) }
     :greeting(_) | :answer(_) | :receipt(_) => true
   }
 }
@@ -120,8 +120,8 @@ pub spec fn is_no_repeat(earlier: [Frame], frame: Frame) -> Bool {
     :to_carrier(label, span) => every at in span.start..span.end {
       not went_to_carrier(earlier, label, at)
     }
-    :to_farm(label, span) => every at in span.start..span.end {
-      not went_to_farm(earlier, label, at)
+    :to_stop(label, span) => every at in span.start..span.end {
+      not went_to_stop(earlier, label, at)
     }
     :greeting(_) | :answer(_) | :receipt(_) => true
   }
@@ -141,7 +141,7 @@ pub spec fn waits_for_farm(was: Pair, arrived: [Frame], label: Label, at: Size) 
   label.to == was.farm.name
     and was.carrier.has_part(label, at)
     and was.farm.lacks(label, at)
-    and not went_to_farm(arrived, label, at)
+    and not went_to_stop(arrived, label, at)
 }
 
 pub spec fn is_waiting(was: Pair, arrived: [Frame], label: Label) -> Bool {
@@ -158,7 +158,7 @@ pub spec fn may_pass(sent: Label, waiting: Label, today: Int, piece_number: Int)
 }
 
 pub spec fn piece_count(frames: [Frame]) -> Int {
-  frames.count(frame => frame is :to_carrier(_, _) | :to_farm(_, _))
+  frames.count(frame => frame is :to_carrier(_, _) | :to_stop(_, _))
 }
 
 // The message may pass every one that's waiting, on either side.
@@ -171,7 +171,7 @@ pub spec fn is_in_turn(was: Pair, today: Int, earlier: [Frame], sent: Label) -> 
 
 pub spec fn may_send(was: Pair, today: Int, earlier: [Frame], frame: Frame) -> Bool {
   is_news(was, frame) and is_no_repeat(earlier, frame) and match frame {
-    :to_carrier(sent, _) | :to_farm(sent, _) => is_in_turn(was, today, earlier, sent)
+    :to_carrier(sent, _) | :to_stop(sent, _) => is_in_turn(was, today, earlier, sent)
     :greeting(_) | :answer(_) | :receipt(_) => true
   }
 }
@@ -187,9 +187,9 @@ pub proof fn one_more_frame(was: Pair, today: Int, earlier: [Frame], frame: Fram
   claim may_send_all(was, today, earlier + [frame])
   claim every label: Label {
     every at: Size {
-      went_to_farm(earlier + [frame], label, at)
-        == (went_to_farm(earlier, label, at)
-          or (frame is :to_farm(sent, span) and sent == label and span.has(at)))
+      went_to_stop(earlier + [frame], label, at)
+        == (went_to_stop(earlier, label, at)
+          or (frame is :to_stop(sent, span) and sent == label and span.has(at)))
     }
   }
 }

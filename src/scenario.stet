@@ -7,7 +7,7 @@ import ./plan { PieceSize }
 const max_total_bytes = 1_000_000_000  // in all of a scenario's messages
 
 pub type Content = text(Text) | filler(MessageSize)
-pub data Pass { day: Int, carrier: Text, farm: Text, window: Window }
+pub data Pass { day: Int, carrier: Text, stop: Text, window: Window }
 pub type Event = send(Envelope, Content) | pass(Pass)
 
 fn Content.size(self) -> Size {
@@ -139,7 +139,7 @@ fn Reader.pass(edit self, farm: Str, window: Window) {
     refuse("the drop has to come before the pass ends")
   }
 
-  @scenario.events.push(:pass(Pass { day: @today(), carrier, farm: @farm(farm), window }))
+  @scenario.events.push(:pass(Pass { day: @today(), carrier, stop: @farm(farm), window }))
 }
 
 fn printable(name: Str) -> Text {

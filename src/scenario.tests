@@ -32,9 +32,9 @@ test "every kind of line is read" {
   expect scenario.rate == 25
   expect scenario.events == [
     :send(vet, :text("Cow  #4 is calving")),
-    :pass(Pass { day: 3, carrier: "ben", farm: "alp", window: Window { seconds: 90, drop_at: 0 } }),
+    :pass(Pass { day: 3, carrier: "ben", stop: "alp", window: Window { seconds: 90, drop_at: 0 } }),
     :send(map, :filler(700)),
-    :pass(Pass { day: 3, carrier: "ben", farm: "village", window: Window { seconds: 60 } }),
+    :pass(Pass { day: 3, carrier: "ben", stop: "village", window: Window { seconds: 60 } }),
   ]
 }
 

@@ -103,7 +103,7 @@ pub fn Valley.pass(edit self, day: Int, carrier: Str, farm: Str, window: Window)
         edit history = @histories[label]
         history.receipt_on = history.receipt_on else day
       }
-      :to_farm(label, _) => if @farms[farm].inbox.has(label) {
+      :to_stop(label, _) => if @farms[farm].inbox.has(label) {
         @histories[label].delivered_on = day
       }
       :answer(_) | :to_carrier(_, _) | :receipt(_) => {}

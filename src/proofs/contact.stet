@@ -28,12 +28,12 @@ proof fn passes_all_waiting(
   claim rules.is_in_turn(was, today, arrived, sent)
 }
 
-spec fn plans_no_repeat(arrived: [Frame], carrier_plan: Plan, farm_plan: Plan) -> Bool {
+spec fn plans_no_repeat(arrived: [Frame], carrier_plan: Plan, stop_plan: Plan) -> Bool {
   opaque
   every label: Label {
     every at: Size {
-      not (farm_plan.will_send(label, at) and rules.went_to_carrier(arrived, label, at))
-        and not (carrier_plan.will_send(label, at) and rules.went_to_farm(arrived, label, at))
+      not (stop_plan.will_send(label, at) and rules.went_to_carrier(arrived, label, at))
+        and not (carrier_plan.will_send(label, at) and rules.went_to_stop(arrived, label, at))
     }
   }
 }
@@ -42,20 +42,20 @@ spec fn plans_no_repeat(arrived: [Frame], carrier_plan: Plan, farm_plan: Plan) -
 proof fn is_sent_once(
   arrived: [Frame],
   carrier_plan: Plan,
-  farm_plan: Plan,
+  stop_plan: Plan,
   frame: Frame,
   rest: Plan,
 ) {
-  require plans_no_repeat(arrived, carrier_plan, farm_plan)
+  require plans_no_repeat(arrived, carrier_plan, stop_plan)
   require match frame {
-    :to_carrier(label, span) => rest.has_the_rest(farm_plan, label, span)
-    :to_farm(label, span) => rest.has_the_rest(carrier_plan, label, span)
+    :to_carrier(label, span) => rest.has_the_rest(stop_plan, label, span)
+    :to_stop(label, span) => rest.has_the_rest(carrier_plan, label, span)
     :greeting(_) | :answer(_) | :receipt(_) => false
   }
 
   claim rules.is_no_repeat(arrived, frame)
   claim if frame is :to_carrier(_, _) { plans_no_repeat(arrived + [frame], carrier_plan, rest) }
-  claim if frame is :to_farm(_, _) { plans_no_repeat(arrived + [frame], rest, farm_plan) }
+  claim if frame is :to_stop(_, _) { plans_no_repeat(arrived + [frame], rest, stop_plan) }
 }
 
 spec fn leaves_out(plan: Plan, receipts: [Receipt]) -> Bool {
