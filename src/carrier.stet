@@ -2,12 +2,13 @@
 import ./farm { Answer, Greeting, Receipt, has_receipt }
 import ./message { Label, Message, Parcel, Piece }
 import ./plan { Holdings, Order, PieceSize, Plan, Stock }
+import ./ranges { Ranges, Span }
 
 pub type Carrier {
   pub readonly name: Text,
   pub readonly bag: Map<Label, Parcel> = Map(),
   pub readonly receipts: Map<Label, Receipt> = Map(),  // on their way back to the senders
-  receipts_seen: Map<Text, Size> = Map(),              // by the farm that issued them
+  receipts_seen: Map<Text, Ranges> = Map(),  // their numbers, by the farm that issued them
 }
   claim every label, parcel in @bag { parcel.label == label }
   claim every label, receipt in @receipts { receipt.label == label }
@@ -47,7 +48,7 @@ pub fn Carrier.greet(self, farm: Str) -> Greeting {
   Greeting {
     holdings,
     receipts: @receipts.values().filter(receipt => receipt.label.from == farm),
-    receipts_seen: @receipts_seen.get(farm) else 0,
+    receipts_seen: @receipts_seen.get(farm) else Ranges.empty(),
   }
 }
 
@@ -88,9 +89,9 @@ pub fn Carrier.take_receipt(edit self, receipt: Receipt) {
   @bag.swap_remove(receipt.label)
   @receipts[receipt.label] = receipt
 
-  // Only the next in line counts, so that a repeat can't make her miss a later one.
-  edit seen = @receipts_seen.get_or_insert(receipt.label.to, 0)
-  if receipt.number == seen { seen += 1 }
+  // A depot may give her a farm's receipts in any order, so a count of them wouldn't do.
+  edit seen = @receipts_seen.get_or_insert(receipt.label.to, Ranges.empty())
+  seen.add(Span { start: receipt.number, end: receipt.number + 1 })
 }
 
 pub fn Carrier.plan(self, farm: Str, reported: Holdings) -> Plan {

@@ -20,24 +20,24 @@ test "a receipt empties the bag, and is carried until the sender has answered" {
   rosa.receive(piece_of(note, 0, 10))
   _ = village.receive(piece_of(note, 0, 30))
 
-  rosa.hear_answer("village", village.answer(0))
-  expect rosa.bag.is_empty() and rosa.greet("village").receipts_seen == 1
+  rosa.hear_answer("village", village.answer(Ranges.empty()))
+  expect rosa.bag.is_empty() and "{rosa.greet("village").receipts_seen}" == "0"
 
-  rosa.hear_answer("larch", Farm.new("larch").answer(0))
+  rosa.hear_answer("larch", Farm.new("larch").answer(Ranges.empty()))
   expect rosa.greet("larch").receipts.is_empty()
   expect rosa.greet("alp").receipts.map(receipt => receipt.label) == [note.label]
 
-  rosa.hear_answer("alp", Farm.new("alp").answer(0))
+  rosa.hear_answer("alp", Farm.new("alp").answer(Ranges.empty()))
   expect rosa.receipts.is_empty()
 }
 
-test "a receipt that's repeated, or out of turn, doesn't hide one that she hasn't had" {
+test "a receipt that's repeated, or out of turn, isn't given again, and hides no other" {
   var rosa = Carrier.new("rosa"), village = Farm.new("village")
   for name in ["a", "b", "c"] { _ = village.receive(piece_of(sample(name, 1), 0, 1)) }
 
-  receipts = village.answer(0).receipts
+  receipts = village.answer(Ranges.empty()).receipts
   for number in [0, 0, 2] { rosa.take_receipt(receipts[number]) }
-  expect village.answer(rosa.greet("village").receipts_seen).receipts == receipts[1..]
+  expect village.answer(rosa.greet("village").receipts_seen).receipts == [receipts[1]]
 }
 
 test "a carrier throws away a whole copy that's damaged" {

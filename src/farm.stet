@@ -1,7 +1,7 @@
 // The rules that a farm's relay follows.
 import ./message { Label, Message, Parcel, Piece }
 import ./plan { Holdings, Order, PieceSize, Plan, Stock }
-import ./ranges { Ranges }
+import ./ranges { Ranges, Span }
 
 // A destination's word that it has delivered a message. Only this module can make one.
 pub type Receipt {
@@ -17,7 +17,7 @@ pub spec fn has_receipt(receipts: [Receipt], label: Label) -> Bool {
 pub data Greeting {
   holdings: Holdings,       // of the messages from this farm
   receipts: List<Receipt>,  // for the messages from this farm
-  receipts_seen: Size,      // how many of the farm's own receipts the carrier has had before
+  receipts_seen: Ranges,    // the numbers of the farm's own receipts that the carrier has had
 }
 
 // The farm's reply. It leaves out the receipts that the carrier has seen, so that it doesn't grow
@@ -79,21 +79,38 @@ pub fn Farm.take_receipts(edit self, receipts: [Receipt]) {
   }
 }
 
-pub fn Farm.answer(self, receipts_seen: Size) -> Answer {
-  require receipts_seen <= @inbox.size
+pub fn Farm.answer(self, receipts_seen: Ranges) -> Answer {
   claim every receipt in result.receipts { @inbox.has(receipt.label) }
-  claim result.receipts.map(receipt => receipt.label) == @inbox.keys()[receipts_seen..]
+
+  // It has just the receipts that she hasn't had, in the order of delivery.
+  claim every receipt in result.receipts { @inbox.position(receipt.label) == receipt.number }
+  claim are_numbered(result.receipts, up_to: @inbox.size, except: receipts_seen)
+
   claim every label: Label {
     every at: Size { result.holdings.has(label, at) == @has_part(label, at) }
   }
 
   var holdings = Holdings {}, receipts = List<Receipt>()
   for label, parcel in @arriving { holdings.by_label[label] = parcel.held }
-  for number in receipts_seen..@inbox.size {
-    receipts.push(Receipt { label: @inbox.key_at(number), number })
+  if not @inbox.is_empty() {
+    for span in Ranges.of(Span { start: 0, end: @inbox.size }).without(receipts_seen).spans {
+      for number in span.start..span.end {
+        receipts.push(Receipt { label: @inbox.key_at(number), number })
+      }
+    }
   }
 
   Answer { holdings, receipts }
+}
+
+spec fn are_numbered(receipts: [Receipt], up_to: Int, except: Ranges) -> Bool {
+  every number: Size {
+    (any receipt in receipts { receipt.number == number })
+      == (number < up_to and not except.has(number))
+  }
+    and every j in 0..receipts.size {
+      every i in 0..j { receipts[i].number < receipts[j].number }
+    }
 }
 
 pub fn Farm.plan(self, reported: Holdings) -> Plan {

@@ -20,7 +20,7 @@ test "a damaged message isn't delivered, and is asked for afresh" {
   var village = Farm.new("village")
   _ = village.receive(damaged(piece_of(note, 0, 10)))
   expect village.receive(piece_of(note, 10, 30)) is none
-  expect village.inbox.is_empty() and village.answer(0).holdings == Holdings {}
+  expect village.inbox.is_empty() and village.answer(Ranges.empty()).holdings == Holdings {}
   expect village.receive(piece_of(note, 0, 30)) is not none
 }
 
@@ -53,7 +53,7 @@ test "an answer has the parts that are held, and only the receipts that are new 
   var village = Farm.new("village")
   for note in [first, second, third] { _ = village.receive(piece_of(note, 0, 1)) }
 
-  answer = village.answer(1)
+  answer = village.answer(Ranges.of(Span { start: 0, end: 1 }))
   expect answer.receipts == [Receipt { label: second.label, number: 1 }]
   expect answer.holdings.by_label.map((label, held) => "{label.name} {held}") == ["c 0"]
 }
