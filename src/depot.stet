@@ -1,0 +1,105 @@
+// The rules that a depot's relay follows. It holds pieces and receipts for others, and never
+// delivers a message or issues a receipt.
+import ./farm { Answer, Receipt, has_receipt }
+import ./message { Label, Message, Parcel, Piece }
+import ./plan { Holdings, Order, PieceSize, Plan, Stock }
+
+// The farms that a carrier takes mail for.
+pub type Served = every_farm | only(Set<Text>)
+
+pub fn Served.has(self, farm: Str) -> Bool {
+  match self {
+    :every_farm => true
+    :only(farms) => farms.has(farm)
+  }
+}
+
+// A carrier opens a contact at a depot with this.
+pub data Report {
+  holdings: Holdings,                  // of every message
+  receipts: read Map<Label, Receipt>,  // all that she has ever had, in the order that she got them
+  served: read Served,
+}
+
+pub type Depot {
+  pub readonly shelf: Map<Label, Parcel> = Map(),
+  pub readonly receipts: Map<Label, Receipt> = Map(),  // in the order that it got them
+}
+  claim every label, parcel in @shelf { parcel.label == label }
+  claim every label, receipt in @receipts { receipt.label == label }
+  // It has no pieces of a message whose receipt it has.
+  claim every label, _ in @receipts { not @shelf.has(label) }
+  // It keeps receipts for good, and gives up bytes only for their message's receipt.
+  claim every method {
+    every label, _ in old @receipts { @receipts.has(label) }
+  }
+  claim every method {
+    every label: Label {
+      every at: Size {
+        not (old self).has_part(label, at) or @has_part(label, at) or @receipts.has(label)
+      }
+    }
+  }
+
+pub fn Depot.new() -> Depot { Depot {} }
+
+pub spec fn Depot.has_part(self, label: Label, at: Int) -> Bool {
+  @shelf.get(label) is some(parcel) and parcel.held.has(at)
+}
+
+// Whatever it holds of this message is as it was posted.
+pub spec fn Depot.is_true_to(self, original: Message) -> Bool {
+  @shelf.get(original.label) is not some(parcel) or parcel.is_from(original.body)
+}
+
+// The receipts in her report that it doesn't have yet.
+pub fn Depot.news_in(self, report: Report) -> List<Receipt> {
+  var news = List<Receipt>()
+  for label, receipt in report.receipts {
+    if not @receipts.has(label) { news.push(receipt) }
+  }
+
+  news
+}
+
+pub fn Depot.take_receipts(edit self, receipts: [Receipt]) {
+  for receipt in receipts {
+    @shelf.swap_remove(receipt.label)
+    @receipts[receipt.label] = receipt
+  }
+}
+
+pub fn Depot.answer(self, report: Report) -> Answer {
+  var holdings = Holdings {}, receipts = List<Receipt>()
+  for label, parcel in @shelf { holdings.by_label[label] = parcel.held }
+  for label, receipt in @receipts {
+    is_of_use = report.served.has(label.from) or report.holdings.by_label.has(label)
+    if is_of_use and not report.receipts.has(label) { receipts.push(receipt) }
+  }
+
+  Answer { holdings, receipts }
+}
+
+pub fn Depot.plan(self, report: Report) -> Plan {
+  stocks = @shelf.filter_map((label, parcel) => {
+    if report.served.has(label.to) { Stock { label, ranges: parcel.held } } else { none }
+  })
+
+  Plan.new(stocks, report.holdings)
+}
+
+pub fn Depot.send(self, edit plan: Plan, order: Order, piece_size: PieceSize) -> Piece {
+  require not plan.is_done()
+
+  (label, span) = plan.take_next(order, piece_size)
+  parcel = @shelf.get(label) else panic("no receipt comes between planning and sending")
+  parcel.piece(span)
+}
+
+pub fn Depot.receive(edit self, piece: Piece) {
+  proved require not @receipts.has(piece.label)
+
+  label = piece.label
+  edit parcel = @shelf.get_or_insert_by(label, () => Parcel.empty(label))
+  parcel.add(piece)
+}
