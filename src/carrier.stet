@@ -1,4 +1,5 @@
 // The rules that a carrier's device follows.
+import ./depot { Report, Served }
 import ./farm { Answer, Greeting, Receipt, has_receipt }
 import ./message { Label, Message, Parcel, Piece }
 import ./plan { Holdings, Order, PieceSize, Plan, Stock }
@@ -8,6 +9,8 @@ pub type Carrier {
   pub readonly name: Text,
   pub readonly bag: Map<Label, Parcel> = Map(),
   pub readonly receipts: Map<Label, Receipt> = Map(),  // on their way back to the senders
+  pub readonly had: Map<Label, Receipt> = Map(),  // every receipt, in the order that she got them
+  pub readonly served: Served = :every_farm,
   receipts_seen: Map<Text, Ranges> = Map(),  // their numbers, by the farm that issued them
 }
   claim every label, parcel in @bag { parcel.label == label }
@@ -19,6 +22,8 @@ pub type Carrier {
   }
 
 pub fn Carrier.new(name: Str) -> Carrier { Carrier { name } }
+
+pub fn Carrier.serve(edit self, farms: [Text]) { @served = :only(Set.of(farms)) }
 
 pub spec fn Carrier.has_part(self, label: Label, at: Int) -> Bool {
   @bag.get(label) is some(parcel) and parcel.held.has(at)
@@ -52,6 +57,12 @@ pub fn Carrier.greet(self, farm: Str) -> Greeting {
   }
 }
 
+pub fn Carrier.report(self) -> Report {
+  var holdings = Holdings {}
+  for label, parcel in @bag { holdings.by_label[label] = parcel.held }
+  Report { holdings, receipts: @had, served: @served }
+}
+
 // An answer shows that the farm heard the greeting, so only now are the receipts in it forgotten.
 pub fn Carrier.hear_answer(edit self, farm: Str, answer: Answer) {
   claim every receipt in answer.receipts { not @bag.has(receipt.label) }
@@ -73,7 +84,11 @@ pub fn Carrier.hear_answer(edit self, farm: Str, answer: Answer) {
   }
 
   @receipts.retain((label, _) => label.from != farm)
-  for receipt in answer.receipts { @take_receipt(receipt) }
+  @take_receipts(answer.receipts)
+}
+
+pub fn Carrier.take_receipts(edit self, receipts: [Receipt]) {
+  for receipt in receipts { @take_receipt(receipt) }
 }
 
 pub fn Carrier.take_receipt(edit self, receipt: Receipt) {
@@ -88,6 +103,7 @@ pub fn Carrier.take_receipt(edit self, receipt: Receipt) {
 
   @bag.swap_remove(receipt.label)
   @receipts[receipt.label] = receipt
+  @had[receipt.label] = receipt
 
   // A depot may give her a farm's receipts in any order, so a count of them wouldn't do.
   edit seen = @receipts_seen.get_or_insert(receipt.label.to, Ranges.empty())
@@ -105,6 +121,15 @@ pub fn Carrier.plan(self, farm: Str, reported: Holdings) -> Plan {
 
   stocks = @bag.filter_map((label, parcel) => {
     if label.to == farm { Stock { label, ranges: parcel.held } } else { none }
+  })
+
+  Plan.new(stocks, reported)
+}
+
+// She leaves at a depot only what she won't take to its destination herself.
+pub fn Carrier.plan_for_depot(self, reported: Holdings) -> Plan {
+  stocks = @bag.filter_map((label, parcel) => {
+    if @served.has(label.to) { none } else { Stock { label, ranges: parcel.held } }
   })
 
   Plan.new(stocks, reported)

@@ -1,8 +1,9 @@
-// One contact between a carrier and a farm, over a simulated radio that carries a frame a second.
-// This is the only place where one node hears from another.
+// One contact between a carrier and a farm or a depot, over a simulated radio that carries a frame
+// a second. This is the only place where one node hears from another.
 part proofs/contact
 
 import ./carrier { Carrier }
+import ./depot { Depot }
 import ./farm { Farm, Receipt, has_receipt }
 import ./message { Label, Message }
 import ./plan { Order, PieceSize, Plan }
@@ -12,7 +13,8 @@ import ./rules { Pair }
 // How long the two are in range, and when the connection drops, if it does.
 pub data Window { seconds: Size, drop_at: Size? = none }
 
-// What a listener would note of each frame. A stop is the node that the carrier is passing.
+// What a listener would note of each frame. A stop is the farm or the depot. Of the receipts in a
+// report at a depot, only those that are new to their receiver are noted.
 pub type Frame =
   | greeting(receipts: List<Label>)
   | answer(receipts: List<Label>)
@@ -248,6 +250,57 @@ pub fn meet(
 
   var radio = Radio { window }
   talk(edit carrier, edit farm, edit radio, today, piece_size) catch ending {
+    return Transcript { arrived: radio.arrived, ending }
+  }
+
+  Transcript { arrived: radio.arrived, ending: :finished }
+}
+
+fn talk_at_depot(
+  edit carrier: Carrier,
+  edit depot: Depot,
+  edit radio: Radio,
+  today: Int,
+  piece_size: PieceSize,
+) {
+  report = carrier.report()
+  news = depot.news_in(report)
+  radio.carry(:greeting(news.map(receipt => receipt.label)))
+  depot.take_receipts(news)
+
+  answer = depot.answer(report)
+  radio.carry(:answer(answer.receipts.map(receipt => receipt.label)))
+  var depot_plan = depot.plan(report)  // Her report borrows from her, so this can't come later.
+  carrier.take_receipts(answer.receipts)
+
+  var carrier_plan = carrier.plan_for_depot(answer.holdings)
+  var pieces_sent: Size = 0
+  while whose_turn(carrier_plan, depot_plan, today, pieces_sent) is some(turn) {
+    pieces_sent += 1
+    match turn.side {
+      :stop => {
+        piece = depot.send(edit depot_plan, turn.order, piece_size)
+        radio.carry(:to_carrier(piece.label, piece.span))
+        carrier.receive(piece)
+      }
+      :carrier => {
+        piece = carrier.send(edit carrier_plan, turn.order, piece_size)
+        radio.carry(:to_stop(piece.label, piece.span))
+        depot.receive(piece)
+      }
+    }
+  }
+}
+
+pub fn meet_depot(
+  edit carrier: Carrier,
+  edit depot: Depot,
+  today: Int,
+  window: Window,
+  piece_size: PieceSize,
+) -> Transcript {
+  var radio = Radio { window }
+  talk_at_depot(edit carrier, edit depot, edit radio, today, piece_size) catch ending {
     return Transcript { arrived: radio.arrived, ending }
   }
 

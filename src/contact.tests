@@ -15,14 +15,21 @@ fn Frame.brief(self) -> Text {
 
 // Runs a contact at ten bytes a piece, and lists its frames and how it ended.
 fn heard(edit carrier: Carrier, edit farm: Farm, window: Window) -> Text {
-  transcript = meet(edit carrier, edit farm, 1, window, 10)
-  ending = match transcript.ending {
+  meet(edit carrier, edit farm, 1, window, 10).brief()
+}
+
+fn heard_at_depot(edit carrier: Carrier, edit depot: Depot, window: Window) -> Text {
+  meet_depot(edit carrier, edit depot, 1, window, 10).brief()
+}
+
+fn Transcript.brief(self) -> Text {
+  ending = match @ending {
     :finished => "finished"
     :out_of_range => "out of range"
     :dropped(lost) => "lost {lost.brief()}"
   }
 
-  (transcript.arrived.map(frame => frame.brief()) + [ending]).join(", ")
+  (@arrived.map(frame => frame.brief()) + [ending]).join(", ")
 }
 
 test "a cut-off transfer resumes with the piece that was lost" {
@@ -76,4 +83,44 @@ test "urgent bytes go first, whichever side has them" {
     pieces = if is_reply_urgent { "{up}, {down}" } else { "{down}, {up}" }
     expect heard(edit rosa, edit village, ample) == "greeting 0, answer 0, {pieces}, finished"
   }
+}
+
+test "a depot passes on part of a message, and both sides keep their copies" {
+  var rosa = Carrier.new("rosa"), ida = Carrier.new("ida"), office = Depot.new()
+  rosa.receive(piece_of(sample("a", 50), 5, 30))
+  expect heard_at_depot(edit rosa, edit office, ample) == "greeting 0, answer 0, finished"
+
+  rosa.serve(["alp"])
+  expect heard_at_depot(edit rosa, edit office, Window { seconds: 60, drop_at: 3 })
+    == "greeting 0, answer 0, down a 5-14, lost down a 15-24"
+  expect heard_at_depot(edit ida, edit office, ample) == "greeting 0, answer 0, up a 5-14, finished"
+  expect heard_at_depot(edit rosa, edit office, ample)
+    == "greeting 0, answer 0, down a 15-24, down a 25-29, finished"
+  expect heard_at_depot(edit ida, edit office, Window { seconds: 3 })
+    == "greeting 0, answer 0, up a 15-24, out of range"
+  expect [rosa.bag, office.shelf, ida.bag].map(parcels => "{parcels.value_at(0).held}")
+    == ["5-29", "5-29", "5-24"]
+}
+
+test "a receipt crosses a depot only in reports that get through, and nobody forgets it" {
+  note = sample("a", 5)
+  var rosa = Carrier.new("rosa"), ida = Carrier.new("ida")
+  var office = Depot.new(), village = Farm.new("village")
+  rosa.serve(["larch"])
+  rosa.receive(piece_of(note, 0, 5))
+  _ = heard_at_depot(edit rosa, edit office, ample)
+  _ = heard_at_depot(edit ida, edit office, ample)
+  _ = heard(edit ida, edit village, ample)
+
+  (first_lost, second_lost) = (Window { seconds: 9, drop_at: 0 }, Window { seconds: 9, drop_at: 1 })
+  expect heard_at_depot(edit ida, edit office, first_lost) == "lost greeting 1"
+  expect office.shelf.has(note.label) and office.receipts.is_empty()
+  expect heard_at_depot(edit ida, edit office, second_lost) == "greeting 1, lost answer 0"
+  expect office.shelf.is_empty() and ida.receipts.has(note.label)
+
+  expect heard_at_depot(edit rosa, edit office, second_lost) == "greeting 0, lost answer 1"
+  expect rosa.bag.has(note.label) and rosa.had.is_empty()
+  expect heard_at_depot(edit rosa, edit office, ample) == "greeting 0, answer 1, finished"
+  expect rosa.bag.is_empty() and rosa.receipts.has(note.label) and office.receipts.has(note.label)
+  expect heard(edit rosa, edit village, ample) == "greeting 0, answer 0, finished"
 }
