@@ -1,7 +1,8 @@
-// The simulated network: all the farms and carriers, and an onlooker's record of each message.
-// The nodes never see that record.
+// The simulated network: all the farms, carriers and depots, and an onlooker's record of each
+// message. The nodes never see that record.
 import ./carrier { Carrier }
 import ./contact { Transcript, Window }
+import ./depot { Depot }
 import ./farm { Farm }
 import ./message { Label, Message }
 import ./plan { PieceSize }
@@ -13,6 +14,7 @@ data History { original: ProofOnly<Message>, delivered_on: Int? = none, receipt_
 pub type Valley {
   pub readonly farms: Map<Text, Farm>,
   pub readonly carriers: Map<Text, Carrier>,
+  pub readonly depots: Map<Text, Depot>,
   piece_size: PieceSize,
   histories: Map<Label, History> = Map(),  // in the order of posting
 }
@@ -64,10 +66,16 @@ spec fn is_delivered(farms: Map<Text, Farm>, label: Label) -> Bool {
   farms.get(label.to) is some(destination) and destination.inbox.has(label)
 }
 
-pub fn Valley.new(farms: [Text], carriers: [Text], piece_size: PieceSize) -> Valley {
+pub fn Valley.new(
+  farms: [Text],
+  carriers: [Text],
+  piece_size: PieceSize,
+  depots: [Text] = [],
+) -> Valley {
   Valley {
     farms: Map.of(farms, name => (name, Farm.new(name))),
     carriers: Map.of(carriers, name => (name, Carrier.new(name))),
+    depots: Map.of(depots, name => (name, Depot.new())),
     piece_size,
   }
 }
@@ -113,11 +121,37 @@ pub fn Valley.pass(edit self, day: Int, carrier: Str, farm: Str, window: Window)
   transcript
 }
 
+pub fn Valley.serve(edit self, carrier: Str, farms: [Text]) {
+  require @carriers.has(carrier)
+
+  @carriers[carrier].serve(farms)
+}
+
+// There's nothing to record, since no message is delivered at a depot, and no receipt returns.
+pub fn Valley.pass_depot(
+  edit self,
+  day: Int,
+  carrier: Str,
+  depot: Str,
+  window: Window,
+) -> Transcript {
+  require @carriers.has(carrier) and @depots.has(depot)
+
+  contact.meet_depot(edit @carriers[carrier], edit @depots[depot], day, window, @piece_size)
+}
+
+// `carried` has the carriers and then the depots that have the receipt.
 pub type ReceiptState = returned(day: Int) | carried(by: List<Text>) | at_destination
 pub data Delivery { message: read Message, day: Int, receipt: ReceiptState }
 
-// `carried` has each carrier that could fill some of the gaps, and with which bytes.
-pub data Shortfall { label: Label, gaps: Ranges, carried: List<(Text, Ranges)> }
+// `carried` has each carrier that could fill some of the gaps, and with which bytes. `held` has
+// each such depot.
+pub data Shortfall {
+  label: Label,
+  gaps: Ranges,
+  carried: List<(Text, Ranges)>,
+  held: List<(Text, Ranges)>,
+}
 
 pub fn Valley.deliveries(self) -> List<Delivery> {
   // Each message that has been delivered is listed once, as its destination holds it.
@@ -145,9 +179,13 @@ pub fn Valley.deliveries(self) -> List<Delivery> {
 
 fn Valley.receipt_state(self, label: Label, history: History) -> ReceiptState {
   if history.receipt_on is some(day) { return :returned(day) }
-  bearers = @carriers.filter_map((name, carrier) => {
+  var bearers = @carriers.filter_map((name, carrier) => {
     if carrier.receipts.has(label) { copy name } else { none }
   })
+
+  for name, depot in @depots {
+    if depot.receipts.has(label) { bearers.push(name) }
+  }
 
   if bearers.is_empty() { :at_destination } else { :carried(bearers) }
 }
@@ -164,7 +202,8 @@ pub fn Valley.shortfalls(self) -> List<Shortfall> {
     if destination.inbox.has(label) { continue }
 
     gaps = destination.gaps(label)
-    shortfalls.push(Shortfall { label, gaps, carried: @carried(label, gaps) })
+    (carried, held) = (@carried(label, gaps), @held(label, gaps))
+    shortfalls.push(Shortfall { label, gaps, carried, held })
   }
 
   shortfalls
@@ -217,4 +256,15 @@ fn Valley.carried(self, label: Label, gaps: Ranges) -> List<(Text, Ranges)> {
   }
 
   carried
+}
+
+fn Valley.held(self, label: Label, gaps: Ranges) -> List<(Text, Ranges)> {
+  var held = List<(Text, Ranges)>()
+  for name, depot in @depots {
+    parcel = depot.shelf.get(label) else continue
+    useful = gaps.without(parcel.gaps())
+    if not useful.is_empty() { held.push((name, useful)) }
+  }
+
+  held
 }

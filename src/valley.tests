@@ -55,6 +55,29 @@ test "a substitute who brings a message's last bytes hands them over first" {
   expect valley.deliveries().map(it => it.message.label.name) == ["note"]
 }
 
+test "a message and its receipt cross between two rounds at a depot" {
+  note = sample("note", 50)
+  var valley = Valley.new(["alp", "village"], ["rosa", "ben"], 10, depots: ["office"])
+  valley.post(note)
+  valley.serve("rosa", ["alp"])
+  valley.serve("ben", ["village"])
+  _ = valley.pass(1, "rosa", "alp", ample)
+  _ = valley.pass_depot(1, "rosa", "office", ample)
+  _ = valley.pass_depot(2, "ben", "office", ample)
+  _ = valley.pass(2, "ben", "village", Window { seconds: 4 })
+  expect valley.deliveries().is_empty()
+  expect valley.shortfalls()[0].held.map(((name, held)) => "{name} {held}") == ["office 20-49"]
+
+  _ = valley.pass(3, "ben", "village", ample)
+  _ = valley.pass_depot(3, "ben", "office", ample)
+  _ = valley.pass_depot(4, "rosa", "office", ample)
+  expect valley.deliveries()[0].receipt == :carried(["rosa", "ben", "office"])
+
+  _ = valley.pass(5, "rosa", "alp", ample)
+  expect valley.deliveries().map(it => (it.message.body, it.day)) == [(note.body, 3)]
+  expect valley.deliveries()[0].receipt == :returned(5)
+}
+
 const farm_names: List<Text> = ["alp", "larch", "village"]
 const carrier_names: List<Text> = ["rosa", "ben", "ida"]
 
