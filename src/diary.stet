@@ -1,16 +1,20 @@
 // Tells what happened in a contact, from the carrier's side.
 import ./contact { Frame, Transcript }
 import ./ranges { Span }
-import ./scenario { Pass }
+import ./scenario { Pass, StopKind }
 
 pub fn entry(pass: Pass, transcript: Transcript) -> Text {
   var out = "Day {pass.day}, {pass.carrier} at {pass.stop}\n"
   for frame in join_pieces(transcript.arrived) {
     match frame {
-      :greeting(receipts) => for label in receipts { out.add("  gives {name(:receipt(label))}\n") }
-      :answer(receipts) => for label in receipts { out.add("  takes {name(:receipt(label))}\n") }
-      :to_carrier(_, _) | :receipt(_) => out.add("  takes {name(frame)}\n")
-      :to_stop(_, _) => out.add("  gives {name(frame)}\n")
+      :greeting(receipts) => for label in receipts {
+        out.add("  gives {name(:receipt(label), pass.kind)}\n")
+      }
+      :answer(receipts) => for label in receipts {
+        out.add("  takes {name(:receipt(label), pass.kind)}\n")
+      }
+      :to_carrier(_, _) | :receipt(_) => out.add("  takes {name(frame, pass.kind)}\n")
+      :to_stop(_, _) => out.add("  gives {name(frame, pass.kind)}\n")
     }
   }
 
@@ -18,14 +22,14 @@ pub fn entry(pass: Pass, transcript: Transcript) -> Text {
   out + match transcript.ending {
     :finished => "  done in {seconds}s\n\n"
     :out_of_range => "  out of range after {seconds}s\n\n"
-    :dropped(lost) => "  dropped at {seconds}s, losing {name(lost)}\n\n"
+    :dropped(lost) => "  dropped at {seconds}s, losing {name(lost, pass.kind)}\n\n"
   }
 }
 
-fn name(frame: Frame) -> Text {
+fn name(frame: Frame, stop: StopKind) -> Text {
   match frame {
     :greeting(_) => "the carrier's report"
-    :answer(_) => "the farm's report"
+    :answer(_) => "the {stop.name}'s report"
     :to_carrier(label, span) | :to_stop(label, span) => "{label.name} {span}"
     :receipt(label) => "the receipt for {label.name}"
   }

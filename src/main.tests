@@ -471,3 +471,90 @@ test "a text with plain direction marks isn't shown as if it were damaged" with 
     """
   with_tool(() => expect run_command("run -", input: input) == CommandResult { stdout: expected })
 }
+
+test "mail between two rounds goes by way of their depot, and other mail doesn't" with scenarios {
+  input = """
+    farms alp larch mill
+    carriers rosa ida ben
+    depots office
+    serves rosa alp larch
+    serves ida mill
+    day 1
+    send vet from alp to mill urgent text The brown cow is calving.
+    send eggs from alp to larch routine size 150
+    round rosa
+    pass alp 60s
+    pass office 60s
+    pass larch 60s
+    round ida
+    pass office 60s
+    pass mill 60s
+    pass office 60s
+    day 2
+    round rosa
+    pass office 60s
+    pass alp 60s
+    """
+  expected = """
+    Day 1, rosa at alp
+      takes vet 0-24
+      takes eggs 0-149
+      done in 5s
+
+    Day 1, rosa at office
+      gives vet 0-24
+      done in 3s
+
+    Day 1, rosa at larch
+      gives eggs 0-149
+      takes the receipt for eggs
+      done in 5s
+
+    Day 1, ida at office
+      takes vet 0-24
+      done in 3s
+
+    Day 1, ida at mill
+      gives vet 0-24
+      takes the receipt for vet
+      done in 4s
+
+    Day 1, ida at office
+      gives the receipt for vet
+      done in 2s
+
+    Day 2, rosa at office
+      gives the receipt for eggs
+      takes the receipt for vet
+      done in 2s
+
+    Day 2, rosa at alp
+      gives the receipt for eggs
+      gives the receipt for vet
+      done in 2s
+
+    Delivered: 2
+      vet: alp to mill, urgent, 25 bytes, posted on day 1
+        arrived on day 1; the receipt returned on day 2
+        > The brown cow is calving.
+      eggs: alp to larch, routine, 150 bytes, posted on day 1
+        arrived on day 1; the receipt returned on day 2
+
+    Not delivered: 0
+
+    """
+  expect_diary(input, expected)
+}
+
+test "a depot can't be sent a message, or be served" with scenarios {
+  opening = "farms alp larch mill\ncarriers rosa ida ben\ndepots office\n"
+    + "serves rosa alp larch\nserves ida mill\n"
+  with_tool(() => {
+    expect run_command(
+      "run -",
+      input: opening + "day 1\nsend vet from alp to office urgent size 10\n",
+    ) == CommandResult { exit_code: 1, stderr: "postround: line 7: there's no farm named office\n" }
+    expect run_command("run -", input: opening + "serves ben alp office\n")
+      == CommandResult { exit_code: 1, stderr: "postround: line 6: there's no farm named office\n" }
+  })
+}

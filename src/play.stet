@@ -6,7 +6,8 @@ import ./scenario { Content, Scenario }
 import ./valley { Delivery, Shortfall, Valley }
 
 pub fn play(scenario: Scenario, with_diary: Bool = false) -> Text {
-  var valley = Valley.new(scenario.farms.keys(), scenario.carriers.keys(), scenario.rate)
+  Scenario { farms, carriers, depots, rate, .. } = scenario
+  var valley = Valley.new(farms.keys(), carriers.keys(), rate, depots.keys())
   var text_messages = Set<Text>(), out = ""
   for index, event in scenario.events {
     match event {
@@ -14,8 +15,13 @@ pub fn play(scenario: Scenario, with_diary: Bool = false) -> Text {
         if content is :text(_) { text_messages.add(envelope.name) }
         valley.post(Message.seal(envelope, body_of(content, seed: index)))
       }
+      :serve(carrier, served) => valley.serve(carrier, served)
       :pass(pass) => {
-        transcript = valley.pass(pass.day, pass.carrier, pass.stop, pass.window)
+        transcript = match pass.kind {
+          :farm => valley.pass(pass.day, pass.carrier, pass.stop, pass.window)
+          :depot => valley.pass_depot(pass.day, pass.carrier, pass.stop, pass.window)
+        }
+
         if with_diary { out.add(diary.entry(pass, transcript)) }
       }
     }
@@ -93,5 +99,6 @@ fn shortfall_lines(shortfall: Shortfall) -> Text {
   missing = shortfall.gaps.byte_count().with_noun("byte", "bytes")
   var out = heading(shortfall.label) + "    missing {missing}: {shortfall.gaps}\n"
   for (carrier, ranges) in shortfall.carried { out.add("    {carrier} is carrying {ranges}\n") }
+  for (depot, ranges) in shortfall.held { out.add("    {depot} is holding {ranges}\n") }
   out
 }

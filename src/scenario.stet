@@ -1,5 +1,5 @@
-// Reads a scenario: the farms and carriers, and each day's messages and rounds. README.md has the
-// format.
+// Reads a scenario: the farms, carriers and depots, and each day's messages and rounds. README.md
+// has the format.
 import ./contact { Window }
 import ./message { Envelope, MessageSize, Priority }
 import ./plan { PieceSize }
@@ -7,8 +7,9 @@ import ./plan { PieceSize }
 const max_total_bytes = 1_000_000_000  // in all of a scenario's messages
 
 pub type Content = text(Text) | filler(MessageSize)
-pub data Pass { day: Int, carrier: Text, stop: Text, window: Window }
-pub type Event = send(Envelope, Content) | pass(Pass)
+pub type StopKind = farm | depot
+pub data Pass { day: Int, carrier: Text, stop: Text, kind: StopKind = :farm, window: Window }
+pub type Event = send(Envelope, Content) | pass(Pass) | serve(carrier: Text, farms: List<Text>)
 
 fn Content.size(self) -> Size {
   match self {
@@ -20,6 +21,7 @@ fn Content.size(self) -> Size {
 pub data Scenario {
   farms: Set<Text> = Set(),
   carriers: Set<Text> = Set(),
+  depots: Set<Text> = Set(),
   rate: PieceSize = 100,
   events: List<Event> = [],
 }
@@ -53,6 +55,8 @@ fn Reader.read_line(edit self, line: Str) {
   match words {
     ["farms", _, ..] => for name in words[1..] { @scenario.farms.add(@new_node(name)) }
     ["carriers", _, ..] => for name in words[1..] { @scenario.carriers.add(@new_node(name)) }
+    ["depots", _, ..] => for name in words[1..] { @scenario.depots.add(@new_node(name)) }
+    ["serves", carrier, _, ..] => @serve(carrier, words[2..])
     ["rate", rate] => {
       if @day is not none { refuse("the rate has to come before the first day") }
       @scenario.rate = positive(rate, "the rate")
@@ -65,9 +69,9 @@ fn Reader.read_line(edit self, line: Str) {
       @send(name, from, to, priority, :text(after_words(line, words[..8])))
     }
     ["round", carrier] => @start_round(carrier)
-    ["pass", farm, time] => @pass(farm, Window { seconds: seconds(time) })
-    ["pass", farm, time, "drop", drop_at] => {
-      @pass(farm, Window { seconds: seconds(time), drop_at: seconds(drop_at) })
+    ["pass", stop, time] => @pass(stop, Window { seconds: seconds(time) })
+    ["pass", stop, time, "drop", drop_at] => {
+      @pass(stop, Window { seconds: seconds(time), drop_at: seconds(drop_at) })
     }
     else => refuse("expected {usage(words[0])}")
   }
@@ -76,12 +80,14 @@ fn Reader.read_line(edit self, line: Str) {
 table usage(keyword: Str) -> Str {
   "farms"    => "farms NAME..."
   "carriers" => "carriers NAME..."
+  "depots"   => "depots NAME..."
+  "serves"   => "serves CARRIER FARM..."
   "rate"     => "rate BYTES"
   "day"      => "day NUMBER"
   "send"     => "send NAME from FARM to FARM urgent|routine, and then size BYTES or text WORDS..."
   "round"    => "round CARRIER"
   "pass"     => "pass FARM 90s, or pass FARM 90s drop 30s"
-  else       => "farms, carriers, rate, day, send, round or pass"
+  else       => "farms, carriers, depots, serves, rate, day, send, round or pass"
 }
 
 fn Reader.new_node(self, name: Str) -> Text {
@@ -89,12 +95,25 @@ fn Reader.new_node(self, name: Str) -> Text {
     refuse("there's already a farm or a carrier named {name}")
   }
 
+  if @scenario.depots.has(name) { refuse("there's already a depot named {name}") }
   printable(name)
 }
 
 fn Reader.farm(self, name: Str) -> Text {
   if not @scenario.farms.has(name) { refuse("there's no farm named {name}") }
   name
+}
+
+fn Reader.known_carrier(self, name: Str) -> Text {
+  if not @scenario.carriers.has(name) { refuse("there's no carrier named {name}") }
+  name
+}
+
+fn Reader.kind_of(self, stop: Str) -> StopKind {
+  if @scenario.farms.has(stop) { return :farm }
+  if @scenario.depots.has(stop) { return :depot }
+  kinds = if @scenario.depots.is_empty() { "farm" } else { "farm or depot" }
+  refuse("there's no {kinds} named {stop}")
 }
 
 fn Reader.today(self) -> Int { @day else refuse("a day has to come first, such as day 1") }
@@ -127,19 +146,22 @@ fn Reader.send(edit self, name: Str, from: Str, to: Str, priority: Str, take con
   @scenario.events.push(:send(envelope, content))
 }
 
-fn Reader.start_round(edit self, carrier: Str) {
-  _ = @today()
-  if not @scenario.carriers.has(carrier) { refuse("there's no carrier named {carrier}") }
-  @carrier = carrier
+fn Reader.serve(edit self, carrier: Str, farms: [Str]) {
+  @scenario.events.push(:serve(@known_carrier(carrier), farms.map(name => @farm(name))))
 }
 
-fn Reader.pass(edit self, farm: Str, window: Window) {
+fn Reader.start_round(edit self, carrier: Str) {
+  _ = @today()
+  @carrier = @known_carrier(carrier)
+}
+
+fn Reader.pass(edit self, stop: Str, window: Window) {
   carrier = @carrier else refuse("a pass has to be part of that day's round")
   if window.drop_at is some(drop_at) and drop_at >= window.seconds {
     refuse("the drop has to come before the pass ends")
   }
 
-  @scenario.events.push(:pass(Pass { day: @today(), carrier, stop: @farm(farm), window }))
+  @scenario.events.push(:pass(Pass { day: @today(), carrier, stop, kind: @kind_of(stop), window }))
 }
 
 fn printable(name: Str) -> Text {

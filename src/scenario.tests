@@ -38,6 +38,28 @@ test "every kind of line is read" {
   ]
 }
 
+test "a list of served farms may come before the first day, or inside a round" {
+  scenario = parse("""
+    farms alp village
+    carriers rosa ben
+    depots office hut
+    serves rosa alp village
+    rate 25
+    day 3
+    round rosa
+    serves ben alp
+    pass hut 90s drop 5s
+    """)
+
+  window = Window { seconds: 90, drop_at: 5 }
+  expect scenario.depots.keys() == ["office", "hut"]
+  expect scenario.events == [
+    :serve("rosa", ["alp", "village"]),
+    :serve("ben", ["alp"]),
+    :pass(Pass { day: 3, carrier: "rosa", stop: "hut", kind: :depot, window }),
+  ]
+}
+
 test "a byte-order mark, tabs and CR LF are ignored" {
   scenario = parse("\u{feff}farms a\tb\r\nday 1\r\n\tsend m from a to b urgent\ttext\thi \r\n")
   expect scenario.events is [:send(_, :text("hi"))]
@@ -68,6 +90,33 @@ test "mistakes in names are refused" {
   expect reason_for(send.replace("village", "alp")) == "a farm can't send a message to itself"
   expect reason_for(send.replace("urgent", "soon")) == "expected urgent or routine, not soon"
   expect reason_for("{send}\n{send}") == "there's already a message named m"
+}
+
+fn reason_with_depot(lines: Str) -> Text { reason_for("depots office\n{lines}") }
+
+test "a depot's name is its own, and a name of the wrong kind is refused" {
+  for keyword in ["farms", "carriers", "depots"] {
+    expect reason_with_depot("{keyword} office") == "there's already a depot named office"
+  }
+
+  for name in ["alp", "rosa"] {
+    expect reason_for("depots {name}") == "there's already a farm or a carrier named {name}"
+  }
+
+  for name in ["office", "rosa", "town"] {
+    no_farm = "there's no farm named {name}"
+    expect reason_with_depot("send m from alp to {name} urgent size 1") == no_farm
+    expect reason_with_depot("send m from {name} to alp urgent size 1") == no_farm
+    expect reason_with_depot("serves rosa alp {name}") == no_farm
+  }
+
+  for name in ["office", "alp", "ben"] {
+    expect reason_with_depot("serves {name} alp") == "there's no carrier named {name}"
+    expect reason_with_depot("round {name}") == "there's no carrier named {name}"
+  }
+
+  expect reason_with_depot("round rosa\npass rosa 9s") == "there's no farm or depot named rosa"
+  expect reason_for("depots a\u{1b}") == "a name can't have control characters"
 }
 
 test "a name can't have a direction mark, though a text can" {
@@ -138,10 +187,13 @@ test "lines that are out of place or incomplete are refused" {
   expect reason_for("round rosa\nday 3\npass alp 9s") == "a pass has to be part of that day's round"
   expect reason_for("farms") == "expected farms NAME..."
   expect reason_for("carriers") == "expected carriers NAME..."
+  expect reason_for("depots") == "expected depots NAME..."
+  expect reason_for("serves rosa") == "expected serves CARRIER FARM..."
   expect reason_for("rate") == "expected rate BYTES"
   expect reason_for("round rosa\npass alp") == "expected pass FARM 90s, or pass FARM 90s drop 30s"
   expect reason_for("round") == "expected round CARRIER"
   expect reason_for("send m from alp to village urgent text").starts_with("expected send NAME")
-  expect reason_for("walk") == "expected farms, carriers, rate, day, send, round or pass"
+  expect reason_for("walk")
+    == "expected farms, carriers, depots, serves, rate, day, send, round or pass"
   expect parse("carriers rosa\nround rosa") fails Mistake { line_number: 2, .. }
 }
