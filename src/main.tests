@@ -558,3 +558,376 @@ test "a depot can't be sent a message, or be served" with scenarios {
       == CommandResult { exit_code: 1, stderr: "postround: line 6: there's no farm named office\n" }
   })
 }
+
+test "a depot gathers parts from two carriers, and is listed with the missing ones" with scenarios {
+  input = """
+    farms alp larch mill
+    carriers rosa ida ben
+    depots office
+    serves rosa alp larch
+    serves ida mill
+    serves ben alp
+    day 1
+    send photos from alp to mill routine size 1000
+    send map from larch to mill routine size 900
+    round rosa
+    pass alp 6s
+    pass office 60s drop 4s
+    round ben
+    pass alp 60s drop 9s
+    pass office 5s
+    round ida
+    pass office 5s
+    pass mill 3s
+    round rosa
+    pass larch 60s
+    pass office 60s
+    """
+  expected = """
+    Day 1, rosa at alp
+      takes photos 0-399
+      out of range after 6s
+
+    Day 1, rosa at office
+      gives photos 0-199
+      dropped at 4s, losing photos 200-299
+
+    Day 1, ben at alp
+      takes photos 300-999
+      dropped at 9s, losing photos 0-99
+
+    Day 1, ben at office
+      gives photos 300-599
+      out of range after 5s
+
+    Day 1, ida at office
+      takes photos 0-199
+      takes photos 300-399
+      out of range after 5s
+
+    Day 1, ida at mill
+      gives photos 0-99
+      out of range after 3s
+
+    Day 1, rosa at larch
+      takes map 0-899
+      done in 11s
+
+    Day 1, rosa at office
+      gives map 0-899
+      gives photos 200-299
+      done in 12s
+
+    Delivered: 0
+
+    Not delivered: 2
+      photos: alp to mill, routine, 1,000 bytes, posted on day 1
+        missing 900 bytes: 100-999
+        rosa is carrying 100-399
+        ida is carrying 100-199, 300-399
+        ben is carrying 300-999
+        office is holding 100-599
+      map: larch to mill, routine, 900 bytes, posted on day 1
+        missing 900 bytes: 0-899
+        rosa is carrying 0-899
+        office is holding 0-899
+
+    """
+  expect_diary(input, expected)
+}
+
+test "at a depot urgent bytes go first, in both directions" with scenarios {
+  input = """
+    farms alp larch mill
+    carriers rosa ida ben
+    depots office
+    serves rosa alp larch
+    serves ida mill
+    day 1
+    send bill from mill to alp routine size 300
+    send help from mill to larch urgent size 500
+    send order from alp to mill routine size 200
+    send vet from alp to mill urgent size 400
+    round ida
+    pass mill 60s
+    pass office 60s
+    round rosa
+    pass alp 60s
+    pass office 14s
+    round ben
+    pass office 60s drop 11s
+    """
+  expected = """
+    Day 1, ida at mill
+      takes help 0-499
+      takes bill 0-299
+      done in 10s
+
+    Day 1, ida at office
+      gives help 0-499
+      gives bill 0-299
+      done in 10s
+
+    Day 1, rosa at alp
+      takes vet 0-399
+      takes order 0-199
+      done in 8s
+
+    Day 1, rosa at office
+      gives vet 0-399
+      takes help 0-499
+      gives order 0-199
+      takes bill 0-99
+      out of range after 14s
+
+    Day 1, ben at office
+      takes vet 0-399
+      takes help 0-499
+      dropped at 11s, losing order 0-99
+
+    Delivered: 0
+
+    Not delivered: 4
+      bill: mill to alp, routine, 300 bytes, posted on day 1
+        missing 300 bytes: 0-299
+        rosa is carrying 0-99
+        ida is carrying 0-299
+        office is holding 0-299
+      help: mill to larch, urgent, 500 bytes, posted on day 1
+        missing 500 bytes: 0-499
+        rosa is carrying 0-499
+        ida is carrying 0-499
+        ben is carrying 0-499
+        office is holding 0-499
+      order: alp to mill, routine, 200 bytes, posted on day 1
+        missing 200 bytes: 0-199
+        rosa is carrying 0-199
+        office is holding 0-199
+      vet: alp to mill, urgent, 400 bytes, posted on day 1
+        missing 400 bytes: 0-399
+        rosa is carrying 0-399
+        ben is carrying 0-399
+        office is holding 0-399
+
+    """
+  expect_diary(input, expected)
+}
+
+test "nothing is learned from a lost report, and a depot's receipt isn't given again"
+    with scenarios {
+  input = """
+    farms alp larch mill
+    carriers rosa ida ben
+    depots office
+    serves rosa alp larch
+    serves ida mill
+    day 1
+    send vet from alp to mill urgent size 200
+    round rosa
+    pass alp 60s
+    pass office 60s
+    round ida
+    pass office 60s
+    pass mill 60s
+    pass office 60s drop 0s
+    pass office 60s drop 1s
+    pass office 60s
+    day 2
+    round rosa
+    pass office 60s drop 1s
+    pass office 60s
+    pass mill 60s
+    """
+  expected = """
+    Day 1, rosa at alp
+      takes vet 0-199
+      done in 4s
+
+    Day 1, rosa at office
+      gives vet 0-199
+      done in 4s
+
+    Day 1, ida at office
+      takes vet 0-199
+      done in 4s
+
+    Day 1, ida at mill
+      gives vet 0-199
+      takes the receipt for vet
+      done in 5s
+
+    Day 1, ida at office
+      dropped at 0s, losing the carrier's report
+
+    Day 1, ida at office
+      gives the receipt for vet
+      dropped at 1s, losing the depot's report
+
+    Day 1, ida at office
+      done in 2s
+
+    Day 2, rosa at office
+      dropped at 1s, losing the depot's report
+
+    Day 2, rosa at office
+      takes the receipt for vet
+      done in 2s
+
+    Day 2, rosa at mill
+      done in 2s
+
+    Delivered: 1
+      vet: alp to mill, urgent, 200 bytes, posted on day 1
+        arrived on day 1; alp keeps it, as the receipt is with rosa, ida and office
+
+    Not delivered: 0
+
+    """
+  expect_diary(input, expected)
+}
+
+test "a depot learns a receipt that has returned, and gives it to whoever has pieces"
+    with scenarios {
+  input = """
+    farms alp larch mill
+    carriers rosa ida ben
+    depots office
+    serves rosa alp larch
+    serves ida mill
+    day 1
+    send vet from larch to mill urgent size 200
+    round rosa
+    pass larch 60s
+    pass office 60s
+    round ben
+    pass larch 60s
+    pass mill 60s
+    pass larch 60s
+    pass office 60s
+    day 2
+    serves rosa alp
+    round rosa
+    pass office 60s
+    round ida
+    pass office 60s
+    pass mill 60s
+    """
+  expected = """
+    Day 1, rosa at larch
+      takes vet 0-199
+      done in 4s
+
+    Day 1, rosa at office
+      gives vet 0-199
+      done in 4s
+
+    Day 1, ben at larch
+      takes vet 100-199
+      takes vet 0-99
+      done in 4s
+
+    Day 1, ben at mill
+      gives vet 0-199
+      takes the receipt for vet
+      done in 5s
+
+    Day 1, ben at larch
+      gives the receipt for vet
+      done in 2s
+
+    Day 1, ben at office
+      gives the receipt for vet
+      done in 2s
+
+    Day 2, rosa at office
+      takes the receipt for vet
+      done in 2s
+
+    Day 2, ida at office
+      done in 2s
+
+    Day 2, ida at mill
+      takes the receipt for vet
+      done in 2s
+
+    Delivered: 1
+      vet: larch to mill, urgent, 200 bytes, posted on day 1
+        arrived on day 1; the receipt returned on day 1
+
+    Not delivered: 0
+
+    """
+  expect_diary(input, expected)
+}
+
+test "overdue messages have their share at two depots, as a carrier's list changes" with scenarios {
+  input = """
+    farms alp mill
+    carriers rosa van ida
+    depots office hut
+    rate 10
+    serves rosa alp
+    serves ida mill
+    day 1
+    send deeds from alp to mill routine size 300
+    day 8
+    send note from alp to mill routine size 150
+    round rosa
+    pass alp 60s
+    pass office 25s
+    round van
+    serves van mill
+    pass office 60s
+    serves van alp
+    pass hut 17s
+    round ida
+    pass hut 6s
+    """
+  expected = """
+    Day 8, rosa at alp
+      takes note 0-99
+      takes deeds 0-99
+      takes note 100-149
+      takes deeds 100-299
+      done in 47s
+
+    Day 8, rosa at office
+      gives note 0-99
+      gives deeds 0-99
+      gives note 100-129
+      out of range after 25s
+
+    Day 8, van at office
+      takes deeds 0-99
+      takes note 0-129
+      done in 25s
+
+    Day 8, van at hut
+      gives deeds 0-99
+      gives note 0-49
+      out of range after 17s
+
+    Day 8, ida at hut
+      takes note 0-39
+      out of range after 6s
+
+    Delivered: 0
+
+    Not delivered: 2
+      deeds: alp to mill, routine, 300 bytes, posted on day 1
+        missing 300 bytes: 0-299
+        rosa is carrying 0-299
+        van is carrying 0-99
+        office is holding 0-99
+        hut is holding 0-99
+      note: alp to mill, routine, 150 bytes, posted on day 8
+        missing 150 bytes: 0-149
+        rosa is carrying 0-149
+        van is carrying 0-129
+        ida is carrying 0-39
+        office is holding 0-129
+        hut is holding 0-49
+
+    """
+  expect_diary(input, expected)
+}
