@@ -1,14 +1,14 @@
 // An auditor that listens to every frame, and keeps its own books a byte at a time. It's written
 // from the spec, and uses none of the program's ranges, parcels or plans.
 import ./contact { Frame, Transcript, Window }
-import ./message { Label, Message, Priority }
+import ./message { Label, Message, Parcel, Priority }
 import ./ranges { Ranges, Span }
 import ./valley { Valley }
 
 type Entry {
   original: Message,
   held: Set<(Text, Int)> = Set(),  // a node other than the sender, and a byte that it holds
-  bearers: Set<Text> = Set(),  // the carriers that have heard the receipt
+  bearers: Set<Text> = Set(),  // the carriers and depots that have heard the receipt
   last_sent_at: Int = 0,  // where the sender's latest piece began, whether or not it arrived
   delivered_on: Int? = none,
   receipt_on: Int? = none,
@@ -23,112 +23,177 @@ fn Entry.lacked_by(self, node: Str) -> List<Int> {
   lacked
 }
 
-// The bytes that the carrier holds and the destination lacks.
-fn Entry.carried_by(self, carrier: Str) -> List<Int> {
-  @lacked_by(@original.label.to).filter(at => @held.has((carrier, at)))
+// The bytes that the carrier or depot holds and the destination lacks.
+fn Entry.carried_by(self, node: Str) -> List<Int> {
+  @lacked_by(@original.label.to).filter(at => @held.has((node, at)))
+}
+
+// A carrier at a farm or a depot, with her list of farms, if she has one.
+data Meeting { carrier: Text, stop: Text, is_depot: Bool, served: List<Text>? }
+
+fn Meeting.serves(self, farm: Text) -> Bool { @served is not some(farms) or farms.has(farm) }
+
+// Whether it's the carrier who would take the message's bytes here.
+fn Meeting.is_hers_to_take(self, label: Label) -> Bool {
+  if @is_depot { @serves(label.to) } else { @stop == label.from }
+}
+
+fn Meeting.giver_and_taker(self, label: Label) -> (Text, Text) {
+  if @is_hers_to_take(label) { (@stop, @carrier) } else { (@carrier, @stop) }
 }
 
 // The bytes that one of the two has and the other needs.
-fn Entry.movable(self, carrier: Str, farm: Str) -> List<Int> {
+fn Entry.movable(self, meeting: Meeting) -> List<Int> {
   label = @original.label
-  if farm == label.from and @receipt_on is none { return @lacked_by(carrier) }
-  if farm == label.to { @carried_by(carrier) } else { [] }
+  (giver, taker) = meeting.giver_and_taker(label)
+  if meeting.is_depot {
+    return @lacked_by(taker).filter(at => @held.has((giver, at)))
+  }
+
+  if giver == label.from and @receipt_on is none { return @lacked_by(taker) }
+  if taker == label.to { @carried_by(giver) } else { [] }
 }
 
-fn Entry.could_move(self, carrier: Str, farm: Str) -> Bool {
-  not @movable(carrier, farm).is_empty()
-}
+fn Entry.could_move(self, meeting: Meeting) -> Bool { not @movable(meeting).is_empty() }
 
 // Each side offers its message with the lowest of these, as NOTES.md says.
-fn Entry.place_in_line(self, carrier: Str, farm: Str) -> (Bool, Bool, Int, Int, Text) {
+fn Entry.place_in_line(self, meeting: Meeting) -> (Bool, Bool, Int, Int, Text) {
   label = @original.label
-  receiver = if farm == label.from { carrier } else { farm }
-  movable = @movable(carrier, farm)
+  (_, receiver) = meeting.giver_and_taker(label)
+  movable = @movable(meeting)
   can_be_whole = movable == @lacked_by(receiver)
   (label.priority is :routine, not can_be_whole, movable.size, label.day, label.name)
 }
 
 // Of the two offers, the one with the lower of these gets the radio.
-fn Entry.bid(self, carrier: Str, farm: Str) -> (Bool, Int, Int, Text) {
+fn Entry.bid(self, meeting: Meeting) -> (Bool, Int, Int, Text) {
   label = @original.label
-  (label.priority is :routine, @movable(carrier, farm).size, label.day, label.name)
+  (label.priority is :routine, @movable(meeting).size, label.day, label.name)
 }
 
-// A farm resumes at the last piece that it sent to anyone, and a carrier starts at the beginning.
+// A farm resumes at the last piece that it sent to anyone, and the others start at the beginning.
 // A piece is as long as the rate allows, unless a byte that can't move cuts it short.
-fn Entry.next_piece(self, carrier: Str, farm: Str, rate: Int) -> Frame {
+fn Entry.next_piece(self, meeting: Meeting, rate: Int) -> Frame {
   label = @original.label
-  movable = @movable(carrier, farm)
-  resume_at = if farm == label.from { @last_sent_at } else { 0 }
+  movable = @movable(meeting)
+  resume_at = if meeting.stop == label.from { @last_sent_at } else { 0 }
   start = movable.first_where(at => at >= resume_at) else movable[0]
   var end = start + 1
   while end - start < rate and movable.has(end) { end += 1 }
 
   span = Span { start, end }
-  if farm == label.from { :to_carrier(label, span) } else { :to_stop(label, span) }
+  if meeting.is_hers_to_take(label) { :to_carrier(label, span) } else { :to_stop(label, span) }
 }
 
-pub type Audit { carriers: List<Text>, rate: Int, entries: Map<Label, Entry> = Map() }
+pub type Audit {
+  carriers: List<Text>,
+  depots: List<Text>,
+  rate: Int,
+  entries: Map<Label, Entry> = Map(),
+  served: Map<Text, List<Text>> = Map(),
+  receipts_heard: List<(Text, Label)> = [],  // by which carrier or depot, in order
+}
 
-pub fn Audit.new(carriers: [Text], rate: Int) -> Audit { Audit { carriers, rate } }
+pub fn Audit.new(carriers: [Text], rate: Int, depots: [Text] = []) -> Audit {
+  Audit { carriers, depots, rate }
+}
+
+pub fn Audit.serve(edit self, carrier: Str, farms: [Text]) { @served[carrier] = farms }
 
 pub fn Audit.post(edit self, original: Message) { @entries[original.label] = Entry { original } }
 
 // The messages that this farm has delivered, and whose receipts this carrier hasn't heard.
-fn Audit.receipts_due(self, carrier: Str, farm: Str) -> Set<Label> {
+fn Audit.receipts_due(self, meeting: Meeting) -> Set<Label> {
   Set.of(@entries.keys().filter(label => {
     entry = @entries[label]
-    label.to == farm and entry.delivered_on is not none and not entry.bearers.has(carrier)
+    label.to == meeting.stop
+      and entry.delivered_on is not none
+      and not entry.bearers.has(meeting.carrier)
   }))
 }
 
-// The frame is one that the rules allow, whether or not it goes on to arrive.
-fn Audit.check_sent(self, frame: Frame, carrier: Str, farm: Str) {
+// The receipts that one node has had and the other hasn't, in the order that the first got them.
+fn Audit.receipts_new_to(self, taker: Text, giver: Text) -> List<Label> {
+  @receipts_heard.filter_map(((node, label)) => {
+    if node == giver and not @entries[label].bearers.has(taker) { copy label } else { none }
+  })
+}
+
+fn Audit.check_sent_at_farm(self, frame: Frame, meeting: Meeting) {
+  (carrier, farm) = (meeting.carrier, meeting.stop)
   match frame {
-    :greeting(receipts) => for label in receipts {
-      expect label.from == farm and @entries[label].bearers.has(carrier)
+    :greeting(receipts) => {
+      for label in receipts {
+        expect label.from == farm and @entries[label].bearers.has(carrier)
+      }
+
+      for label, entry in @entries {
+        is_awaited = label.from == farm and entry.receipt_on is none
+        if is_awaited and entry.bearers.has(carrier) { expect receipts.has(label) }
+      }
     }
     :answer(receipts) => {
-      due = @receipts_due(carrier, farm)
+      due = @receipts_due(meeting)
       expect Set.of(receipts) == due and receipts.size == due.size
     }
-    :receipt(label) => expect @receipts_due(carrier, farm).has(label)
-    :to_carrier(label, span) => {
-      expect label.from == farm and @entries[label].receipt_on is none
-      for at in span.start..span.end { expect not @entries[label].held.has((carrier, at)) }
+    :receipt(label) => expect @receipts_due(meeting).has(label)
+    :to_carrier(label, _) => expect label.from == farm and @entries[label].receipt_on is none
+    :to_stop(label, _) => expect label.to == farm
+  }
+}
+
+fn Audit.check_sent_at_depot(self, frame: Frame, meeting: Meeting) {
+  (carrier, depot) = (meeting.carrier, meeting.stop)
+  match frame {
+    :greeting(receipts) => expect receipts == @receipts_new_to(depot, giver: carrier)
+    :answer(receipts) => {
+      expect receipts == @receipts_new_to(carrier, giver: depot).filter(label => {
+        meeting.serves(label.from) or @entries[label].held.any(((node, _)) => node == carrier)
+      })
     }
-    :to_stop(label, span) => for at in span.start..span.end {
-      expect label.to == farm and @entries[label].held.has((carrier, at))
-      expect not @entries[label].held.has((farm, at))
+    :receipt(_) => panic("a depot issued a receipt")
+    :to_carrier(label, _) => expect meeting.serves(label.to)
+    :to_stop(label, _) => expect not meeting.serves(label.to)
+  }
+}
+
+// The frame is one that the rules allow, whether or not it goes on to arrive.
+fn Audit.check_sent(self, frame: Frame, meeting: Meeting) {
+  if meeting.is_depot {
+    @check_sent_at_depot(frame, meeting)
+  } else {
+    @check_sent_at_farm(frame, meeting)
+  }
+
+  if frame is :to_carrier(label, span) | :to_stop(label, span) {
+    (entry, (giver, taker)) = (@entries[label], meeting.giver_and_taker(label))
+    expect not entry.bearers.has(taker)
+    for at in span.start..span.end {
+      expect giver == label.from or entry.held.has((giver, at))
+      expect not entry.held.has((taker, at))
     }
   }
 
   if frame is :to_carrier(label, _) | :to_stop(label, _) and label.priority is :routine {
     expect not @entries.any((other, entry) => {
-      other.priority is :urgent and entry.could_move(carrier, farm)
+      other.priority is :urgent and entry.could_move(meeting)
     })
   }
 }
 
 // A contact so far. Messages are compared as they stood in `at_start`.
-data Contact {
-  day: Int,
-  carrier: Text,
-  farm: Text,
-  at_start: Map<Label, Entry>,
-  piece_number: Int = 0,
-}
+data Contact { day: Int, meeting: Meeting, at_start: Map<Label, Entry>, piece_number: Int = 0 }
 
 fn Contact.usual_choice(self, waiting: [Label]) -> Label? {
   var offers = List<Label>()
-  for is_from_farm in [true, false] {
-    side = waiting.filter(label => (label.from == @farm) == is_from_farm)
-    if side.min_by(label => @at_start[label].place_in_line(@carrier, @farm)) is some(offer) {
+  for is_taken in [true, false] {
+    side = waiting.filter(label => @meeting.is_hers_to_take(label) == is_taken)
+    if side.min_by(label => @at_start[label].place_in_line(@meeting)) is some(offer) {
       offers.push(offer)
     }
   }
 
-  offers.min_by(label => @at_start[label].bid(@carrier, @farm))
+  offers.min_by(label => @at_start[label].bid(@meeting))
 }
 
 // Pieces 11 to 20, 31 to 40 and so on go to the oldest overdue message that qualifies.
@@ -148,19 +213,21 @@ fn Audit.check_turn(edit self, frame: Frame, edit contact: Contact) {
 
   contact.piece_number += 1
   waiting = @entries.filter_map((label, entry) => {
-    if entry.could_move(contact.carrier, contact.farm) { copy label } else { none }
+    if entry.could_move(contact.meeting) { copy label } else { none }
   })
 
   first = contact.overdue_choice(waiting)
     else contact.usual_choice(waiting)
     else panic("a piece was sent when none could move")
-  expect frame == @entries[first].next_piece(contact.carrier, contact.farm, @rate)
-  if frame is :to_carrier(label, span) { @entries[label].last_sent_at = span.start }
+  expect frame == @entries[first].next_piece(contact.meeting, @rate)
+  if frame is :to_carrier(label, span) and not contact.meeting.is_depot {
+    @entries[label].last_sent_at = span.start
+  }
 }
 
 // Whatever the order, a contact with eleven pieces of one urgency has one for the message of that
 // urgency that's longest overdue. This is asked once the contact is over.
-fn Audit.check_none_starved(self, frames: [Frame], day: Int, carrier: Str, farm: Str) {
+fn Audit.check_none_starved(self, frames: [Frame], day: Int, meeting: Meeting) {
   sent = frames.filter_map(frame => {
     if frame is :to_carrier(label, _) | :to_stop(label, _) { copy label } else { none }
   })
@@ -168,7 +235,7 @@ fn Audit.check_none_starved(self, frames: [Frame], day: Int, carrier: Str, farm:
   for priority in Priority.all {
     if sent.count(label => label.priority == priority) < 11 { continue }
     overdue = @entries.keys().filter(label => {
-      had_bytes_to_move = sent.has(label) or @entries[label].could_move(carrier, farm)
+      had_bytes_to_move = sent.has(label) or @entries[label].could_move(meeting)
       label.priority == priority and day >= label.day + 7 and had_bytes_to_move
     })
 
@@ -178,56 +245,66 @@ fn Audit.check_none_starved(self, frames: [Frame], day: Int, carrier: Str, farm:
   }
 }
 
-fn Audit.note_arrival(edit self, frame: Frame, day: Int, carrier: Str, farm: Str) {
+fn Audit.note_receipt(edit self, label: Label, node: Text) {
+  @receipts_heard.push((node, label))
+  @entries[label].bearers.add(node)
+  @entries[label].held.retain(((holder, _)) => holder != node)
+}
+
+fn Audit.note_arrival(edit self, frame: Frame, day: Int, meeting: Meeting) {
   match frame {
     :greeting(receipts) => for label in receipts {
-      if @entries[label].receipt_on is none { @entries[label].receipt_on = day }
+      if meeting.is_depot {
+        @note_receipt(label, meeting.stop)
+      } else if @entries[label].receipt_on is none {
+        @entries[label].receipt_on = day
+      }
     }
-    :answer(receipts) => for label in receipts {
-      @note_arrival(:receipt(label), day, carrier, farm)
-    }
-    :receipt(label) => {
-      @entries[label].bearers.add(carrier)
-      @entries[label].held.retain(((node, _)) => node != carrier)
-    }
+    :answer(receipts) => for label in receipts { @note_receipt(label, meeting.carrier) }
+    :receipt(label) => @note_receipt(label, meeting.carrier)
     :to_carrier(label, span) => for at in span.start..span.end {
-      @entries[label].held.add((carrier, at))
+      @entries[label].held.add((meeting.carrier, at))
     }
     :to_stop(label, span) => {
       edit entry = @entries[label]
-      for at in span.start..span.end { entry.held.add((farm, at)) }
-      if entry.lacked_by(farm).is_empty() { entry.delivered_on = day }
+      for at in span.start..span.end { entry.held.add((meeting.stop, at)) }
+      if meeting.stop == label.to and entry.lacked_by(label.to).is_empty() {
+        entry.delivered_on = day
+      }
     }
   }
 }
 
-pub fn Audit.hear(edit self, heard: Transcript, day: Int, carrier: Str, farm: Str, window: Window) {
-  var contact = Contact { day, carrier, farm, at_start: @entries }
+pub fn Audit.hear(edit self, heard: Transcript, day: Int, carrier: Str, stop: Str, window: Window) {
+  meeting = Meeting { carrier, stop, is_depot: @depots.has(stop), served: @served.get(carrier) }
+  var contact = Contact { day, meeting, at_start: @entries }
   for frame in heard.arrived {
-    @check_sent(frame, carrier, farm)
+    @check_sent(frame, meeting)
     @check_turn(frame, edit contact)
-    @note_arrival(frame, day, carrier, farm)
+    @note_arrival(frame, day, meeting)
   }
 
-  @check_none_starved(heard.arrived, day, carrier, farm)
+  @check_none_starved(heard.arrived, day, meeting)
   expect heard.arrived.size <= min(window.seconds, window.drop_at else window.seconds)
   match heard.ending {
-    :finished => expect not @entries.any((_, entry) => entry.could_move(carrier, farm))
+    :finished => expect not @entries.any((_, entry) => entry.could_move(meeting))
     :out_of_range => expect heard.arrived.size == window.seconds
     :dropped(lost) => {
       expect window.drop_at == heard.arrived.size
-      @check_sent(lost, carrier, farm)
+      @check_sent(lost, meeting)
       @check_turn(lost, edit contact)
     }
   }
 }
 
-// The farms hold, and the valley lists, just what the books say.
+// The nodes hold, and the valley lists, just what the books say.
 pub fn Audit.check_state(self, valley: Valley) {
   (deliveries, shortfalls) = (valley.deliveries(), valley.shortfalls())
   expect deliveries.size + shortfalls.size == @entries.size
   for label, entry in @entries {
     expect valley.farms[label.from].outbox.has(label) == (entry.receipt_on is none)
+    for name, carrier in valley.carriers { entry.check_parcel(name, carrier.bag.get(label)) }
+    for name, depot in valley.depots { entry.check_parcel(name, depot.shelf.get(label)) }
     if entry.delivered_on is some(day) {
       delivery = deliveries.first_where(it => it.message.label == label) else panic("not listed")
       expect delivery.message.body == entry.original.body and delivery.day == day
@@ -239,12 +316,22 @@ pub fn Audit.check_state(self, valley: Valley) {
     } else {
       shortfall = shortfalls.first_where(it => it.label == label) else panic("not listed")
       expect positions(shortfall.gaps) == entry.lacked_by(label.to)
-      expect shortfall.carried.map(((carrier, ranges)) => (copy carrier, positions(ranges)))
-        == @carriers
-          .map(carrier => (copy carrier, entry.carried_by(carrier)))
-          .filter(((_, bytes)) => not bytes.is_empty())
+      entry.check_listed(shortfall.carried, @carriers)
+      entry.check_listed(shortfall.held, @depots)
     }
   }
+}
+
+fn Entry.check_parcel(self, node: Str, parcel: read Parcel?) {
+  lacked = if parcel is some(kept) { kept.gaps() } else { @original.label.every_byte() }
+  expect positions(lacked) == @lacked_by(node)
+}
+
+fn Entry.check_listed(self, listed: [(Text, Ranges)], nodes: [Text]) {
+  expect listed.map(((node, ranges)) => (copy node, positions(ranges)))
+    == nodes
+      .map(node => (copy node, @carried_by(node)))
+      .filter(((_, bytes)) => not bytes.is_empty())
 }
 
 fn positions(ranges: Ranges) -> List<Int> {
@@ -272,6 +359,11 @@ pub fn Audit.summary(self) -> Text {
         if not carried.is_empty() { lines.add("    {carrier} is carrying {runs(carried)}\n") }
       }
 
+      for depot in @depots {
+        held = entry.carried_by(depot)
+        if not held.is_empty() { lines.add("    {depot} is holding {runs(held)}\n") }
+      }
+
       missing.push(lines)
     }
   }
@@ -283,12 +375,14 @@ pub fn Audit.summary(self) -> Text {
 fn Audit.receipt_words(self, entry: Entry) -> Text {
   label = entry.original.label
   if entry.receipt_on is some(day) { return "the receipt returned on day {day}" }
-  place = match @carriers.filter(carrier => entry.bearers.has(carrier))[..] {
+  place = match (@carriers + @depots).filter(node => entry.bearers.has(node))[..] {
     [] => "waiting at {label.to}"
     [only] => "with {only}"
     [first, second] => "with {first} and {second}"
     [first, second, third] => "with {first}, {second} and {third}"
-    else => panic("the tests have three carriers")
+    [first, second, third, fourth] => "with {first}, {second}, {third} and {fourth}"
+    [first, second, third, fourth, fifth] => "with {first}, {second}, {third}, {fourth} and {fifth}"
+    else => panic("the tests have three carriers and two depots")
   }
 
   "{label.from} keeps it, as the receipt is {place}"
