@@ -8,11 +8,14 @@ const carriers: List<Text> = ["rosa", "ben", "ida"]
 // A scenario's text, and the auditor's books for the same events in a valley of their own.
 type Rehearsal { text: Text, valley: Valley, books: Audit }
 
-fn Rehearsal.new(rate: Int) -> Rehearsal {
+fn Rehearsal.new(rate: Int, depots: [Text] = []) -> Rehearsal {
+  var text = "farms {farms.join(" ")}\ncarriers {carriers.join(" ")}\nrate {rate}\n"
+  for depot in depots { text.add("depots {depot}\n") }
+
   Rehearsal {
-    text: "farms {farms.join(" ")}\ncarriers {carriers.join(" ")}\nrate {rate}\n",
-    valley: Valley.new(farms, carriers, rate),
-    books: Audit.new(carriers, rate),
+    text,
+    valley: Valley.new(farms, carriers, rate, depots),
+    books: Audit.new(carriers, rate, depots),
   }
 }
 
@@ -24,16 +27,30 @@ fn Rehearsal.send(edit self, envelope: Envelope, size: Size) {
   @books.post(note)
 }
 
-fn Rehearsal.pass(edit self, day: Int, carrier: Str, farm: Str, window: Window) {
+fn Rehearsal.serve(edit self, carrier: Str, served: [Text]) {
+  @text.add("serves {carrier} {served.join(" ")}\n")
+  @valley.serve(carrier, served)
+  @books.serve(carrier, served)
+}
+
+fn Rehearsal.pass(edit self, day: Int, carrier: Str, stop: Str, window: Window) {
   drop = if window.drop_at is some(at) { " drop {at}s" } else { "" }
-  @text.add("round {carrier}\npass {farm} {window.seconds}s{drop}\n")
-  @books.hear(@valley.pass(day, carrier, farm, window), day, carrier, farm, window)
+  @text.add("round {carrier}\npass {stop} {window.seconds}s{drop}\n")
+  transcript = if farms.has(stop) {
+    @valley.pass(day, carrier, stop, window)
+  } else {
+    @valley.pass_depot(day, carrier, stop, window)
+  }
+
+  @books.hear(transcript, day, carrier, stop, window)
 }
 
 fn Rehearsal.check(self) { expect play(scenario.parse(@text)) == @books.summary() }
 
 test "each day's summary says what the auditor's books say" {
-  var rng = random.new(each(0..30)), rehearsal = Rehearsal.new(1 + rng.below(4))
+  depots = each(List<Text>(), ["office", "hut"])
+  stops = farms + depots
+  var rng = random.new(each(0..30)), rehearsal = Rehearsal.new(1 + rng.below(4), depots)
   for day in 1..=12 {
     rehearsal.text.add("day {day}\n")
     if rng.chance(0.4) {
@@ -43,10 +60,14 @@ test "each day's summary says what the auditor's books say" {
       rehearsal.send(envelope, 1 + rng.below(30))
     }
 
-    for _ in 0..4 {
+    if not depots.is_empty() {
+      rehearsal.serve(carriers[rng.below(3)], [farms[rng.below(2)]])
+    }
+
+    for _ in 0..2 * stops.size {
       seconds = 1 + rng.below(8)
       window = Window { seconds, drop_at: if rng.chance(0.3) { rng.below(seconds) } else { none } }
-      rehearsal.pass(day, carriers[rng.below(3)], farms[rng.below(2)], window)
+      rehearsal.pass(day, carriers[rng.below(3)], stops[rng.below(stops.size)], window)
     }
 
     rehearsal.check()

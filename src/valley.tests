@@ -80,7 +80,10 @@ test "a message and its receipt cross between two rounds at a depot" {
 
 const farm_names: List<Text> = ["alp", "larch", "village"]
 const carrier_names: List<Text> = ["rosa", "ben", "ida"]
+const depot_names: List<Text> = ["office", "hut"]
 
+type DepotIndex = Int where 0 <= it < 2
+type FarmBits = Int where 1 <= it < 8  // a bit for each farm
 type Index = Int where 0 <= it < 3
 type Seconds = Int where 0 <= it <= 9
 type SmallSize = Int where 1 <= it <= 30
@@ -88,6 +91,17 @@ type SmallSize = Int where 1 <= it <= 30
 type Step =
   | post(from: Index, is_to_next: Bool, priority: Priority, size: SmallSize)
   | pass(carrier: Index, farm: Index, seconds: Seconds, drop_at: Seconds?)
+  | pass_depot(carrier: Index, depot: DepotIndex, seconds: Seconds, drop_at: Seconds?)
+  | serve(carrier: Index, farms: FarmBits)
+
+fn farms_in(bits: FarmBits) -> List<Text> {
+  var farms = List<Text>()
+  for index, farm in farm_names {
+    if ((bits >> index) & 1) == 1 { farms.push(farm) }
+  }
+
+  farms
+}
 
 // The carriers take the message in drawn shares, and don't pass its sender again. Each then has
 // just enough time at the village for the two reports and her share, at a byte a second.
@@ -146,16 +160,27 @@ fn audited_pass(
   edit books: Audit,
   day: Int,
   carrier: Str,
-  farm: Str,
+  stop: Str,
   window: Window,
 ) {
-  books.hear(valley.pass(day, carrier, farm, window), day, carrier, farm, window)
+  transcript = if depot_names.has(stop) {
+    valley.pass_depot(day, carrier, stop, window)
+  } else {
+    valley.pass(day, carrier, stop, window)
+  }
+
+  books.hear(transcript, day, carrier, stop, window)
   books.check_state(valley)
 }
 
-fn audit_steps(steps: [Step], piece_size: PieceSize) {
-  var valley = Valley.new(farm_names, carrier_names, piece_size)
-  var books = Audit.new(carrier_names, piece_size)
+fn audited_serve(edit valley: Valley, edit books: Audit, carrier: Str, farms: [Text]) {
+  valley.serve(carrier, farms)
+  books.serve(carrier, farms)
+}
+
+fn after_steps(steps: [Step], piece_size: PieceSize) -> (Valley, Audit) {
+  var valley = Valley.new(farm_names, carrier_names, piece_size, depot_names)
+  var books = Audit.new(carrier_names, piece_size, depot_names)
   for day, step in steps {
     match step {
       :post(from, is_to_next, priority, size) => {
@@ -173,8 +198,21 @@ fn audit_steps(steps: [Step], piece_size: PieceSize) {
         window = Window { seconds, drop_at }
         audited_pass(edit valley, edit books, day, carrier_names[carrier], farm_names[farm], window)
       }
+      :pass_depot(carrier, depot, seconds, drop_at) => {
+        (window, stop) = (Window { seconds, drop_at }, depot_names[depot])
+        audited_pass(edit valley, edit books, day, carrier_names[carrier], stop, window)
+      }
+      :serve(carrier, farms) => {
+        audited_serve(edit valley, edit books, carrier_names[carrier], farms_in(farms))
+      }
     }
   }
+
+  (valley, books)
+}
+
+fn audit_steps(steps: [Step], piece_size: PieceSize) {
+  var (valley, books) = after_steps(steps, piece_size)
 
   // Whatever went before, three clear rounds each settle everything and leave no pieces behind.
   for carrier in carrier_names {
@@ -227,6 +265,29 @@ test "crowded rounds pass the audit" {
   audit_steps(steps, 1 + rng.below(2))
 }
 
+fn post_at_random(
+  edit valley: Valley,
+  edit books: Audit,
+  edit rng: random.Rng,
+  day: Int,
+  urgent_chance: F64,
+) {
+  for index in 0..rng.below(4) {
+    from = rng.below(3)
+    envelope = Envelope {
+      name: "m{rng.below(10)}.{day}.{index}",
+      from: farm_names[from],
+      to: farm_names[(from + 1 + rng.below(2)) % 3],
+      priority: if rng.chance(urgent_chance) { :urgent } else { :routine },
+      day,
+    }
+
+    note = Message.seal(envelope, rng.bytes(1 + rng.below(40)))
+    valley.post(note)
+    books.post(note)
+  }
+}
+
 // The contacts above are too short to reach an eleventh piece. Here they end anywhere in the first
 // fifty, while messages of every age wait on both sides.
 test "weeks of long contacts with a backlog pass the audit" {
@@ -234,26 +295,87 @@ test "weeks of long contacts with a backlog pass the audit" {
   (rate, urgent_chance) = (1 + rng.below(2), rng.float())
   var valley = Valley.new(farm_names, carrier_names, rate), books = Audit.new(carrier_names, rate)
   for day in 1..=16 {
-    for index in 0..rng.below(4) {
-      from = rng.below(3)
-      envelope = Envelope {
-        name: "m{rng.below(10)}.{day}.{index}",
-        from: farm_names[from],
-        to: farm_names[(from + 1 + rng.below(2)) % 3],
-        priority: if rng.chance(urgent_chance) { :urgent } else { :routine },
-        day,
-      }
-
-      note = Message.seal(envelope, rng.bytes(1 + rng.below(40)))
-      valley.post(note)
-      books.post(note)
-    }
-
+    post_at_random(edit valley, edit books, edit rng, day, urgent_chance)
     for _ in 0..rng.below(4) {
       drop_at: Size? = if rng.chance(0.3) { rng.below(50) } else { none }
       window = Window { seconds: rng.below(53), drop_at }
       (carrier, farm) = (carrier_names[rng.below(3)], farm_names[rng.below(3)])
       audited_pass(edit valley, edit books, day, carrier, farm, window)
+    }
+  }
+}
+
+// Whatever went before, each carrier now passes only the farms that she serves, and the office.
+// A message may need a day to reach the office and one to leave it, and so may its receipt.
+fn audit_shared_depot(steps: [Step], piece_size: PieceSize, lists: [FarmBits; 3]) {
+  var (valley, books) = after_steps(steps, piece_size)
+  for index, carrier in carrier_names {
+    audited_serve(edit valley, edit books, carrier, farms_in(lists[index]))
+  }
+
+  for day in steps.size..steps.size + 6 {
+    for index, carrier in carrier_names {
+      for stop in farms_in(lists[index]) + ["office"] {
+        audited_pass(edit valley, edit books, day, carrier, stop, Window { seconds: 1 << 40 })
+      }
+    }
+  }
+
+  served = farms_in(lists[0] | lists[1] | lists[2])
+  deliveries = valley.deliveries()
+  for label, _ in valley.histories {
+    if not (served.has(label.from) and served.has(label.to)) { continue }
+
+    expect deliveries.any(it => it.message.label == label and it.receipt is :returned(_))
+    expect not valley.farms.any((_, farm) => farm.outbox.has(label) or farm.arriving.has(label))
+    expect not valley.carriers.any((_, carrier) => carrier.bag.has(label))
+    expect not valley.depots["office"].shelf.has(label)
+  }
+}
+
+test "rounds that share a depot settle all the mail between their farms" (
+  steps: List<Step>,
+  piece_size: SmallSize,
+  lists: [FarmBits; 3],
+) {
+  audit_shared_depot(steps, piece_size, lists)
+}
+
+// Most lists have one farm, since a carrier leaves nothing at a depot for a farm that she serves.
+fn random_list(edit rng: random.Rng) -> FarmBits {
+  if rng.chance(0.7) { 1 << rng.below(3) } else { 1 + rng.below(7) }
+}
+
+test "long runs of short contacts at farms and depots pass the audit" {
+  var rng = random.new(each(0..60)), steps = List<Step>()
+  for step in random_steps(edit rng, count: 100, post_chance: 0.15, max_size: 12) {
+    steps.push(step)
+    if rng.chance(0.15) { steps.push(:serve(rng.below(3), random_list(edit rng))) }
+    if rng.chance(0.7) {
+      drop_at: Seconds? = if rng.chance(0.4) { rng.below(6) } else { none }
+      steps.push(:pass_depot(rng.below(3), rng.below(2), rng.below(10), drop_at))
+    }
+  }
+
+  lists = [random_list(edit rng), random_list(edit rng), random_list(edit rng)]
+  audit_shared_depot(steps, 1 + rng.below(3), lists)
+}
+
+// Each carrier has one farm, and the office is the bottleneck, so overdue messages wait on both of
+// its sides.
+test "weeks of long contacts with a backlog at a depot pass the audit" {
+  var rng = random.new(each(0..30))
+  (rate, urgent_chance) = (1 + rng.below(2), rng.float())
+  var (valley, books) = after_steps([:serve(0, 1), :serve(1, 2), :serve(2, 4)], rate)
+  for day in 1..=16 {
+    post_at_random(edit valley, edit books, edit rng, day, urgent_chance)
+    for index, carrier in carrier_names {
+      if rng.chance(if day <= 7 { 0.8 } else { 0.3 }) { continue }
+
+      audited_pass(edit valley, edit books, day, carrier, farm_names[index], ample)
+      drop_at: Size? = if rng.chance(0.3) { rng.below(50) } else { none }
+      window = Window { seconds: rng.below(53), drop_at }
+      audited_pass(edit valley, edit books, day, carrier, "office", window)
     }
   }
 }
