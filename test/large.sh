@@ -35,3 +35,33 @@ grep -qx '    arrived on day 1022; the receipt returned on day 1025' out
 
 "$PROGRAM" run largest > out
 grep -qx '    missing 999,988,200 bytes: 11800-999999999' out
+
+# A year of four rounds of five farms, which share a depot and pass it twice a day. It takes under a
+# second. Five days without new mail then settle everything.
+awk 'BEGIN {
+  print "carriers c0 c1 c2 c3\ndepots office"
+  for (c = 0; c < 4; c++) {
+    farms = ""
+    for (f = 5 * c; f < 5 * c + 5; f++) farms = farms " f" f
+    print "farms" farms "\nserves c" c farms
+  }
+
+  for (day = 1; day <= 370; day++) {
+    print "day " day
+    for (m = 0; m < 10 && day <= 365; m++) {
+      n = 10 * day + m
+      route = "from f" (7 * n % 20) " to f" ((7 * n + 1 + n % 19) % 20)
+      print "send m" n " " route (n % 4 ? " routine" : " urgent") " size " (1 + 613 * n % 5000)
+    }
+
+    for (c = 0; c < 4; c++) {
+      print "round c" c "\npass office 120s"
+      for (f = 5 * c; f < 5 * c + 5; f++) print "pass f" f " 120s"
+      print "pass office 120s"
+    }
+  }
+}' > depot
+
+timeout 20 "$PROGRAM" run depot > out
+grep -qx 'Delivered: 3650' out
+test "$(grep -c 'the receipt returned' out)" = 3650
