@@ -15,8 +15,16 @@ pub type Carrier {
 }
   claim every label, parcel in @bag { parcel.label == label }
   claim every label, receipt in @receipts { receipt.label == label }
+  claim every label, receipt in @had { receipt.label == label }
+  claim every label, _ in @receipts { @had.has(label) }
+  // She has no pieces of a message whose receipt she has had, and remembers each for good.
+  claim every label, _ in @had { not @bag.has(label) }
+  claim every method {
+    every label, _ in old @had { @had.has(label) }
+  }
   claim every method { @name == old @name }
-  // Only an answer makes her forget a receipt.
+  claim every method except [serve] { identical(@served, old @served) }
+  // Only the sender's answer makes her stop carrying a receipt.
   claim every method except [hear_answer] {
     every label, _ in old @receipts { @receipts.has(label) }
   }
@@ -58,12 +66,18 @@ pub fn Carrier.greet(self, farm: Str) -> Greeting {
 }
 
 pub fn Carrier.report(self) -> Report {
+  claim identical(result.receipts, @had) and identical(result.served, @served)
+  claim every label: Label { result.holdings.by_label.has(label) == @bag.has(label) }
+  claim every label: Label {
+    every at: Size { result.holdings.has(label, at) == @has_part(label, at) }
+  }
+
   var holdings = Holdings {}
   for label, parcel in @bag { holdings.by_label[label] = parcel.held }
   Report { holdings, receipts: @had, served: @served }
 }
 
-// An answer shows that the farm heard the greeting, so only now are the receipts in it forgotten.
+// An answer shows that the farm heard the greeting, so only now does she put its receipts down.
 pub fn Carrier.hear_answer(edit self, farm: Str, answer: Answer) {
   claim every receipt in answer.receipts { not @bag.has(receipt.label) }
 
@@ -83,18 +97,36 @@ pub fn Carrier.hear_answer(edit self, farm: Str, answer: Answer) {
         or (label.from != farm and (old @receipts).has(label)))
   }
 
+  claim every label: Label {
+    @had.has(label) == (has_receipt(answer.receipts, label) or (old @had).has(label))
+  }
+
   @receipts.retain((label, _) => label.from != farm)
   @take_receipts(answer.receipts)
 }
 
 pub fn Carrier.take_receipts(edit self, receipts: [Receipt]) {
+  claim every label: Label {
+    if has_receipt(receipts, label) {
+      @receipts.has(label)
+    } else {
+      @receipts.has(label) == (old @receipts).has(label)
+        and @had.has(label) == (old @had).has(label)
+        and identical(@bag.get(label), (old @bag).get(label))
+    }
+  }
+
   for receipt in receipts { @take_receipt(receipt) }
 }
 
 pub fn Carrier.take_receipt(edit self, receipt: Receipt) {
   claim @receipts.get(receipt.label) == receipt and not @bag.has(receipt.label)
   claim every label: Label {
-    label == receipt.label or @bag.get(label) == (old @bag).get(label)
+    label == receipt.label or identical(@bag.get(label), (old @bag).get(label))
+  }
+
+  claim every label: Label {
+    @had.has(label) == (label == receipt.label or (old @had).has(label))
   }
 
   claim every label: Label {
@@ -128,6 +160,13 @@ pub fn Carrier.plan(self, farm: Str, reported: Holdings) -> Plan {
 
 // She leaves at a depot only what she won't take to its destination herself.
 pub fn Carrier.plan_for_depot(self, reported: Holdings) -> Plan {
+  claim every label: Label {
+    every at: Size {
+      result.will_send(label, at)
+        == (not @served.has(label.to) and @has_part(label, at) and not reported.has(label, at))
+    }
+  }
+
   stocks = @bag.filter_map((label, parcel) => {
     if @served.has(label.to) { none } else { Stock { label, ranges: parcel.held } }
   })
@@ -151,6 +190,8 @@ pub fn Carrier.send(self, edit plan: Plan, order: Order, piece_size: PieceSize) 
 }
 
 pub fn Carrier.receive(edit self, piece: Piece) {
+  proved require not @had.has(piece.label)
+
   // Her receipts, and her pieces of every other message, are left alone.
   claim identical(self, Carrier { ..old self, bag: @bag })
   claim every label: Label {

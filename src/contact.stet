@@ -109,7 +109,7 @@ fn talk(
   today: Int,
   piece_size: PieceSize,
 ) {
-  proved require radio.arrived.is_empty()
+  proved require radio.arrived.is_empty() and Pair { carrier, farm }.is_in_step()
 
   // No byte goes on the air that its receiver reported holding in this contact.
   claim before Radio.carry(_, frame) {
@@ -170,6 +170,8 @@ fn talk(
     invariant carrier.name == was.carrier.name and farm.name == was.farm.name
     invariant rules.farm_keeps_messages(was, Pair { carrier, farm })
     invariant rules.carrier_keeps_receipts(was, Pair { carrier, farm })
+    invariant rules.carrier_remembers(was, Pair { carrier, farm })
+    invariant every label, _ in farm.outbox { not carrier.had.has(label) }
     invariant rules.pieces_stay_true(was, Pair { carrier, farm })
     invariant rules.farm_keeps_pieces(was, radio.arrived, Pair { carrier, farm })
     invariant rules.carrier_keeps_pieces(was, radio.arrived, Pair { carrier, farm })
@@ -190,6 +192,7 @@ fn talk(
       :stop => {
         spec earlier_plan = farm_plan
         piece = farm.send(edit farm_plan, turn.order, piece_size)
+        prove not carrier.had.has(piece.label) and not was.carrier.had.has(piece.label)
         spec frame = Frame.to_carrier(piece.label, piece.span)
         proof is_sent_once(radio.arrived, carrier_plan, earlier_plan, frame, farm_plan)
         prove piece.span.has(piece.span.start)
@@ -243,6 +246,8 @@ pub fn meet(
   window: Window,
   piece_size: PieceSize,
 ) -> Transcript {
+  proved require Pair { carrier, farm }.is_in_step()
+
   // Nothing is lost or changed that should be kept, and no frame is sent that shouldn't be.
   spec was = old Pair { carrier, farm }
   claim rules.all_hold(was, today, result.arrived, Pair { carrier, farm })

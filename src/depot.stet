@@ -54,6 +54,11 @@ pub spec fn Depot.is_true_to(self, original: Message) -> Bool {
 
 // The receipts in her report that it doesn't have yet.
 pub fn Depot.news_in(self, report: Report) -> List<Receipt> {
+  proved require every label, receipt in report.receipts { receipt.label == label }
+  claim every label: Label {
+    has_receipt(result, label) == (report.receipts.has(label) and not @receipts.has(label))
+  }
+
   var news = List<Receipt>()
   for label, receipt in report.receipts {
     if not @receipts.has(label) { news.push(receipt) }
@@ -63,6 +68,14 @@ pub fn Depot.news_in(self, report: Report) -> List<Receipt> {
 }
 
 pub fn Depot.take_receipts(edit self, receipts: [Receipt]) {
+  claim every label: Label {
+    @receipts.has(label) == (has_receipt(receipts, label) or (old @receipts).has(label))
+  }
+
+  claim every label: Label {
+    has_receipt(receipts, label) or identical(@shelf.get(label), (old @shelf).get(label))
+  }
+
   for receipt in receipts {
     @shelf.swap_remove(receipt.label)
     @receipts[receipt.label] = receipt
@@ -70,6 +83,17 @@ pub fn Depot.take_receipts(edit self, receipts: [Receipt]) {
 }
 
 pub fn Depot.answer(self, report: Report) -> Answer {
+  claim every label: Label {
+    has_receipt(result.receipts, label)
+      == (@receipts.has(label)
+        and not report.receipts.has(label)
+        and (report.served.has(label.from) or report.holdings.by_label.has(label)))
+  }
+
+  claim every label: Label {
+    every at: Size { result.holdings.has(label, at) == @has_part(label, at) }
+  }
+
   var holdings = Holdings {}, receipts = List<Receipt>()
   for label, parcel in @shelf { holdings.by_label[label] = parcel.held }
   for label, receipt in @receipts {
@@ -81,6 +105,15 @@ pub fn Depot.answer(self, report: Report) -> Answer {
 }
 
 pub fn Depot.plan(self, report: Report) -> Plan {
+  claim every label: Label {
+    every at: Size {
+      result.will_send(label, at)
+        == (report.served.has(label.to)
+          and @has_part(label, at)
+          and not report.holdings.has(label, at))
+    }
+  }
+
   stocks = @shelf.filter_map((label, parcel) => {
     if report.served.has(label.to) { Stock { label, ranges: parcel.held } } else { none }
   })
@@ -90,6 +123,11 @@ pub fn Depot.plan(self, report: Report) -> Plan {
 
 pub fn Depot.send(self, edit plan: Plan, order: Order, piece_size: PieceSize) -> Piece {
   require not plan.is_done()
+  claim (old plan).next_label(order) == result.label
+  claim plan.has_the_rest(old plan, result.label, result.span)
+  claim every original: Message {
+    if @is_true_to(original) { result.is_true_to(original) }
+  }
 
   (label, span) = plan.take_next(order, piece_size)
   parcel = @shelf.get(label) else panic("no receipt comes between planning and sending")
@@ -98,6 +136,17 @@ pub fn Depot.send(self, edit plan: Plan, order: Order, piece_size: PieceSize) ->
 
 pub fn Depot.receive(edit self, piece: Piece) {
   proved require not @receipts.has(piece.label)
+  claim identical(@receipts, old @receipts)
+  claim every label: Label {
+    every at: Size {
+      @has_part(label, at)
+        == ((old self).has_part(label, at) or (label == piece.label and piece.span.has(at)))
+    }
+  }
+
+  claim every original: Message {
+    if (old self).is_true_to(original) and piece.is_true_to(original) { @is_true_to(original) }
+  }
 
   label = piece.label
   edit parcel = @shelf.get_or_insert_by(label, () => Parcel.empty(label))

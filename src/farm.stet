@@ -38,8 +38,8 @@ pub type Farm {
   claim every label, parcel in @arriving {
     any at in 0..label.size { not parcel.held.has(at) }
   }
-  // It sends only its own messages, and delivers only those that are addressed to it.
-  claim every label, _ in @outbox { label.from == @name }
+  // It sends only its own messages to others, and delivers only those that are addressed to it.
+  claim every label, _ in @outbox { label.from == @name and label.to != @name }
   claim every label, _ in @inbox { label.to == @name }
   claim every method { @name == old @name }
   // A message leaves the outbox only in `take_receipts`.
@@ -54,7 +54,8 @@ pub type Farm {
 pub fn Farm.new(name: Str) -> Farm { Farm { name } }
 
 pub fn Farm.post(edit self, take message: Message) {
-  require message.label.from == @name and not @outbox.has(message.label)
+  require message.label.from == @name and message.label.to != @name
+  require not @outbox.has(message.label)
   claim @outbox.get(old message.label) == old message
 
   label = copy message.label
@@ -84,7 +85,7 @@ pub fn Farm.answer(self, receipts_seen: Ranges) -> Answer {
 
   // It has just the receipts that she hasn't had, in the order of delivery.
   claim every receipt in result.receipts { @inbox.position(receipt.label) == receipt.number }
-  claim are_numbered(result.receipts, up_to: @inbox.size, except: receipts_seen)
+  claim are_unseen(result.receipts.map(receipt => receipt.number), @inbox.size, receipts_seen)
 
   claim every label: Label {
     every at: Size { result.holdings.has(label, at) == @has_part(label, at) }
@@ -92,24 +93,41 @@ pub fn Farm.answer(self, receipts_seen: Ranges) -> Answer {
 
   var holdings = Holdings {}, receipts = List<Receipt>()
   for label, parcel in @arriving { holdings.by_label[label] = parcel.held }
-  if not @inbox.is_empty() {
-    for span in Ranges.of(Span { start: 0, end: @inbox.size }).without(receipts_seen).spans {
-      for number in span.start..span.end {
-        receipts.push(Receipt { label: @inbox.key_at(number), number })
-      }
-    }
+  for number in unseen_numbers(@inbox.size, receipts_seen) {
+    receipts.push(Receipt { label: @inbox.key_at(number), number })
   }
 
   Answer { holdings, receipts }
 }
 
-spec fn are_numbered(receipts: [Receipt], up_to: Int, except: Ranges) -> Bool {
-  every number: Size {
-    (any receipt in receipts { receipt.number == number })
-      == (number < up_to and not except.has(number))
+// Its time doesn't depend on how many numbers are left out.
+fn unseen_numbers(count: Size, seen: Ranges) -> List<Size> {
+  claim are_unseen(result, count, seen)
+
+  var numbers = List<Size>()
+  if count == 0 { return numbers }
+
+  unseen = Ranges.of(Span { start: 0, end: count }).without(seen)
+  for index, span in unseen.spans {
+    invariant are_unseen(numbers, if index == 0 { 0 } else { unseen.spans[index - 1].end }, seen)
+
+    for number in span.start..span.end {
+      invariant are_unseen(numbers, number, seen)
+
+      prove unseen.has(number)
+      numbers.push(number)
+    }
   }
-    and every j in 0..receipts.size {
-      every i in 0..j { receipts[i].number < receipts[j].number }
+
+  numbers
+}
+
+spec fn are_unseen(numbers: [Size], count: Int, seen: Ranges) -> Bool {
+  every number: Size {
+    numbers.has(number) == (number < count and not seen.has(number))
+  }
+    and every j in 0..numbers.size {
+      every i in 0..j { numbers[i] < numbers[j] }
     }
 }
 

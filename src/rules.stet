@@ -7,12 +7,18 @@ import ./message { Label, Message }
 
 pub spec data Pair { carrier: Carrier, farm: Farm }
 
+// If the farm still keeps a message whose receipt she has had, she's still carrying that receipt.
+pub spec fn Pair.is_in_step(self) -> Bool {
+  every label, _ in @farm.outbox { not @carrier.had.has(label) or @carrier.receipts.has(label) }
+}
+
 // These hold after each frame, so it doesn't matter how or when the contact ends.
 pub spec fn all_hold(was: Pair, today: Int, arrived: [Frame], now: Pair) -> Bool {
   now.carrier.name == was.carrier.name
     and now.farm.name == was.farm.name
     and farm_keeps_messages(was, now)
     and carrier_keeps_receipts(was, now)
+    and carrier_remembers(was, now)
     and pieces_stay_true(was, now)
     and farm_keeps_pieces(was, arrived, now)
     and carrier_keeps_pieces(was, arrived, now)
@@ -40,7 +46,7 @@ pub spec fn farm_keeps_messages(was: Pair, now: Pair) -> Bool {
   }
 }
 
-// The carrier gets a receipt only from the farm that delivered the message, and forgets it only
+// The carrier gets a receipt only from the farm that delivered the message, and puts it down only
 // once the sender has let the message go.
 pub spec fn carrier_keeps_receipts(was: Pair, now: Pair) -> Bool {
   every label: Label {
@@ -49,6 +55,17 @@ pub spec fn carrier_keeps_receipts(was: Pair, now: Pair) -> Bool {
         or (label.from == now.farm.name and not now.farm.outbox.has(label))
     } else {
       not now.carrier.receipts.has(label) or now.farm.inbox.has(label)
+    }
+  }
+}
+
+// She remembers every receipt, and any that she has newly had, she's carrying.
+pub spec fn carrier_remembers(was: Pair, now: Pair) -> Bool {
+  every label: Label {
+    if was.carrier.had.has(label) {
+      now.carrier.had.has(label)
+    } else {
+      not now.carrier.had.has(label) or now.carrier.receipts.has(label)
     }
   }
 }
@@ -102,12 +119,12 @@ pub spec fn carrier_keeps_pieces(was: Pair, arrived: [Frame], now: Pair) -> Bool
   }
 }
 
-// The frame has no byte that its receiver held when the contact began.
+// The frame has no byte that its receiver held when the contact began, and none of a message whose
+// receipt the carrier had had.
 pub spec fn is_news(was: Pair, frame: Frame) -> Bool {
   match frame {
-    :to_carrier(label, span) => every at in span.start..span.end {
-      not was.carrier.has_part(label, at)
-    }
+    :to_carrier(label, span) => not was.carrier.had.has(label)
+      and every at in span.start..span.end { not was.carrier.has_part(label, at) }
     :to_stop(label, span) => every at in span.start..span.end { not was.farm.has_part(label, at) }
     :greeting(_) | :answer(_) | :receipt(_) => true
   }
