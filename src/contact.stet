@@ -1,9 +1,10 @@
 // One contact between a carrier and a farm or a depot, over a simulated radio that carries a frame
 // a second. This is the only place where one node hears from another.
-part proofs/contact
+part proofs/contact, proofs/depot_contact
 
 import ./carrier { Carrier }
 import ./depot { Depot }
+import ./depot_rules { Visit }
 import ./farm { Farm, Receipt, has_receipt }
 import ./message { Label, Message }
 import ./plan { Order, PieceSize, Plan }
@@ -268,6 +269,16 @@ fn talk_at_depot(
   today: Int,
   piece_size: PieceSize,
 ) {
+  proved require radio.arrived.is_empty()
+
+  // These are what `meet_depot` needs for its own claims.
+  spec was = old Visit { carrier, depot }
+  claim depot_rules.all_hold(was, today, radio.arrived, Visit { carrier, depot })
+  claim if fails Ending.dropped(lost) { depot_rules.may_send(was, today, radio.arrived, lost) }
+  claim if succeeds { depot_rules.is_all_sent(was, radio.arrived) }
+  claim radio.window == old radio.window
+  claim if fails ending { ending is not :finished and radio.explains(ending) }
+
   report = carrier.report()
   news = depot.news_in(report)
   radio.carry(:greeting(news.map(receipt => receipt.label)))
@@ -278,18 +289,47 @@ fn talk_at_depot(
   var depot_plan = depot.plan(report)  // Her report borrows from her, so this can't come later.
   carrier.take_receipts(answer.receipts)
 
+  prove every frame in radio.arrived { frame is :greeting(_) | :answer(_) }
+  prove every label: Label { has_receipt(answer.receipts, label) == was.is_due(label) }
+  prove depot_rules.trade_receipts(was, 2, Visit { carrier, depot })
+
   var carrier_plan = carrier.plan_for_depot(answer.holdings)
   var pieces_sent: Size = 0
   while whose_turn(carrier_plan, depot_plan, today, pieces_sent) is some(turn) {
+    invariant carrier.name == was.carrier.name and radio.arrived.size >= 2
+    invariant depot_rules.trade_receipts(was, 2, Visit { carrier, depot })
+    invariant depot_rules.pieces_stay_true(was, Visit { carrier, depot })
+    invariant depot_rules.depot_keeps_pieces(was, radio.arrived, Visit { carrier, depot })
+    invariant depot_rules.carrier_keeps_pieces(was, radio.arrived, Visit { carrier, depot })
+    invariant depot_rules.may_send_all(was, today, radio.arrived)
+    invariant pieces_sent == rules.piece_count(radio.arrived)
+    invariant plans_are_exact(was, radio.arrived, carrier_plan, depot_plan)
+
     pieces_sent += 1
     match turn.side {
       :stop => {
+        spec earlier_plan = depot_plan
         piece = depot.send(edit depot_plan, turn.order, piece_size)
+        spec frame = Frame.to_carrier(piece.label, piece.span)
+        proof one_more_piece(
+          was, today, radio.arrived, carrier_plan, earlier_plan, frame, depot_plan,
+        )
+        proof one_more_frame_at_depot(was, today, radio.arrived, frame)
         radio.carry(:to_carrier(piece.label, piece.span))
         carrier.receive(piece)
       }
       :carrier => {
+        spec earlier_plan = carrier_plan
         piece = carrier.send(edit carrier_plan, turn.order, piece_size)
+        spec frame = Frame.to_stop(piece.label, piece.span)
+        proof one_more_piece(
+          was, today, radio.arrived, earlier_plan, depot_plan, frame, carrier_plan,
+        )
+        proof one_more_frame_at_depot(was, today, radio.arrived, frame)
+        prove every original: Message {
+          if was.is_true_to(original) { piece.is_true_to(original) }
+        }
+
         radio.carry(:to_stop(piece.label, piece.span))
         depot.receive(piece)
       }
@@ -304,6 +344,10 @@ pub fn meet_depot(
   window: Window,
   piece_size: PieceSize,
 ) -> Transcript {
+  spec was = old Visit { carrier, depot }
+  claim depot_rules.all_hold(was, today, result.arrived, Visit { carrier, depot })
+  claim depot_rules.ends_well(was, today, window, result)
+
   var radio = Radio { window }
   talk_at_depot(edit carrier, edit depot, edit radio, today, piece_size) catch ending {
     return Transcript { arrived: radio.arrived, ending }
