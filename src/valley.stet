@@ -3,6 +3,7 @@
 import ./carrier { Carrier }
 import ./contact { Transcript, Window }
 import ./depot { Depot }
+import ./depot_rules { Visit }
 import ./farm { Farm }
 import ./message { Label, Message }
 import ./plan { PieceSize }
@@ -22,15 +23,22 @@ pub type Valley {
   claim every label, history in @histories { history.original.label == label }
   // No message is ever lost: its sender has it until its destination does.
   claim every label, _ in @histories { is_kept(@farms, label) or is_delivered(@farms, label) }
-  // A carrier never has a receipt for a message that hasn't been delivered.
+  // No carrier or depot has ever had a receipt for a message that hasn't been delivered.
   claim every _, carrier in @carriers {
-    every label, _ in carrier.receipts { is_delivered(@farms, label) }
+    every label, _ in carrier.had { is_delivered(@farms, label) }
+  }
+  claim every _, depot in @depots {
+    every label, _ in depot.receipts { is_delivered(@farms, label) }
+  }
+  // A carrier carries each receipt that she has had for as long as the sender keeps the message.
+  claim every _, carrier in @carriers {
+    every label, _ in carrier.had { carrier.receipts.has(label) or not is_kept(@farms, label) }
   }
   // Every copy is true to the message that was posted. Under a label that hasn't been posted, the
   // nodes are true to any message, so nothing that they hold can spoil it later.
   claim every message: Message {
     if @histories.get(message.label) is not some(history) or history.original == message {
-      are_true_to(@farms, @carriers, message)
+      are_true_to(@farms, @carriers, @depots, message)
     }
   }
   // The record of what was posted is never lost or changed.
@@ -48,14 +56,18 @@ pub type Valley {
   claim every method except [pass] {
     every label: Label { is_kept(@farms, label) or not is_kept(old @farms, label) }
   }
+  // A depot changes only when a carrier passes it.
+  claim every method except [pass_depot] { identical(@depots, old @depots) }
 
 spec fn are_true_to(
   farms: Map<Text, Farm>,
   carriers: Map<Text, Carrier>,
+  depots: Map<Text, Depot>,
   original: Message,
 ) -> Bool {
   (every _, farm in farms { farm.is_true_to(original) })
-    and every _, carrier in carriers { carrier.is_true_to(original) }
+    and (every _, carrier in carriers { carrier.is_true_to(original) })
+    and every _, depot in depots { depot.is_true_to(original) }
 }
 
 spec fn is_kept(farms: Map<Text, Farm>, label: Label) -> Bool {
@@ -82,6 +94,7 @@ pub fn Valley.new(
 
 pub fn Valley.post(edit self, take message: Message) {
   require not @histories.has(message.label)
+  require @farms.get(message.label.to) is not some(farm) or not farm.inbox.has(message.label)
   claim @histories.get(old message.label) is some(history) and history.original == old message
   claim is_kept(@farms, old message.label)
 
@@ -124,6 +137,12 @@ pub fn Valley.pass(edit self, day: Int, carrier: Str, farm: Str, window: Window)
 pub fn Valley.serve(edit self, carrier: Str, farms: [Text]) {
   require @carriers.has(carrier)
 
+  // Her list is replaced, and she keeps all that she has.
+  claim @carriers.get(carrier) is some(device)
+    and identical(device.bag, (old @carriers)[carrier].bag)
+    and identical(device.had, (old @carriers)[carrier].had)
+    and every farm: Text { device.served.has(farm) == farms.has(farm) }
+
   @carriers[carrier].serve(farms)
 }
 
@@ -136,6 +155,18 @@ pub fn Valley.pass_depot(
   window: Window,
 ) -> Transcript {
   require @carriers.has(carrier) and @depots.has(depot)
+
+  // These two keep the rules of a contact at a depot, and no other node changes.
+  spec was = old Visit { carrier: @carriers[carrier], depot: @depots[depot] }
+  claim @carriers.get(carrier) is some(device)
+    and @depots.get(depot) is some(relay)
+    and depot_rules.all_hold(was, day, result.arrived, Visit { carrier: device, depot: relay })
+  claim depot_rules.ends_well(was, day, window, result)
+  claim identical(self, Valley { ..old self, carriers: @carriers, depots: @depots })
+  claim every name: Text {
+    (name == depot or identical(@depots.get(name), (old @depots).get(name)))
+      and (name == carrier or identical(@carriers.get(name), (old @carriers).get(name)))
+  }
 
   contact.meet_depot(edit @carriers[carrier], edit @depots[depot], day, window, @piece_size)
 }
@@ -209,13 +240,14 @@ pub fn Valley.shortfalls(self) -> List<Shortfall> {
   shortfalls
 }
 
-// The gaps are the bytes that the destination lacks, and each carrier is listed with just those of
-// them that she holds.
+// The gaps are the bytes that the destination lacks, and each carrier or depot is listed with just
+// those of them that it holds.
 pub spec fn Valley.is_exact(self, shortfall: Shortfall) -> Bool {
   label = shortfall.label
   @farms.get(label.to) is some(destination)
     and every at: Size { shortfall.gaps.has(at) == destination.lacks(label, at) }
     and @are_carrying(shortfall.carried, label, shortfall.gaps)
+    and @are_holding(shortfall.held, label, shortfall.gaps)
 }
 
 spec fn Valley.are_carrying(self, listed: [(Text, Ranges)], label: Label, gaps: Ranges) -> Bool {
@@ -258,9 +290,38 @@ fn Valley.carried(self, label: Label, gaps: Ranges) -> List<(Text, Ranges)> {
   carried
 }
 
+spec fn Valley.are_holding(self, listed: [(Text, Ranges)], label: Label, gaps: Ranges) -> Bool {
+  every line in listed { @is_true_depot_line(line.0, line.1, label, gaps) }
+    and every name, depot in @depots { has_line(listed, name) or holds_none_of(depot, label, gaps) }
+}
+
+spec fn Valley.is_true_depot_line(
+  self,
+  name: Text,
+  bytes: Ranges,
+  label: Label,
+  gaps: Ranges,
+) -> Bool {
+  @depots.get(name) is some(depot) and not bytes.is_empty() and every at: Size {
+    bytes.has(at) == (gaps.has(at) and depot.has_part(label, at))
+  }
+}
+
+spec fn holds_none_of(depot: Depot, label: Label, gaps: Ranges) -> Bool {
+  every at: Size { not (gaps.has(at) and depot.has_part(label, at)) }
+}
+
 fn Valley.held(self, label: Label, gaps: Ranges) -> List<(Text, Ranges)> {
+  proved require every at: Size { at < label.size or not gaps.has(at) }
+  claim @are_holding(result, label, gaps)
+
   var held = List<(Text, Ranges)>()
   for name, depot in @depots {
+    invariant every line in held { @is_true_depot_line(line.0, line.1, label, gaps) }
+    invariant every other, relay in @depots {
+      _rest.has(other) or has_line(held, other) or holds_none_of(relay, label, gaps)
+    }
+
     parcel = depot.shelf.get(label) else continue
     useful = gaps.without(parcel.gaps())
     if not useful.is_empty() { held.push((name, useful)) }
