@@ -114,7 +114,6 @@ fn unseen_numbers(count: Size, seen: Ranges) -> List<Size> {
     for number in span.start..span.end {
       invariant are_unseen(numbers, number, seen)
 
-      prove unseen.has(number)
       numbers.push(number)
     }
   }

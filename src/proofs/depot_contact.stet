@@ -46,8 +46,6 @@ proof fn one_more_piece(
   }
 
   claim if frame is :to_stop(_, _) { plans_are_exact(was, arrived + [frame], rest, depot_plan) }
-
-  prove if frame is :to_carrier(_, span) | :to_stop(_, span) { span.has(span.start) }
 }
 
 proof fn one_more_frame_at_depot(was: Visit, today: Int, earlier: [Frame], frame: Frame) {
