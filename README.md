@@ -35,19 +35,21 @@ begins with `#`.
 |-|-|
 | `farms alp village` | Names some farms. |
 | `carriers rosa ben` | Names some carriers. |
+| `depots office hut` | Names some depots, which can't send or be sent a message. |
+| `serves rosa alp larch` | Says which farms she takes mail for, from this line on. Until then it's all of them. |
 | `rate 100` | The most bytes in a piece, which takes a second. It's 100 unless you set it. |
 | `day 1` | Starts a later day. |
 | `send vet from alp to village urgent text Please come.` | Posts a message, `urgent` or `routine`. |
 | `send photos from alp to village routine size 12000` | Posts that many random bytes. |
 | `round rosa` | Says who makes the passes that follow, that day. |
-| `pass alp 90s` | The carrier is in range for 90 seconds. |
+| `pass alp 90s` | The carrier is in range of that farm or depot for 90 seconds. |
 | `pass alp 90s drop 40s` | The connection drops after 40, and the frame in the air is lost. |
 
 A scenario's messages, texts included, may have 1,000,000,000 bytes in all. The first `send` that goes
 over is refused, before anything is played. A scenario within the limit can still run out of memory,
 since each node that holds part of a message keeps room for all of it.
 
-## A contact
+## A contact at a farm
 
 The radio carries one frame a second, in either direction (src/contact.stet).
 
@@ -62,18 +64,71 @@ The radio carries one frame a second, in either direction (src/contact.stet).
    could move. A contact of ten pieces or fewer has no such share.
 5. When a message is whole and has the right SHA-256 digest, the farm delivers it and sends a receipt.
 
+## Depots
+
+Carriers leave pieces and receipts for each other at a depot. This is examples/two-rounds.txt:
+
+    farms alp larch mill
+    carriers rosa ida
+    depots office
+    serves rosa alp larch
+    serves ida mill
+
+    day 1
+      send vet from alp to mill urgent text The brown cow is calving.
+      send photos from larch to mill routine size 3000
+      round rosa
+        pass alp 60s
+        pass larch 60s
+        pass office 60s drop 23s
+      round ida
+        pass office 15s
+        pass mill 10s
+        pass office 2s
+
+`tmp/postround run examples/two-rounds.txt` prints:
+
+    Delivered: 1
+      vet: alp to mill, urgent, 25 bytes, posted on day 1
+        arrived on day 1; alp keeps it, as the receipt is with ida and office
+        > The brown cow is calving.
+
+    Not delivered: 1
+      photos: larch to mill, routine, 3,000 bytes, posted on day 1
+        missing 2,400 bytes: 600-2999
+        rosa is carrying 600-2999
+        ida is carrying 600-1199
+        office is holding 600-1999
+
+A contact at a depot (src/depot.stet) has the same timing, drops and order of pieces as one at a farm.
+The farms that a carrier serves matter only here.
+
+1. The carrier reports the ranges that she holds, and every receipt that she has ever had. The depot
+   keeps the receipts for good, and gives up those messages' pieces.
+2. The depot reports the ranges that it holds, and each receipt that she has never had, if she serves
+   the sender or holds pieces of the message. She gives up those pieces, and carries the receipt.
+3. If she serves a message's destination, the depot gives her the bytes that it has and she lacks. If
+   she doesn't, she gives it those that she has and it lacks. Both keep their own copies.
+
+A year of four rounds that share a depot, with ten messages daily, takes under a second. Each contact
+at a depot goes through all the receipts so far, so three years take about six seconds.
+
 ## What's proved and what's tested
 
 Proved, after any posts and passes (src/valley.stet):
 - A message is delivered only when every byte has come, and it's the very message that was posted,
   however its pieces overlapped and whoever carried them. A delivery is never lost or replaced.
 - No message is lost: its sender has it until its destination does. The sender lets go only in a
-  contact with a carrier who came with the receipt, and a carrier only has receipts for messages that
-  were delivered.
+  contact with a carrier who came with the receipt, and carriers and depots only have receipts for
+  messages that were delivered.
+- Reaching a depot is never delivery: a pass of one changes no farm.
+- No depot or carrier is sent bytes of a message whose receipt it has had, or keeps any.
 - Each message is listed once, as delivered or not. Its gaps are exactly the bytes that its
-  destination lacks. Each carrier who holds some of them is listed with just those, and no other is.
+  destination lacks. Each carrier or depot that holds some of them is listed with just those, and no
+  other is.
 
-Proved of every contact, however it ends (src/contact.stet and src/rules.stet):
+Proved of every contact, at a farm or a depot, however it ends (src/contact.stet, src/rules.stet and
+src/depot_rules.stet):
 - No byte is sent that its receiver reported holding, or whose receipt was in that report. The ranges
   in the reports are true to what the nodes hold.
 - No byte is sent twice in the same direction.
@@ -83,8 +138,13 @@ Proved of every contact, however it ends (src/contact.stet and src/rules.stet):
 - A contact only stops when the time is up, the connection drops or every byte that could move has
   been sent.
 - Each node ends with the bytes that it had and those that arrived, so a drop loses nothing that got
-  through. A carrier gives up pieces only for the message's receipt, and forgets a receipt only once
-  the sender has let the message go.
+  through. A carrier or a depot gives up pieces only for the message's receipt. A carrier stops
+  carrying a receipt only once the sender has let the message go, and a depot never loses one.
+
+Also proved of every contact at a depot:
+- If her report gets through, the depot has every receipt that she has ever had. If the depot's does,
+  she gains just the receipts of step 2 above. A lost report passes on none.
+- The depot sends bytes only for a destination that she serves, and she only for one that she doesn't.
 
 Proved of one node, even if pieces are damaged: a farm delivers a message only if it's whole and has
 the digest on its label.
@@ -98,14 +158,16 @@ piece and the printed summary (src/audit.tests):
   stream of newer messages can't stop that one from arriving.
 - Where a farm or an interrupted message resumes, that pieces are as long as the rate allows, and that
   a contact keeps to its time.
-- That receipts are passed on: a carrier hears each one once, and the sender lets go just when she
-  gets it through.
+- That receipts are passed on: a carrier hears each one once, from a farm or a depot, and the sender
+  lets go just when she gets it through.
 - That no byte is sent to a farm that delivered its message in an earlier contact.
 - That after enough clear rounds every message arrives, every receipt returns and no pieces are left
-  behind.
-- The days of a delivery and of its receipt's return, and where a receipt is said to be.
+  behind. That includes carriers who pass only the farms that they serve and one shared depot.
+- That a carrier without a list serves every farm.
+- The days of a delivery and of its receipt's return, where a receipt is said to be, which receipts the
+  diary lists, and the order of carriers and depots in the summary.
 - Reading a scenario and holding it to its limit, playing its lines in order, and putting the lists
   and the diary into words.
 
-Checked at run time: that a carrier only sends bytes that she holds, a farm only accepts pieces that
-are addressed to it, and no message is posted twice.
+Checked at run time: that a carrier or a depot only sends bytes that it holds, a farm only accepts
+pieces that are addressed to it, and no message is posted twice or to its own sender.

@@ -2,6 +2,7 @@
 import server/scenarios { CommandResult, run_command, start_command }
 
 const three_days: [u8] = embed "../examples/three-days.txt"
+const two_rounds: [u8] = embed "../examples/two-rounds.txt"
 
 fn with_tool(scene: fn()) {
   scenarios.run(main, autostart: false, files: [("three-days.txt", three_days.utf8_lossy())], scene)
@@ -930,4 +931,27 @@ test "overdue messages have their share at two depots, as a carrier's list chang
 
     """
   expect_diary(input, expected)
+}
+
+// Rosa leaves the vet's message and twenty pieces of the photos, and Ida takes twelve of those. The
+// mill gets six of them, since the vet's message and its receipt take two of its eight seconds.
+test "two rounds list what their depot holds" with scenarios {
+  expected = """
+    Delivered: 1
+      vet: alp to mill, urgent, 25 bytes, posted on day 1
+        arrived on day 1; alp keeps it, as the receipt is with ida and office
+        > The brown cow is calving.
+
+    Not delivered: 1
+      photos: larch to mill, routine, 3,000 bytes, posted on day 1
+        missing 2,400 bytes: 600-2999
+        rosa is carrying 600-2999
+        ida is carrying 600-1199
+        office is holding 600-1999
+
+    """
+  with_tool(() => {
+    expect run_command("run -", input: two_rounds.utf8_lossy())
+      == CommandResult { stdout: expected }
+  })
 }
