@@ -60,7 +60,11 @@ pub fn Carrier.greet(self, farm: Str) -> Greeting {
 
   Greeting {
     holdings,
-    receipts: @receipts.values().filter(receipt => receipt.label.from == farm),
+    receipts: @receipts.filter_map((label, receipt) => if label.from == farm {
+      copy receipt
+    } else {
+      none
+    }),
     receipts_seen: @receipts_seen.get(farm) else Ranges.empty(),
   }
 }
