@@ -1,5 +1,14 @@
 # Notes
 
+## Open questions
+The express ticket puts an express message ahead of unmarked ones, and mentions neither urgency nor
+overdue messages. Taken at its word it would break rules 4 and 8, so those come first.
+- Should a routine express message pass an unmarked urgent one? For now it doesn't, by rule 4.
+- Should the mark cut into the overdue share? For now it doesn't: pieces 11 to 20, 31 to 40 and so on
+  go to the oldest overdue message, marked or not. So behind a backlog an express message gets about
+  half of a contact. Rule 8 would allow cutting that share to one piece, but an overdue message would
+  then move only one piece a contact for as long as express ones kept coming.
+
 ## Rules that must always hold
 They hold at farms and at depots alike.
 
@@ -21,18 +30,22 @@ They hold at farms and at depots alike.
 11. When carriers keep making long, clear passes of the farms that they serve and one shared depot,
     every message between those farms arrives, its receipt returns, and none of them or the depot
     keeps its pieces.
+12. A message is express at every node that holds any of it, or at none.
+13. The express mark changes neither the outcome nor the speed of a scenario that doesn't use it.
 
 ## Other rules
 - A report or a receipt takes one second, however long it is, and so does a piece, however short.
-- Among equally urgent messages, each side offers its first unfinished one: one that the receiver can
-  have whole, if there is one, and then the one with the fewest bytes to send. Of the two offers, the
-  one with fewer bytes goes first. Messages are compared as they stood at the start of the contact,
-  and those that tie go in the order of the day they were posted, and then by name.
+- Among equally urgent messages, each side offers its first unfinished one: an express one, if there
+  is one, then one that the receiver can have whole, and then the one with the fewest bytes to send. Of
+  the two offers, an express one goes first, and then the one with fewer bytes. Messages are compared
+  as they stood at the start of the contact, and those that tie go in the order of the day they were
+  posted, and then by name.
 - A message is overdue from the seventh day after it was posted, so one from day 1 is on day 8.
 - A contact's pieces are counted from 1, both directions together, without reports and receipts.
   Pieces 11 to 20, 31 to 40 and so on go to the oldest overdue message that still has bytes to move, in
   either direction. Oldest means the earliest day, and then the first name. While urgent bytes could
   move, only urgent messages qualify. If none does, those pieces go in the usual order, as the rest do.
+  The express mark counts only in the usual order.
 - Urgent messages may hold routine ones back for as long as they keep coming.
 - A message that's interrupted in a contact goes on from where it stopped.
 - A piece is as long as the rate allows, but ends at a byte that the receiver has or the sender lacks.
