@@ -955,3 +955,42 @@ test "two rounds list what their depot holds" with scenarios {
       == CommandResult { stdout: expected }
   })
 }
+
+test "the summary shows the express mark, whether or not the message arrived" with scenarios {
+  input = """
+    farms alp village
+    carriers rosa
+    day 1
+    send vet from alp to village urgent express text Please come.
+    round rosa
+    pass alp 60s
+    pass village 60s
+    send claim from alp to village routine express size 15000
+    """
+  expected = """
+    Delivered: 1
+      vet: alp to village, urgent express, 12 bytes, posted on day 1
+        arrived on day 1; alp keeps it, as the receipt is with rosa
+        > Please come.
+
+    Not delivered: 1
+      claim: alp to village, routine express, 15,000 bytes, posted on day 1
+        missing 15,000 bytes: 0-14999
+
+    """
+  with_tool(() => expect run_command("run -", input: input) == CommandResult { stdout: expected })
+}
+
+test "express in place of the urgency, or twice, is refused with its line" with scenarios {
+  input = """
+    farms alp village
+    carriers rosa
+    day 1
+    send map from alp to village routine express size 700
+    send claim from alp to village {each("express", "routine express express")} size 500
+    """
+  with_tool(() => {
+    refused = run_command("run -", input: input)
+    expect refused.exit_code == 1 and refused.stdout == "" and refused.stderr.contains("line 5")
+  })
+}

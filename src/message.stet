@@ -12,6 +12,7 @@ pub data Label {
   from: Text,
   to: Text,
   priority: Priority,
+  is_express: Bool,
   day: Int,  // when it was posted
   size: MessageSize,
   digest: [u8; 32],
@@ -42,7 +43,14 @@ pub spec fn Piece.is_true_to(self, original: Message) -> Bool {
   @label != original.label or @is_from(original.body)
 }
 
-pub data Envelope { name: Text, from: Text, to: Text, priority: Priority, day: Int }
+pub data Envelope {
+  name: Text,
+  from: Text,
+  to: Text,
+  priority: Priority,
+  is_express: Bool = false,
+  day: Int,
+}
 
 pub fn Message.seal(envelope: Envelope, take body: List<u8>) -> Message {
   require not body.is_empty()
@@ -50,9 +58,11 @@ pub fn Message.seal(envelope: Envelope, take body: List<u8>) -> Message {
   claim result.label.name == envelope.name and result.label.day == envelope.day
   claim result.label.from == envelope.from and result.label.to == envelope.to
   claim result.label.priority == envelope.priority
+  claim result.label.is_express == envelope.is_express
 
-  Envelope { name, from, to, priority, day } = envelope
-  label = Label { name, from, to, priority, day, size: body.size, digest: sha256.sha256(body) }
+  Envelope { name, from, to, priority, is_express, day } = envelope
+  digest = sha256.sha256(body)
+  label = Label { name, from, to, priority, is_express, day, size: body.size, digest }
   Message { label, body }
 }
 

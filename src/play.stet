@@ -56,7 +56,8 @@ fn summary(valley: Valley, text_messages: Set<Text>) -> Text {
 fn heading(label: Label) -> Text {
   size = label.size.with_noun("byte", "bytes")
   route = "{label.from} to {label.to}"
-  "  {label.name}: {route}, {label.priority.name}, {size}, posted on day {label.day}\n"
+  mark = if label.is_express { " express" } else { "" }
+  "  {label.name}: {route}, {label.priority.name}{mark}, {size}, posted on day {label.day}\n"
 }
 
 fn delivery_lines(delivery: Delivery, is_text: Bool) -> Text {

@@ -62,11 +62,10 @@ fn Reader.read_line(edit self, line: Str) {
       @scenario.rate = positive(rate, "the rate")
     }
     ["day", day] => @start_day(positive(day, "a day"))
-    ["send", name, "from", from, "to", to, priority, "size", size] => {
-      @send(name, from, to, priority, :filler(filler_size(size)))
-    }
-    ["send", name, "from", from, "to", to, priority, "text", _, ..] => {
-      @send(name, from, to, priority, :text(after_words(line, words[..8])))
+    ["send", name, "from", from, "to", to, priority, next, ..] => {
+      is_express = next == "express"
+      content = content_at(line, words, start: if is_express { 8 } else { 7 })
+      @send(name, from, to, priority, is_express, content)
     }
     ["round", carrier] => @start_round(carrier)
     ["pass", stop, time] => @pass(stop, Window { seconds: seconds(time) })
@@ -77,14 +76,15 @@ fn Reader.read_line(edit self, line: Str) {
   }
 }
 
-table usage(keyword: Str) -> Str {
+table usage(keyword: Str) -> Text {
   "farms"    => "farms NAME..."
   "carriers" => "carriers NAME..."
   "depots"   => "depots NAME..."
   "serves"   => "serves CARRIER FARM..."
   "rate"     => "rate BYTES"
   "day"      => "day NUMBER"
-  "send"     => "send NAME from FARM to FARM urgent|routine, and then size BYTES or text WORDS..."
+  "send"     => "send NAME from FARM to FARM urgent|routine [express], "
+    + "and then size BYTES or text WORDS..."
   "round"    => "round CARRIER"
   "pass"     => "pass FARM 90s, or pass FARM 90s drop 30s"
   else       => "farms, carriers, depots, serves, rate, day, send, round or pass"
@@ -124,13 +124,22 @@ fn Reader.start_day(edit self, day: Int) {
   @carrier = none
 }
 
-fn Reader.send(edit self, name: Str, from: Str, to: Str, priority: Str, take content: Content) {
+fn Reader.send(
+  edit self,
+  name: Str,
+  from: Str,
+  to: Str,
+  priority: Str,
+  is_express: Bool,
+  take content: Content,
+) {
   envelope = Envelope {
     name: printable(name),
     from: @farm(from),
     to: @farm(to),
     priority: Priority.from_name(priority)
       else refuse("expected urgent or routine, not {priority}"),
+    is_express,
     day: @today(),
   }
 
@@ -174,6 +183,15 @@ fn number(word: Str) -> Size? { Size.of(try word.parse_digits(10)) }
 fn positive(word: Str, what: Str) -> MessageSize {
   if number(word) is some(n) and n > 0 { return n }
   refuse("{what} has to be a whole number from 1 to 2^56, not {word}")
+}
+
+// Reads the size or the text that ends a `send`, from the word at `start`.
+fn content_at(line: Str, words: [Str], start: Size) -> Content {
+  match words[start..] {
+    ["size", size] => :filler(filler_size(size))
+    ["text", _, ..] => :text(after_words(line, words[..start + 1]))
+    else => refuse("expected {usage("send")}")
+  }
 }
 
 fn filler_size(word: Str) -> MessageSize {

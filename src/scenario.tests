@@ -197,3 +197,40 @@ test "lines that are out of place or incomplete are refused" {
     == "expected farms, carriers, depots, serves, rate, day, send, round or pass"
   expect parse("carriers rosa\nround rosa") fails Mistake { line_number: 2, .. }
 }
+
+test "express is a mark only once, and just after the urgency" {
+  (ending, content) = each(("size 5", Content.filler(5)), ("text a  b", Content.text("a  b")))
+  var words = List<Text>()
+  for _ in 0..each(0..4) { words.push(each("urgent", "routine", "express")) }
+
+  kind = words.join(" ")
+  input = "{opening}send m from alp to village {kind} {ending}"
+  if kind is "urgent" | "routine" | "urgent express" | "routine express" {
+    [:send(envelope, sent)] = parse(input).events else panic("one message was sent")
+    expect envelope.priority.name == words[0] and envelope.is_express == (words.size == 2)
+    expect sent == content
+  } else {
+    expect parse(input) fails Mistake { line_number: 4, .. }
+  }
+}
+
+test "a refusal says where express belongs" {
+  send = "send m from alp to village"
+  expect reason_for("{send} express size 5") == "expected urgent or routine, not express"
+  for rest in [
+    "express urgent size 5",
+    "urgent size 5 express",
+    "urgent express",
+    "urgent express text",
+  ] {
+    expect reason_for("{send} {rest}").contains("urgent|routine [express], and then size")
+  }
+}
+
+test "express is an ordinary name, and an ordinary word of a text" {
+  mark = each("", "express")
+  input = "farms express b\nday 1\nsend express from express to b urgent {mark} text express text"
+  [:send(envelope, content)] = parse(input).events else panic("one message was sent")
+  expect envelope.name == "express" and envelope.from == "express"
+  expect envelope.is_express == (mark == "express") and content == :text("express text")
+}
