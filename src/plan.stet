@@ -19,7 +19,14 @@ pub spec fn Holdings.has_none_of(self, label: Label, span: Span) -> Bool {
 pub data Stock { label: read Label, ranges: Ranges, resume_at: Size = 0 }
 
 // The lowest rank goes first. Its fields are compared in this order.
-pub data Rank { is_routine: Bool, leaves_gaps: Bool, bytes_to_send: Int, day: Int, name: Text }
+pub data Rank {
+  is_routine: Bool,
+  is_unmarked: Bool,
+  leaves_gaps: Bool,
+  bytes_to_send: Int,
+  day: Int,
+  name: Text,
+}
 
 pub Rank is Ordered
 
@@ -28,6 +35,7 @@ pub Rank is Ordered
 pub fn Rank.ignoring_gaps(self) -> Rank { Rank { ..self, leaves_gaps: false } }
 
 // A transfer is chosen by its whole rank, or as the oldest. Either way, urgent ones come first.
+// Age ignores the express mark, or a stream of express messages could starve an overdue one.
 pub type Order = by_rank | by_age
 
 pub fn Rank.is_before(self, other: Rank, order: Order) -> Bool {
@@ -67,6 +75,7 @@ fn transfer_of(stock: Stock, reported: Holdings) -> Transfer {
   unsent = stock.ranges.without(theirs)
   rank = Rank {
     is_routine: label.priority is :routine,
+    is_unmarked: not label.is_express,
     leaves_gaps: not label.every_byte().without(theirs).without(unsent).is_empty(),
     bytes_to_send: unsent.byte_count(),
     day: label.day,

@@ -1,3 +1,4 @@
+import ./message { Priority }
 import ./samples { sample }
 
 fn part(start: Size, end: Size) -> Ranges { Ranges.of(Span { start, end }) }
@@ -43,6 +44,19 @@ test "a message can be finished if the receiver has the part that the sender lac
   stocks = [Stock { label: scrap, ranges: part(0, 1) }, Stock { label: rest, ranges: part(20, 30) }]
   expect pieces(stocks, [(rest, part(0, 20))]) == "rest 20-29, scrap 0"
   expect pieces(stocks, [(rest, part(0, 19))]) == "scrap 0, rest 20-29"
+}
+
+fn express(label: Label) -> Label { Label { ..label, is_express: true } }
+
+test "a long express message goes before a short unmarked one, even if it can't be finished" {
+  priority = each(Priority.all)
+  (short, long) = (sample("a", 1, priority).label, express(sample("b", 99, priority).label))
+  expect pieces([whole(short), Stock { label: long, ranges: part(0, 20) }]) == "b 0-9, b 10-19, a 0"
+}
+
+test "a routine express message waits for an unmarked urgent one" {
+  (marked, urgent) = (express(sample("a", 1).label), sample("b", 20, :urgent).label)
+  expect pieces([whole(marked), whole(urgent)]) == "b 0-9, b 10-19, a 0"
 }
 
 test "a tie goes to the older message, and then by name" {
