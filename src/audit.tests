@@ -57,18 +57,19 @@ fn Entry.movable(self, meeting: Meeting) -> List<Int> {
 fn Entry.could_move(self, meeting: Meeting) -> Bool { not @movable(meeting).is_empty() }
 
 // Each side offers its message with the lowest of these, as NOTES.md says.
-fn Entry.place_in_line(self, meeting: Meeting) -> (Bool, Bool, Int, Int, Text) {
+fn Entry.place_in_line(self, meeting: Meeting) -> (Bool, Bool, Bool, Int, Int, Text) {
   label = @original.label
   (_, receiver) = meeting.giver_and_taker(label)
   movable = @movable(meeting)
   can_be_whole = movable == @lacked_by(receiver)
-  (label.priority is :routine, not can_be_whole, movable.size, label.day, label.name)
+  is_routine = label.priority is :routine
+  (is_routine, not label.is_express, not can_be_whole, movable.size, label.day, label.name)
 }
 
 // Of the two offers, the one with the lower of these gets the radio.
-fn Entry.bid(self, meeting: Meeting) -> (Bool, Int, Int, Text) {
+fn Entry.bid(self, meeting: Meeting) -> (Bool, Bool, Int, Int, Text) {
   label = @original.label
-  (label.priority is :routine, @movable(meeting).size, label.day, label.name)
+  (label.priority is :routine, not label.is_express, @movable(meeting).size, label.day, label.name)
 }
 
 // A farm resumes at the last piece that it sent to anyone, and the others start at the beginning.
@@ -301,6 +302,7 @@ pub fn Audit.hear(edit self, heard: Transcript, day: Int, carrier: Str, stop: St
 pub fn Audit.check_state(self, valley: Valley) {
   (deliveries, shortfalls) = (valley.deliveries(), valley.shortfalls())
   expect deliveries.size + shortfalls.size == @entries.size
+  @check_marks(valley)
   for label, entry in @entries {
     expect valley.farms[label.from].outbox.has(label) == (entry.receipt_on is none)
     for name, carrier in valley.carriers { entry.check_parcel(name, carrier.bag.get(label)) }
@@ -320,6 +322,20 @@ pub fn Audit.check_state(self, valley: Valley) {
       entry.check_listed(shortfall.held, @depots)
     }
   }
+}
+
+// Whoever holds any of a message has it with the mark that it was posted with. This goes by name,
+// since a copy whose mark had changed would have another label.
+fn Audit.check_marks(self, valley: Valley) {
+  marks = Map.of(@entries.keys(), label => (label.name, label.is_express))
+  var held = List<Label>()
+  for _, farm in valley.farms {
+    held += farm.outbox.keys() + farm.arriving.keys() + farm.inbox.keys()
+  }
+
+  for _, carrier in valley.carriers { held += carrier.bag.keys() }
+  for _, depot in valley.depots { held += depot.shelf.keys() }
+  for label in held { expect label.is_express == marks[label.name] }
 }
 
 fn Entry.check_parcel(self, node: Str, parcel: read Parcel?) {
@@ -347,7 +363,8 @@ fn positions(ranges: Ranges) -> List<Int> {
 pub fn Audit.summary(self) -> Text {
   var delivered = List<Text>(), missing = List<Text>()
   for label, entry in @entries {
-    var lines = "  {label.name}: {label.from} to {label.to}, {label.priority.name}, "
+    kind = if label.is_express { "{label.priority.name} express" } else { "{label.priority.name}" }
+    var lines = "  {label.name}: {label.from} to {label.to}, {kind}, "
       + "{label.size.with_noun("byte", "bytes")}, posted on day {label.day}\n"
     if entry.delivered_on is some(day) {
       delivered.push(lines + "    arrived on day {day}; {@receipt_words(entry)}\n")

@@ -46,16 +46,15 @@ test "a message can be finished if the receiver has the part that the sender lac
   expect pieces(stocks, [(rest, part(0, 19))]) == "scrap 0, rest 20-29"
 }
 
-fn express(label: Label) -> Label { Label { ..label, is_express: true } }
-
 test "a long express message goes before a short unmarked one, even if it can't be finished" {
   priority = each(Priority.all)
-  (short, long) = (sample("a", 1, priority).label, express(sample("b", 99, priority).label))
+  short = sample("a", 1, priority).label
+  long = sample("b", 99, priority, is_express: true).label
   expect pieces([whole(short), Stock { label: long, ranges: part(0, 20) }]) == "b 0-9, b 10-19, a 0"
 }
 
 test "a routine express message waits for an unmarked urgent one" {
-  (marked, urgent) = (express(sample("a", 1).label), sample("b", 20, :urgent).label)
+  (marked, urgent) = (sample("a", 1, is_express: true).label, sample("b", 20, :urgent).label)
   expect pieces([whole(marked), whole(urgent)]) == "b 0-9, b 10-19, a 0"
 }
 

@@ -20,8 +20,9 @@ fn Rehearsal.new(rate: Int, depots: [Text] = []) -> Rehearsal {
 }
 
 fn Rehearsal.send(edit self, envelope: Envelope, size: Size) {
-  Envelope { name, from, to, priority, .. } = envelope
-  @text.add("send {name} from {from} to {to} {priority.name} size {size}\n")
+  Envelope { name, from, to, priority, is_express, .. } = envelope
+  mark = if is_express { "express" } else { "" }
+  @text.add("send {name} from {from} to {to} {priority.name} {mark} size {size}\n")
   note = Message.seal(envelope, List.filled(size, u8(1)))
   @valley.post(note)
   @books.post(note)
@@ -57,7 +58,7 @@ test "each day's summary says what the auditor's books say" {
       from = rng.below(2)
       priority = if rng.chance(0.3) { Priority.urgent } else { Priority.routine }
       envelope = Envelope { name: "m{day}", from: farms[from], to: farms[1 - from], priority, day }
-      rehearsal.send(envelope, 1 + rng.below(30))
+      rehearsal.send(Envelope { ..envelope, is_express: rng.chance(0.3) }, 1 + rng.below(30))
     }
 
     if not depots.is_empty() {

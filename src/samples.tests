@@ -3,8 +3,13 @@ import ./message { Envelope, Message, Piece, Priority }
 import ./ranges { Span }
 
 // A message from alp to village, whose neighboring bytes all differ.
-pub fn sample(name: Str, size: Size, priority: Priority = :routine) -> Message {
-  envelope = Envelope { name, from: "alp", to: "village", priority, day: 1 }
+pub fn sample(
+  name: Str,
+  size: Size,
+  priority: Priority = :routine,
+  is_express: Bool = false,
+) -> Message {
+  envelope = Envelope { name, from: "alp", to: "village", priority, is_express, day: 1 }
   Message.seal(envelope, List.filled_by(size, at => u8(at % 251)))
 }
 

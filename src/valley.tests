@@ -89,7 +89,7 @@ type Seconds = Int where 0 <= it <= 9
 type SmallSize = Int where 1 <= it <= 30
 
 type Step =
-  | post(from: Index, is_to_next: Bool, priority: Priority, size: SmallSize)
+  | post(from: Index, is_to_next: Bool, priority: Priority, is_express: Bool, size: SmallSize)
   | pass(carrier: Index, farm: Index, seconds: Seconds, drop_at: Seconds?)
   | pass_depot(carrier: Index, depot: DepotIndex, seconds: Seconds, drop_at: Seconds?)
   | serve(carrier: Index, farms: FarmBits)
@@ -132,19 +132,29 @@ test "a message in parts isn't held up by longer ones that its destination is se
 }
 
 // Each day, both farms post enough shorter messages to fill Rosa's time, which is twenty pieces of
-// a byte. From day 8, ten of those are the note's.
+// a byte. From day 8, ten of those are the note's, whichever messages are express.
 test "a message arrives, however many newer ones are posted at its two ends" (
   priority: Priority,
   rival_size: SmallSize,
   longer_by: SmallSize,
+  is_note_express: Bool,
+  are_rivals_express: Bool,
 ) {
-  note = sample("note", rival_size + longer_by, priority)
+  note = sample("note", rival_size + longer_by, priority, is_note_express)
   var valley = Valley.new(farm_names, carrier_names, 1)
   valley.post(note)
   for day in 2..=7 + note.label.size.ceil_div(10) {
     for from in ["alp", "village"] {
       for index in 0..=20 / rival_size {
-        envelope = Envelope { name: "{from}{day}.{index}", from, to: "larch", priority, day }
+        envelope = Envelope {
+          name: "{from}{day}.{index}",
+          from,
+          to: "larch",
+          priority,
+          is_express: are_rivals_express,
+          day,
+        }
+
         valley.post(Message.seal(envelope, List.filled(rival_size, u8(0))))
       }
 
@@ -183,12 +193,20 @@ fn after_steps(steps: [Step], piece_size: PieceSize) -> (Valley, Audit) {
   var books = Audit.new(carrier_names, piece_size, depot_names)
   for day, step in steps {
     match step {
-      :post(from, is_to_next, priority, size) => {
+      :post(from, is_to_next, priority, is_express, size) => {
         to = farm_names[(from + if is_to_next { 1 } else { 2 }) % 3]
 
         // Labels often share a day, and names are out of order, so that each has to break ties.
         name = "m{day % 7}.{day}"
-        envelope = Envelope { name, from: farm_names[from], to, priority, day: day / 20 }
+        envelope = Envelope {
+          name,
+          from: farm_names[from],
+          to,
+          priority,
+          is_express,
+          day: day / 20,
+        }
+
         var rng = random.new(day)
         note = Message.seal(envelope, rng.bytes(size))
         valley.post(note)
@@ -236,7 +254,7 @@ fn random_steps(edit rng: random.Rng, count: Size, post_chance: F64, max_size: I
     steps.push(
       if rng.chance(post_chance) {
         priority = if rng.chance(0.3) { Priority.urgent } else { Priority.routine }
-        :post(rng.below(3), rng.chance(0.5), priority, 1 + rng.below(max_size))
+        :post(rng.below(3), rng.chance(0.5), priority, rng.chance(0.3), 1 + rng.below(max_size))
       } else {
         :pass(
           rng.below(3),
@@ -279,6 +297,7 @@ fn post_at_random(
       from: farm_names[from],
       to: farm_names[(from + 1 + rng.below(2)) % 3],
       priority: if rng.chance(urgent_chance) { :urgent } else { :routine },
+      is_express: rng.chance(0.3),
       day,
     }
 
