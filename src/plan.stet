@@ -38,7 +38,8 @@ pub fn Rank.ignoring_gaps(self) -> Rank { Rank { ..self, leaves_gaps: false } }
 // Age ignores the express mark, or a stream of express messages could starve an overdue one.
 pub type Order = by_rank | by_age
 
-pub fn Rank.is_before(self, other: Rank, order: Order) -> Bool {
+// Sorting a backlog calls this so often that the calls would add 5% to a run.
+pub inline fn Rank.is_before(self, other: Rank, order: Order) -> Bool {
   match order {
     :by_rank => self < other
     :by_age => (@is_routine, @day, @name[..]) < (other.is_routine, other.day, other.name[..])
