@@ -49,14 +49,20 @@ pub inline fn Rank.is_before(self, other: Rank, order: Order) -> Bool {
 // What an order ensures of a message and one that comes after it.
 pub spec fn Order.allows(self, first: Label, later: Label) -> Bool {
   if first.priority != later.priority { return first.priority is :urgent }
-  self is :by_rank or first.is_as_old_as(later)
+  match self {
+    :by_rank => first.is_express or not later.is_express
+    :by_age => first.is_as_old_as(later)
+  }
 }
 
 // The part of a node's stock that the receiver lacks.
 pub data Transfer { label: Label, unsent: Ranges, resume_at: Size, rank: Rank }
 
 pub spec fn Rank.is_of(self, label: Label) -> Bool {
-  @is_routine == (label.priority is :routine) and @day == label.day and @name == label.name
+  @is_routine == (label.priority is :routine)
+    and @is_unmarked != label.is_express
+    and @day == label.day
+    and @name == label.name
 }
 
 fn transfer_of(stock: Stock, reported: Holdings) -> Transfer {

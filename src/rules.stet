@@ -168,10 +168,16 @@ pub spec fn is_waiting(was: Pair, arrived: [Frame], label: Label) -> Bool {
 }
 
 // Routine bytes never pass urgent ones. Among equally urgent messages, pieces 11 to 20, 31 to 40
-// and so on never pass one that's older and overdue.
+// and so on never pass one that's older and overdue. An unmarked message passes an express one
+// only with those pieces, and only if it's overdue and the older of the two.
 pub spec fn may_pass(sent: Label, waiting: Label, today: Int, piece_number: Int) -> Bool {
   if sent.priority != waiting.priority { return sent.priority is :urgent }
-  1 <= piece_number % 20 <= 10 or today < waiting.day + 7 or sent.is_as_old_as(waiting)
+  is_usual_turn = 1 <= piece_number % 20 <= 10
+  if waiting.is_express and not sent.is_express {
+    return not is_usual_turn and today >= sent.day + 7 and sent.is_as_old_as(waiting)
+  }
+
+  is_usual_turn or today < waiting.day + 7 or sent.is_as_old_as(waiting)
 }
 
 pub spec fn piece_count(frames: [Frame]) -> Int {
