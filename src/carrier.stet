@@ -184,6 +184,7 @@ pub fn Carrier.send(self, edit plan: Plan, order: Order, piece_size: PieceSize) 
   claim plan.reported.has_none_of(result.label, result.span)
   claim (old plan).next_label(order) == result.label
   claim plan.has_the_rest(old plan, result.label, result.span)
+  claim @bag.has(result.label)
   claim every body: List<u8> {
     if @bag.get(result.label) is some(parcel) and parcel.is_from(body) { result.is_from(body) }
   }

@@ -174,6 +174,7 @@ fn talk(
     invariant rules.carrier_remembers(was, Pair { carrier, farm })
     invariant every label, _ in farm.outbox { not carrier.had.has(label) }
     invariant rules.pieces_stay_true(was, Pair { carrier, farm })
+    invariant rules.no_label_is_new(was, Pair { carrier, farm })
     invariant rules.farm_keeps_pieces(was, radio.arrived, Pair { carrier, farm })
     invariant rules.carrier_keeps_pieces(was, radio.arrived, Pair { carrier, farm })
     invariant rules.may_send_all(was, today, radio.arrived)
@@ -193,6 +194,7 @@ fn talk(
       :stop => {
         spec earlier_plan = farm_plan
         piece = farm.send(edit farm_plan, turn.order, piece_size)
+        prove was.holds(piece.label)
         prove not carrier.had.has(piece.label) and not was.carrier.had.has(piece.label)
         spec frame = Frame.to_carrier(piece.label, piece.span)
         proof is_sent_once(radio.arrived, carrier_plan, earlier_plan, frame, farm_plan)
@@ -201,10 +203,12 @@ fn talk(
         radio.carry(:to_carrier(piece.label, piece.span))
         carrier.receive(piece)
         prove rules.farm_keeps_pieces(was, radio.arrived, Pair { carrier, farm })
+        prove rules.no_label_is_new(was, Pair { carrier, farm })
       }
       :carrier => {
         spec earlier_plan = carrier_plan
         piece = carrier.send(edit carrier_plan, turn.order, piece_size)
+        prove was.holds(piece.label)
         spec frame = Frame.to_stop(piece.label, piece.span)
         proof is_sent_once(radio.arrived, earlier_plan, farm_plan, frame, carrier_plan)
         prove piece.span.has(piece.span.start)
@@ -228,12 +232,14 @@ fn talk(
 
         prove rules.pieces_stay_true(was, Pair { carrier, farm })
         prove rules.farm_keeps_pieces(was, radio.arrived, Pair { carrier, farm })
+        prove rules.no_label_is_new(was, Pair { carrier, farm })
         prove rules.carrier_keeps_pieces(was, radio.arrived, Pair { carrier, farm })
         if delivered is some(receipt) {
           proof rules.one_more_frame(was, today, radio.arrived, :receipt(receipt.label))
           radio.carry(:receipt(receipt.label))
           carrier.take_receipt(receipt)
           prove rules.farm_keeps_pieces(was, radio.arrived, Pair { carrier, farm })
+          prove rules.no_label_is_new(was, Pair { carrier, farm })
         }
       }
     }
@@ -299,6 +305,7 @@ fn talk_at_depot(
     invariant carrier.name == was.carrier.name and radio.arrived.size >= 2
     invariant depot_rules.trade_receipts(was, 2, Visit { carrier, depot })
     invariant depot_rules.pieces_stay_true(was, Visit { carrier, depot })
+    invariant depot_rules.no_label_is_new(was, Visit { carrier, depot })
     invariant depot_rules.depot_keeps_pieces(was, radio.arrived, Visit { carrier, depot })
     invariant depot_rules.carrier_keeps_pieces(was, radio.arrived, Visit { carrier, depot })
     invariant depot_rules.may_send_all(was, today, radio.arrived)
@@ -310,6 +317,7 @@ fn talk_at_depot(
       :stop => {
         spec earlier_plan = depot_plan
         piece = depot.send(edit depot_plan, turn.order, piece_size)
+        prove was.holds(piece.label)
         spec frame = Frame.to_carrier(piece.label, piece.span)
         proof one_more_piece(
           was, today, radio.arrived, carrier_plan, earlier_plan, frame, depot_plan,
@@ -321,6 +329,7 @@ fn talk_at_depot(
       :carrier => {
         spec earlier_plan = carrier_plan
         piece = carrier.send(edit carrier_plan, turn.order, piece_size)
+        prove was.holds(piece.label)
         spec frame = Frame.to_stop(piece.label, piece.span)
         proof one_more_piece(
           was, today, radio.arrived, earlier_plan, depot_plan, frame, carrier_plan,

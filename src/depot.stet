@@ -125,6 +125,7 @@ pub fn Depot.send(self, edit plan: Plan, order: Order, piece_size: PieceSize) ->
   require not plan.is_done()
   claim (old plan).next_label(order) == result.label
   claim plan.has_the_rest(old plan, result.label, result.span)
+  claim @shelf.has(result.label)
   claim every original: Message {
     if @is_true_to(original) { result.is_true_to(original) }
   }
@@ -137,6 +138,10 @@ pub fn Depot.send(self, edit plan: Plan, order: Order, piece_size: PieceSize) ->
 pub fn Depot.receive(edit self, piece: Piece) {
   proved require not @receipts.has(piece.label)
   claim identical(@receipts, old @receipts)
+  claim every label: Label {
+    @shelf.has(label) == (label == piece.label or (old @shelf).has(label))
+  }
+
   claim every label: Label {
     every at: Size {
       @has_part(label, at)

@@ -13,6 +13,7 @@ pub spec fn all_hold(was: Visit, today: Int, arrived: [Frame], now: Visit) -> Bo
   now.carrier.name == was.carrier.name
     and trade_receipts(was, arrived.size, now)
     and pieces_stay_true(was, now)
+    and no_label_is_new(was, now)
     and depot_keeps_pieces(was, arrived, now)
     and carrier_keeps_pieces(was, arrived, now)
     and may_send_all(was, today, arrived)
@@ -56,6 +57,16 @@ pub spec fn pieces_stay_true(was: Visit, now: Visit) -> Bool {
   every original: Message {
     if was.is_true_to(original) { now.is_true_to(original) }
   }
+}
+
+pub spec fn Visit.holds(self, label: Label) -> Bool {
+  @carrier.bag.has(label) or @depot.shelf.has(label)
+}
+
+// A label, with its express mark, is passed on as it is.
+pub spec fn no_label_is_new(was: Visit, now: Visit) -> Bool {
+  opaque
+  every label: Label { was.holds(label) or not now.holds(label) }
 }
 
 // The depot has just what it had and what arrived, unless it has the receipt.

@@ -214,6 +214,10 @@ pub fn Farm.receive(edit self, piece: Piece) -> Receipt? {
   Receipt { label, number: @inbox.size - 1 }
 }
 
+pub spec fn Farm.holds(self, label: Label) -> Bool {
+  @outbox.has(label) or @arriving.has(label) or @inbox.has(label)
+}
+
 pub spec fn Farm.has_part(self, label: Label, at: Int) -> Bool {
   @arriving.get(label) is some(parcel) and parcel.held.has(at)
 }

@@ -20,6 +20,7 @@ pub spec fn all_hold(was: Pair, today: Int, arrived: [Frame], now: Pair) -> Bool
     and carrier_keeps_receipts(was, now)
     and carrier_remembers(was, now)
     and pieces_stay_true(was, now)
+    and no_label_is_new(was, now)
     and farm_keeps_pieces(was, arrived, now)
     and carrier_keeps_pieces(was, arrived, now)
     and may_send_all(was, today, arrived)
@@ -90,6 +91,14 @@ pub spec fn pieces_stay_true(was: Pair, now: Pair) -> Bool {
   every original: Message {
     if was.is_true_to(original) { now.is_true_to(original) }
   }
+}
+
+pub spec fn Pair.holds(self, label: Label) -> Bool { @carrier.bag.has(label) or @farm.holds(label) }
+
+// A label, with its express mark, is passed on as it is.
+pub spec fn no_label_is_new(was: Pair, now: Pair) -> Bool {
+  opaque
+  every label: Label { was.holds(label) or not now.holds(label) }
 }
 
 // The farm lacks just what it lacked before, less what arrived.

@@ -41,11 +41,19 @@ pub type Valley {
       are_true_to(@farms, @carriers, @depots, message)
     }
   }
-  // The record of what was posted is never lost or changed.
+  // A node holds a message only under the label that it was posted with. So it's express at every
+  // node that holds any of it, or at none.
+  claim every label: Label {
+    @histories.has(label) or not is_held(@farms, @carriers, @depots, label)
+  }
+  // The record of what was posted is never lost or changed, and only a post adds to it.
   claim every method {
     every label, history in old @histories {
       @histories.get(label) is some(later) and later.original == history.original
     }
+  }
+  claim every method except [post] {
+    every label, _ in @histories { (old @histories).has(label) }
   }
   // A delivery is never undone, and only a pass can make a sender let go.
   claim every method {
@@ -68,6 +76,17 @@ spec fn are_true_to(
   (every _, farm in farms { farm.is_true_to(original) })
     and (every _, carrier in carriers { carrier.is_true_to(original) })
     and every _, depot in depots { depot.is_true_to(original) }
+}
+
+spec fn is_held(
+  farms: Map<Text, Farm>,
+  carriers: Map<Text, Carrier>,
+  depots: Map<Text, Depot>,
+  label: Label,
+) -> Bool {
+  (any _, farm in farms { farm.holds(label) })
+    or (any _, carrier in carriers { carrier.bag.has(label) })
+    or any _, depot in depots { depot.shelf.has(label) }
 }
 
 spec fn is_kept(farms: Map<Text, Farm>, label: Label) -> Bool {
