@@ -41,6 +41,7 @@ begins with `#`.
 | `day 1` | Starts a later day. |
 | `send vet from alp to village urgent text Please come.` | Posts a message, `urgent` or `routine`. |
 | `send photos from alp to village routine size 12000` | Posts that many random bytes. |
+| `send claim from alp to village routine express size 15000` | Marks a message express. It works with `text` too. |
 | `round rosa` | Says who makes the passes that follow, that day. |
 | `pass alp 90s` | The carrier is in range of that farm or depot for 90 seconds. |
 | `pass alp 90s drop 40s` | The connection drops after 40, and the frame in the air is lost. |
@@ -56,13 +57,28 @@ The radio carries one frame a second, in either direction (src/contact.stet).
 1. The carrier (src/carrier.stet) reports the ranges that she holds of the farm's messages, and hands
    over the receipts for them.
 2. The farm (src/farm.stet) reports the ranges that it holds of messages to it, and its new receipts.
-3. Each sends what the other lacks, with urgent messages first (src/plan.stet). A farm resumes a
-   message at the last piece that it sent to anyone, so a substitute repeats at most that piece before
-   she takes what nobody has yet.
+3. Each sends what the other lacks, with urgent messages first, and express ones first within each
+   urgency (src/plan.stet). A farm resumes a message at the last piece that it sent to anyone, so a
+   substitute repeats at most that piece before she takes what nobody has yet.
 4. A message is overdue from the seventh day after it was posted. Pieces 11 to 20, 31 to 40 and so on
    go to the oldest overdue message on either side, though never to a routine one while urgent bytes
    could move. A contact of ten pieces or fewer has no such share.
 5. When a message is whole and has the right SHA-256 digest, the farm delivers it and sends a receipt.
+
+## Express messages
+
+Short messages usually go first. To put a long one at the front of the queue, write `express` once,
+just after `urgent` or `routine`. The word is still fine as a name, or in a text.
+
+Its pieces then go ahead of those of unmarked messages, in either direction, however many bytes it has
+to send, and even if the receiver can't have it whole yet. Express messages go in the usual order among
+themselves. Two things still come before the mark:
+- Urgency. A routine express message waits for every urgent one that has bytes to move.
+- The overdue share. Those pieces go to the oldest overdue message, marked or not.
+
+The mark travels with the message, so it counts on every leg, at depots too. The summary shows it:
+
+    claim: alp to village, routine express, 15,000 bytes, posted on day 1
 
 ## Depots
 
@@ -121,6 +137,7 @@ Proved, after any posts and passes (src/valley.stet):
 - No message is lost: its sender has it until its destination does. The sender lets go only in a
   contact with a carrier who came with the receipt, and carriers and depots only have receipts for
   messages that were delivered.
+- A message is express at every node that holds any of it, or at none, just as it was posted.
 - Reaching a depot is never delivery: a pass of one changes no farm.
 - No depot or carrier is sent bytes of a message whose receipt it has had, or keeps any.
 - Each message is listed once, as delivered or not. Its gaps are exactly the bytes that its
@@ -135,6 +152,8 @@ src/depot_rules.stet):
 - No routine bytes are sent while urgent ones wait, on either side, however overdue they are.
 - None of pieces 11 to 20, 31 to 40 and so on goes to a message while an older one of the same urgency
   is overdue and has bytes to move.
+- While an express message has bytes to move, on either side, an unmarked one of the same urgency gets
+  no piece outside that share, and one inside it only if it's overdue and the older of the two.
 - A contact only stops when the time is up, the connection drops or every byte that could move has
   been sent.
 - Each node ends with the bytes that it had and those that arrived, so a drop loses nothing that got
