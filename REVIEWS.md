@@ -31,3 +31,37 @@ The owner has since decided each of these, and NOTES.md has the rules.
   --messages 10` takes about 11 s to play, and 365 days take 0.4 s.
 - **There's no limit on size.** A message of a terabyte ends with the exit code 102 and a stack trace.
 - **Direction marks are shown as U+FFFD,** which a reader of Arabic or Hebrew may take for damage.
+
+## 2027-01-07, review after depots and the express mark
+Tried: 20,000 random scenarios with depots, changing lists, drops, overdue and express messages,
+against a separate model of README.md and NOTES.md, which agreed on every line of the diary and the
+summary; the 22 given cases; `express` in wrong places, as a name and in a text; odd spaces and control
+characters; days, rates and times of 2^56; 100,000 messages at once, and one of 1,000,000,000 bytes,
+through a depot; and the gaps that the notes name. Two long scenarios without the mark gave the same
+diary, in the same time, as the program from before the mark.
+
+### Bugs
+None found.
+
+### For the owner to decide
+Each of these follows the rules as they're written. Passes are daily and last 90 seconds, unless a line
+says otherwise.
+- **One long express message can hold up all later mail of its urgency, even overdue mail.** alp posts
+  1,000,000 bytes `urgent express` on day 1, and `urgent text The cow is calving.` on day 2. The text
+  arrives on day 114, as the older message gets the overdue share too. Without the mark, it's day 2.
+- **An express message gets only about half of a contact behind overdue mail,** though the ticket puts
+  it ahead of unmarked messages. One of 8,000 bytes fits in a pass, but beside a long unmarked message
+  from a week before, only 4,800 moved. This is an open question in NOTES.md.
+- **A routine express message can wait for ever.** One of 100 bytes never left a farm that posted 8,800
+  urgent bytes a day, in 365 days. This is the other open question.
+- **In short passes, express mail can stop an overdue message for good.** A message of 200 bytes never
+  left a farm that was passed for 12 seconds and posted 1,000 express bytes a day, in 365 days. A
+  contact of ten pieces has no overdue share.
+- **Ten years with a depot take over two minutes.** Four rounds of five farms, passing one depot twice a
+  day for 120 seconds, with ten messages of up to 5,000 bytes daily and no backlog, took 0.4 s for a
+  year, 6 s for three and 132 s for ten. The owner has accepted the time for three.
+- **Mail doesn't cross two depots by itself.** rosa passes alp and office, ben passes office and hut,
+  and ida passes hut and mill. A message from alp to mill hadn't arrived after 100 days. If ben doesn't
+  serve mill he never takes it from office, and if he does he never leaves it at hut.
+- **A scenario within the limit can need many times its size in memory.** A message of 1,000,000,000
+  bytes, by way of two carriers and a depot in four very long passes, took 7.5 GB.
