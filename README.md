@@ -131,6 +131,11 @@ at a depot goes through all the receipts so far, so three years take about six s
 
 ## What's proved and what's tested
 
+The proofs cover the simulation, from the posting of a message to the lists of deliveries and gaps.
+They don't cover reading a scenario or printing those lists, and say nothing of a run that panics or
+never ends. They rely on a radio that never damages bytes, as the simulated one doesn't. One rule is
+proved even for damaged pieces: a farm delivers a message only if it's whole and has the right digest.
+
 Proved, after any posts and passes (src/valley.stet):
 - A message is delivered only when every byte has come, and it's the very message that was posted,
   however its pieces overlapped and whoever carried them. A delivery is never lost or replaced.
@@ -138,8 +143,8 @@ Proved, after any posts and passes (src/valley.stet):
   contact with a carrier who came with the receipt, and carriers and depots only have receipts for
   messages that were delivered.
 - A message is express at every node that holds any of it, or at none, just as it was posted.
-- Reaching a depot is never delivery: a pass of one changes no farm.
-- No depot or carrier is sent bytes of a message whose receipt it has had, or keeps any.
+- Reaching a depot is never delivery: passing a depot changes no farm.
+- Once a depot or a carrier has had a message's receipt, it keeps none of its bytes and is sent none.
 - Each message is listed once, as delivered or not. Its gaps are exactly the bytes that its
   destination lacks. Each carrier or depot that holds some of them is listed with just those, and no
   other is.
@@ -150,43 +155,43 @@ src/depot_rules.stet):
   in the reports are true to what the nodes hold.
 - No byte is sent twice in the same direction.
 - No routine bytes are sent while urgent ones wait, on either side, however overdue they are.
-- None of pieces 11 to 20, 31 to 40 and so on goes to a message while an older one of the same urgency
-  is overdue and has bytes to move.
-- While an express message has bytes to move, on either side, an unmarked one of the same urgency gets
-  no piece outside that share, and one inside it only if it's overdue and the older of the two.
+- The overdue share (pieces 11 to 20, 31 to 40 and so on) never goes to a message while an older,
+  overdue one of the same urgency has bytes to move. Older means the earlier day, then the first name.
+- An express message goes ahead of unmarked ones of the same urgency, on either side. The one exception
+  is that an older, overdue message may have the overdue share.
 - A contact only stops when the time is up, the connection drops or every byte that could move has
   been sent.
 - Each node ends with the bytes that it had and those that arrived, so a drop loses nothing that got
-  through. A carrier or a depot gives up pieces only for the message's receipt. A carrier stops
-  carrying a receipt only once the sender has let the message go, and a depot never loses one.
+  through. A carrier or a depot gives up pieces only for the message's receipt.
+- A carrier stops carrying a receipt only once the sender has let the message go, and a depot never
+  loses one.
 
 Also proved of every contact at a depot:
-- If her report gets through, the depot has every receipt that she has ever had. If the depot's does,
-  she gains just the receipts of step 2 above. A lost report passes on none.
+- If the carrier's report gets through, the depot has every receipt that she has ever had.
+- If the depot's report gets through, she gains each of its receipts that she has never had, provided
+  that she serves the sender or holds pieces of the message. No other receipt passes either way.
 - The depot sends bytes only for a destination that she serves, and she only for one that she doesn't.
 
-Proved of one node, even if pieces are damaged: a farm delivers a message only if it's whole and has
-the digest on its label.
-
-The proofs stop at the valley's lists, and say nothing of a run that panics or never ends. The rest is
-only tested, mostly by an auditor that follows generated rounds a byte at a time, and predicts each
-piece and the printed summary (src/audit.tests):
-- The order of all other pieces among equally urgent messages. Only the judgment of whether the
-  receiver can have a message whole is proved.
-- That eleven pieces of one urgency always include one for its oldest overdue message, and that a
-  stream of newer messages can't stop that one from arriving.
-- Where a farm or an interrupted message resumes, that pieces are as long as the rate allows, and that
-  a contact keeps to its time.
-- That receipts are passed on: a carrier hears each one once, from a farm or a depot, and the sender
-  lets go just when she gets it through.
-- That no byte is sent to a farm that delivered its message in an earlier contact.
+That a message ever arrives isn't proved. That and the rest are only tested, mostly by an auditor that
+follows generated rounds a byte at a time, and predicts each piece and the printed summary
+(src/audit.tests):
 - That after enough clear rounds every message arrives, every receipt returns and no pieces are left
   behind. That includes carriers who pass only the farms that they serve and one shared depot.
-- That a carrier without a list serves every farm.
+- That eleven pieces of one urgency in a contact always include one for its oldest overdue message. So
+  newer messages can't stop that one from arriving, unless they're more urgent or the passes are too
+  short for an overdue share.
+- The rest of the order of pieces, such as shorter messages first, and which of two express ones goes
+  first.
+- Where a farm or an interrupted message resumes, that pieces are as long as the rate allows, and that
+  a contact does stop when its time is up or its connection drops.
+- That receipts are passed on at farms: a carrier hears each one just once, and the sender lets go as
+  soon as she gets it through.
+- That no byte is sent to a farm that delivered its message in an earlier contact.
+- That a carrier without a `serves` line serves every farm.
 - The days of a delivery and of its receipt's return, where a receipt is said to be, which receipts the
   diary lists, and the order of carriers and depots in the summary.
-- Reading a scenario and holding it to its limit, playing its lines in order, and putting the lists
-  and the diary into words.
+- Reading a scenario, with its express marks and its limit, playing its lines in order, counting the
+  missing bytes, and putting the lists and the diary into words.
 
 Checked at run time: that a carrier or a depot only sends bytes that it holds, a farm only accepts
 pieces that are addressed to it, and no message is posted twice or to its own sender.
