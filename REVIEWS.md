@@ -65,3 +65,45 @@ says otherwise.
   serve mill he never takes it from office, and if he does he never leaves it at hut.
 - **A scenario within the limit can need many times its size in memory.** A message of 1,000,000,000
   bytes, by way of two carriers and a depot in four very long passes, took 7.5 GB.
+
+## 2027-01-07, second review after depots and the express mark
+Tried what the last review didn't:
+- Files that are cut at every byte, overwritten during a run, doubled, in UTF-16, or reached through
+  links and pipes; a slow writer and a slow reader; `run` piped into itself; and the edges of `invent`'s
+  options.
+- Texts and names that look like scenario lines or keywords, or that have joiners, emoji or a soft
+  hyphen; and the same text in two messages.
+- 10,000 mistyped copies of the examples. Each was played, or refused at its first bad line.
+- 3,000 random scenarios, each compared with itself after shifting the days, scaling the rate and the
+  sizes, marking every message express against none, and mixing in an unrelated valley. In each, all
+  mail then arrived and all receipts returned, after a change of carriers and clear rounds of one depot.
+- Many substitutes, overloaded depots, 800 farms, 20 rounds, a text of 50 MB, rates of 1 and 1,000,000,
+  and a message that's split into thousands of ranges over ten years. The slowest took 12 s.
+
+### Bugs
+None found.
+
+### For the owner to decide
+Each of these follows the rules as they're written. Passes are daily and last 90 seconds, unless a line
+says otherwise.
+- **At a depot, a substitute starts a message again.** ida takes bytes 0-499 of 1,000 from office before
+  a drop, and hands them to mill. ben's pass drops as early, so he takes 0-499 too, and has nothing for
+  mill. An urgent message of 50,000 bytes arrives through a depot on day 6 if one carrier fetches it, on
+  day 11 if two take turns, and on day 26 if five do. With a new carrier daily, only 8,800 bytes had
+  arrived after a year. Fetched from its farm, it arrives on day 6 in all four cases. The depot ticket
+  asks for the first byte that she lacks, but SPEC.md and rule 5 in NOTES.md speak of resuming through
+  another carrier.
+- **A substitute without a `serves` line never leaves mail at a depot.** ben passed mill and office for
+  30 days, and kept an urgent text from mill to alp all that time. With `serves ben mill`, it arrived on
+  day 2. He also spent a whole pass of office on mail for a farm that he never passes.
+- **Receipts can use up the time for the overdue share.** rosa passed mill for 22 seconds, and brought
+  ten new routine messages of 20 bytes each day. They and their receipts filled the pass, so a routine
+  message of 200 bytes stayed in her bag for 365 days. With 23 seconds, it arrived on day 2.
+- **A `#` later in a line isn't a comment.** `farms alp mill # larch is shut` names six farms without a
+  warning, and mail to larch is then delivered.
+- **A scenario that's cut short can pass for a whole one.** examples/three-days.txt, cut inside
+  `size 12000`, lists a message of 120 bytes. Empty input is accepted too, so `invent --farms 1` piped
+  into `run -` ends, after the first one's error, with "Not delivered: 0" and the exit code 0.
+- **A new carrier takes every receipt that a farm has ever issued.** After an invented year, her first
+  round put 730 receipts in the diary, all of which had already returned. Ten years of 50 farms and ten
+  messages daily took 2.0 GB with a new substitute each month, and 0.4 GB with none.
