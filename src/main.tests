@@ -683,7 +683,8 @@ test "at a depot urgent bytes go first, in both directions" with scenarios {
 
     Day 1, ben at office
       takes vet 0-399
-      takes help 0-499
+      takes help 400-499
+      takes help 0-399
       dropped at 11s, losing order 0-99
 
     Delivered: 0
@@ -1269,6 +1270,136 @@ test "an express message passes neither urgent bytes nor the overdue share" with
       vet: alp to village, urgent, 200 bytes, posted on day 8
         missing 200 bytes: 0-199
         rosa is carrying 0-199
+
+    """
+  expect_diary(input, expected)
+}
+
+test "a substitute resumes a message where a drop at the depot cut it off" with scenarios {
+  input = """
+    farms alp mill
+    carriers rosa ida ben
+    depots office hut
+    serves rosa alp
+    serves ida mill
+    serves ben mill
+    day 1
+    send xray from alp to mill urgent size 1000
+    round rosa
+    pass alp 90s
+    pass office 90s
+    round ida
+    pass office 90s drop 7s
+    pass mill 90s
+    day 2
+    round ben
+    pass office 90s drop 7s
+    pass mill 90s
+    """
+  expected = """
+    Day 1, rosa at alp
+      takes xray 0-999
+      done in 12s
+
+    Day 1, rosa at office
+      gives xray 0-999
+      done in 12s
+
+    Day 1, ida at office
+      takes xray 0-499
+      dropped at 7s, losing xray 500-599
+
+    Day 1, ida at mill
+      gives xray 0-499
+      done in 7s
+
+    Day 2, ben at office
+      takes xray 500-999
+      dropped at 7s, losing xray 0-99
+
+    Day 2, ben at mill
+      gives xray 500-999
+      takes the receipt for xray
+      done in 8s
+
+    Delivered: 1
+      xray: alp to mill, urgent, 1,000 bytes, posted on day 1
+        arrived on day 2; alp keeps it, as the receipt is with ben
+
+    Not delivered: 0
+
+    """
+  expect_diary(input, expected)
+}
+
+test "each depot keeps its own place, which receiving bytes doesn't move" with scenarios {
+  input = """
+    farms alp mill
+    carriers rosa ida ben
+    depots office hut
+    serves rosa alp
+    serves ida mill
+    serves ben mill
+    day 1
+    send photos from alp to mill routine size 1000
+    round rosa
+    pass alp 90s
+    pass hut 90s
+    pass office 7s
+    round ida
+    pass office 6s
+    round rosa
+    pass office 5s
+    round ben
+    pass hut 3s
+    pass office 90s
+    round ida
+    pass office 4s
+    """
+  expected = """
+    Day 1, rosa at alp
+      takes photos 0-999
+      done in 12s
+
+    Day 1, rosa at hut
+      gives photos 0-999
+      done in 12s
+
+    Day 1, rosa at office
+      gives photos 0-499
+      out of range after 7s
+
+    Day 1, ida at office
+      takes photos 0-399
+      out of range after 6s
+
+    Day 1, rosa at office
+      gives photos 500-799
+      out of range after 5s
+
+    Day 1, ben at hut
+      takes photos 0-99
+      out of range after 3s
+
+    Day 1, ben at office
+      takes photos 300-799
+      takes photos 100-299
+      done in 9s
+
+    Day 1, ida at office
+      takes photos 400-599
+      out of range after 4s
+
+    Delivered: 0
+
+    Not delivered: 1
+      photos: alp to mill, routine, 1,000 bytes, posted on day 1
+        missing 1,000 bytes: 0-999
+        rosa is carrying 0-999
+        ida is carrying 0-599
+        ben is carrying 0-799
+        office is holding 0-799
+        hut is holding 0-999
 
     """
   expect_diary(input, expected)
