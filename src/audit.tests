@@ -7,9 +7,9 @@ import ./valley { Valley }
 
 type Entry {
   original: Message,
-  held: Set<(Text, Int)> = Set(),  // a node other than the sender, and a byte that it holds
-  bearers: Set<Text> = Set(),  // the carriers and depots that have heard the receipt
-  last_sent_at: Int = 0,  // where the sender's latest piece began, whether or not it arrived
+  held: Set<(Text, Int)> = Set(),        // a node other than the sender, and a byte that it holds
+  bearers: Set<Text> = Set(),            // the carriers and depots that have heard the receipt
+  last_sent_at: Map<Text, Int> = Map(),  // where each stop's latest piece began, even a lost one
   delivered_on: Int? = none,
   receipt_on: Int? = none,
 }
@@ -72,12 +72,13 @@ fn Entry.bid(self, meeting: Meeting) -> (Bool, Bool, Int, Int, Text) {
   (label.priority is :routine, not label.is_express, @movable(meeting).size, label.day, label.name)
 }
 
-// A farm resumes at the last piece that it sent to anyone, and the others start at the beginning.
-// A piece is as long as the rate allows, unless a byte that can't move cuts it short.
+// A farm or a depot resumes at the last piece that it sent to anyone, and a carrier starts at the
+// beginning. A piece is as long as the rate allows, unless a byte that can't move cuts it short.
 fn Entry.next_piece(self, meeting: Meeting, rate: Int) -> Frame {
   label = @original.label
   movable = @movable(meeting)
-  resume_at = if meeting.stop == label.from { @last_sent_at } else { 0 }
+  (giver, _) = meeting.giver_and_taker(label)
+  resume_at = @last_sent_at.get(giver) else 0
   start = movable.first_where(at => at >= resume_at) else movable[0]
   var end = start + 1
   while end - start < rate and movable.has(end) { end += 1 }
@@ -221,8 +222,8 @@ fn Audit.check_turn(edit self, frame: Frame, edit contact: Contact) {
     else contact.usual_choice(waiting)
     else panic("a piece was sent when none could move")
   expect frame == @entries[first].next_piece(contact.meeting, @rate)
-  if frame is :to_carrier(label, span) and not contact.meeting.is_depot {
-    @entries[label].last_sent_at = span.start
+  if frame is :to_carrier(label, span) {
+    @entries[label].last_sent_at[contact.meeting.stop] = span.start
   }
 }
 

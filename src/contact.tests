@@ -124,3 +124,31 @@ test "a receipt crosses a depot only in reports that get through, and nobody for
   expect rosa.bag.is_empty() and rosa.receipts.has(note.label) and office.receipts.has(note.label)
   expect heard(edit rosa, edit village, ample) == "greeting 0, answer 0, finished"
 }
+
+type Seconds = Int where 0 <= it <= 9
+
+// The depot has any part of the message, and each pass is by a new carrier, at a byte a second.
+test "each substitute at a depot repeats at most one piece, until all its bytes have left" (
+  is_held: [Bool; 24],
+  passes: [(Seconds, Seconds?); 10],
+) {
+  note = sample("a", is_held.size)
+  var office = Depot.new(), untaken = Set<Int>()
+  for at in 0..is_held.size {
+    if not is_held[at] { continue }
+    office.receive(piece_of(note, at, at + 1))
+    untaken.add(at)
+  }
+
+  for (seconds, drop_at) in passes {
+    var substitute = Carrier.new("ben"), repeats = 0
+    window = Window { seconds, drop_at }
+    for frame in meet_depot(edit substitute, edit office, 1, window, 1).arrived {
+      :to_carrier(_, span) = frame else continue
+      if not untaken.is_empty() and not untaken.has(span.start) { repeats += 1 }
+      untaken.swap_remove(span.start)
+    }
+
+    expect repeats <= 1
+  }
+}
