@@ -32,6 +32,8 @@ They hold at farms and at depots alike.
     keeps its pieces.
 12. A message is express at every node that holds any of it, or at none.
 13. The express mark changes neither the outcome nor the speed of a scenario that doesn't use it.
+14. A cut-off transfer from a depot resumes through any carrier, repeating at most one piece before
+    she gets the bytes that follow it.
 
 ## Other rules
 - A report or a receipt takes one second, however long it is, and so does a piece, however short.
@@ -49,8 +51,8 @@ They hold at farms and at depots alike.
 - Urgent messages may hold routine ones back for as long as they keep coming.
 - A message that's interrupted in a contact goes on from where it stopped.
 - A piece is as long as the rate allows, but ends at a byte that the receiver has or the sender lacks.
-- A carrier or a depot hands a message over from the first byte that it has and the other lacks. A farm
-  that resumes one goes on to its end, and then back to its start.
+- A carrier hands a message over from the first byte that she has and the other lacks. A farm that
+  resumes one goes on to its end, and then back to its start.
 - A dropped connection stays down for the rest of that pass. To reconnect, write a second pass.
 - A farm offers a message to every carrier until the receipt returns, even if it has already arrived.
 - A carrier brings back only receipts, and doesn't tell a sender which bytes the destination has.

@@ -125,6 +125,9 @@ The farms that a carrier serves matter only here.
    the sender or holds pieces of the message. She gives up those pieces, and carries the receipt.
 3. If she serves a message's destination, the depot gives her the bytes that it has and she lacks. If
    she doesn't, she gives it those that she has and it lacks. Both keep their own copies.
+4. A depot resumes a message as a farm does, at the first byte of the last piece of it that it sent to
+   anyone, even if a drop lost that piece. It goes on to the end, and then back to the start, skipping
+   what she has or it lacks. Each depot keeps its own place, which receiving bytes doesn't move.
 
 A year of four rounds that share a depot, with ten messages daily, takes under a second. Each contact
 at a depot goes through all the receipts so far, so three years take about six seconds.
@@ -182,8 +185,10 @@ follows generated rounds a byte at a time, and predicts each piece and the print
   short for an overdue share.
 - The rest of the order of pieces, such as shorter messages first, and which of two express ones goes
   first.
-- Where a farm or an interrupted message resumes, that pieces are as long as the rate allows, and that
-  a contact does stop when its time is up or its connection drops.
+- Where a farm, a depot or an interrupted message resumes, so that a substitute repeats at most one
+  piece.
+- That pieces are as long as the rate allows, and that a contact does stop when its time is up or its
+  connection drops.
 - That receipts are passed on at farms: a carrier hears each one just once, and the sender lets go as
   soon as she gets it through.
 - That no byte is sent to a farm that delivered its message in an earlier contact.

@@ -312,6 +312,7 @@ fn talk_at_depot(
     invariant pieces_sent == rules.piece_count(radio.arrived)
     invariant plans_are_exact(was, radio.arrived, carrier_plan, depot_plan)
 
+    radio.check_range()  // This comes first, since a depot moves its resume point as it sends.
     pieces_sent += 1
     match turn.side {
       :stop => {

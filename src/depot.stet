@@ -24,6 +24,7 @@ pub data Report {
 pub type Depot {
   pub readonly shelf: Map<Label, Parcel> = Map(),
   pub readonly receipts: Map<Label, Receipt> = Map(),  // in the order that it got them
+  resume_at: Map<Label, Size> = Map(),
 }
   claim every label, parcel in @shelf { parcel.label == label }
   claim every label, receipt in @receipts { receipt.label == label }
@@ -78,6 +79,7 @@ pub fn Depot.take_receipts(edit self, receipts: [Receipt]) {
 
   for receipt in receipts {
     @shelf.swap_remove(receipt.label)
+    @resume_at.swap_remove(receipt.label)
     @receipts[receipt.label] = receipt
   }
 }
@@ -115,13 +117,14 @@ pub fn Depot.plan(self, report: Report) -> Plan {
   }
 
   stocks = @shelf.filter_map((label, parcel) => {
-    if report.served.has(label.to) { Stock { label, ranges: parcel.held } } else { none }
+    if not report.served.has(label.to) { return none }
+    Stock { label, ranges: parcel.held, resume_at: @resume_at.get(label) else 0 }
   })
 
   Plan.new(stocks, report.holdings)
 }
 
-pub fn Depot.send(self, edit plan: Plan, order: Order, piece_size: PieceSize) -> Piece {
+pub fn Depot.send(edit self, edit plan: Plan, order: Order, piece_size: PieceSize) -> Piece {
   require not plan.is_done()
   claim (old plan).next_label(order) == result.label
   claim plan.has_the_rest(old plan, result.label, result.span)
@@ -130,7 +133,12 @@ pub fn Depot.send(self, edit plan: Plan, order: Order, piece_size: PieceSize) ->
     if @is_true_to(original) { result.is_true_to(original) }
   }
 
+  claim identical(self, Depot { ..old self, resume_at: @resume_at })
+
   (label, span) = plan.take_next(order, piece_size)
+
+  // As at a farm, the next carrier starts with this piece, since it may not arrive.
+  @resume_at[label] = span.start
   parcel = @shelf.get(label) else panic("no receipt comes between planning and sending")
   parcel.piece(span)
 }
