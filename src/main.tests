@@ -1404,3 +1404,158 @@ test "each depot keeps its own place, which receiving bytes doesn't move" with s
     """
   expect_diary(input, expected)
 }
+
+test "a carrier leaves all her mail at depots, until she has a list" with scenarios {
+  input = """
+    farms alp mill#2
+    carriers rosa ben
+    depots office hut
+    serves rosa alp
+      # Ben has no list.
+    day 1
+    send vet from mill#2 to alp urgent text # Cow #4 is calving.
+    round ben
+    pass mill#2 90s
+    pass hut 90s
+    pass office 90s
+    day 2
+    round rosa
+    pass office 90s
+    pass alp 90s
+    pass office 90s
+    round ben
+    serves ben alp mill#2
+    send bill from mill#2 to alp routine size 200
+    pass mill#2 90s
+    pass office 90s
+    pass hut 90s
+    """
+  expected = """
+    Day 1, ben at mill#2
+      takes vet 0-19
+      done in 3s
+
+    Day 1, ben at hut
+      gives vet 0-19
+      done in 3s
+
+    Day 1, ben at office
+      gives vet 0-19
+      done in 3s
+
+    Day 2, rosa at office
+      takes vet 0-19
+      done in 3s
+
+    Day 2, rosa at alp
+      gives vet 0-19
+      takes the receipt for vet
+      done in 4s
+
+    Day 2, rosa at office
+      gives the receipt for vet
+      done in 2s
+
+    Day 2, ben at mill#2
+      takes bill 0-199
+      done in 4s
+
+    Day 2, ben at office
+      takes the receipt for vet
+      done in 2s
+
+    Day 2, ben at hut
+      gives the receipt for vet
+      done in 2s
+
+    Delivered: 1
+      vet: mill#2 to alp, urgent, 20 bytes, posted on day 1
+        arrived on day 2; mill#2 keeps it, as the receipt is with rosa, ben, office and hut
+        > # Cow #4 is calving.
+
+    Not delivered: 1
+      bill: mill#2 to alp, routine, 200 bytes, posted on day 2
+        missing 200 bytes: 0-199
+        ben is carrying 0-199
+
+    """
+  expect_diary(input, expected)
+}
+
+test "one message moves both ways at a depot, and her bytes win a tie" with scenarios {
+  input = """
+    farms alp mill
+    carriers rosa ida ben
+    depots office hut
+    serves rosa alp
+    serves ida mill
+    carriers van
+    day 1
+    send deeds from alp to mill routine size 4000
+    round rosa
+    pass alp 15s
+    pass office 90s
+    round ben
+    pass alp 15s
+    pass office 90s
+    round van
+    pass alp 90s drop 16s
+    pass hut 90s
+    day 8
+    round ben
+    pass hut 90s
+    round ida
+    pass hut 90s
+    pass mill 90s
+    """
+  expected = """
+    Day 1, rosa at alp
+      takes deeds 0-1299
+      out of range after 15s
+
+    Day 1, rosa at office
+      gives deeds 0-1299
+      done in 15s
+
+    Day 1, ben at alp
+      takes deeds 1200-2499
+      out of range after 15s
+
+    Day 1, ben at office
+      gives deeds 1300-2499
+      takes deeds 0-1199
+      done in 26s
+
+    Day 1, van at alp
+      takes deeds 2400-3799
+      dropped at 16s, losing deeds 3800-3899
+
+    Day 1, van at hut
+      gives deeds 2400-3799
+      done in 16s
+
+    Day 8, ben at hut
+      takes deeds 2500-3499
+      gives deeds 0-999
+      takes deeds 3500-3799
+      gives deeds 1000-2399
+      done in 39s
+
+    Day 8, ida at hut
+      takes deeds 3700-3799
+      takes deeds 0-3699
+      done in 40s
+
+    Day 8, ida at mill
+      gives deeds 0-3799
+      done in 40s
+
+    Delivered: 0
+
+    Not delivered: 1
+      deeds: alp to mill, routine, 4,000 bytes, posted on day 1
+        missing 200 bytes: 3800-3999
+
+    """
+  expect_diary(input, expected)
+}
