@@ -33,58 +33,66 @@ data Meeting { carrier: Text, stop: Text, is_depot: Bool, served: List<Text>? }
 
 fn Meeting.serves(self, farm: Text) -> Bool { @served is not some(farms) or farms.has(farm) }
 
-// Whether it's the carrier who would take the message's bytes here.
-fn Meeting.is_hers_to_take(self, label: Label) -> Bool {
-  if @is_depot { @serves(label.to) } else { @stop == label.from }
+// What she does with some bytes.
+type Way = gives | takes
+
+// Whether a message's bytes may go that way here. With no list, both ways are open at a depot.
+fn Meeting.allows(self, label: Label, way: Way) -> Bool {
+  if @is_depot {
+    return @served is none or @serves(label.to) == (way is :takes)
+  }
+
+  if way is :takes { @stop == label.from } else { @stop == label.to }
 }
 
-fn Meeting.giver_and_taker(self, label: Label) -> (Text, Text) {
-  if @is_hers_to_take(label) { (@stop, @carrier) } else { (@carrier, @stop) }
+fn Meeting.giver_and_taker(self, way: Way) -> (Text, Text) {
+  if way is :takes { (@stop, @carrier) } else { (@carrier, @stop) }
 }
 
 // The bytes that one of the two has and the other needs.
-fn Entry.movable(self, meeting: Meeting) -> List<Int> {
+fn Entry.movable(self, meeting: Meeting, way: Way) -> List<Int> {
   label = @original.label
-  (giver, taker) = meeting.giver_and_taker(label)
-  if meeting.is_depot {
-    return @lacked_by(taker).filter(at => @held.has((giver, at)))
-  }
+  if not meeting.allows(label, way) { return [] }
 
+  (giver, taker) = meeting.giver_and_taker(way)
   if giver == label.from and @receipt_on is none { return @lacked_by(taker) }
-  if taker == label.to { @carried_by(giver) } else { [] }
+  @lacked_by(taker).filter(at => @held.has((giver, at)))
 }
 
-fn Entry.could_move(self, meeting: Meeting) -> Bool { not @movable(meeting).is_empty() }
+fn Entry.could_move(self, meeting: Meeting) -> Bool {
+  Way.all.any(way => not @movable(meeting, way).is_empty())
+}
 
 // Each side offers its message with the lowest of these, as NOTES.md says.
-fn Entry.place_in_line(self, meeting: Meeting) -> (Bool, Bool, Bool, Int, Int, Text) {
+fn Entry.place_in_line(self, meeting: Meeting, way: Way) -> (Bool, Bool, Bool, Int, Int, Text) {
   label = @original.label
-  (_, receiver) = meeting.giver_and_taker(label)
-  movable = @movable(meeting)
+  (_, receiver) = meeting.giver_and_taker(way)
+  movable = @movable(meeting, way)
   can_be_whole = movable == @lacked_by(receiver)
   is_routine = label.priority is :routine
   (is_routine, not label.is_express, not can_be_whole, movable.size, label.day, label.name)
 }
 
-// Of the two offers, the one with the lower of these gets the radio.
-fn Entry.bid(self, meeting: Meeting) -> (Bool, Bool, Int, Int, Text) {
+// Of the two offers, the one with the lower of these gets the radio. Her bytes win a tie.
+fn Entry.bid(self, meeting: Meeting, way: Way) -> (Bool, Bool, Int, Int, Text, Bool) {
   label = @original.label
-  (label.priority is :routine, not label.is_express, @movable(meeting).size, label.day, label.name)
+  size = @movable(meeting, way).size
+  (label.priority is :routine, not label.is_express, size, label.day, label.name, way is :takes)
 }
 
 // A farm or a depot resumes at the last piece that it sent to anyone, and a carrier starts at the
 // beginning. A piece is as long as the rate allows, unless a byte that can't move cuts it short.
-fn Entry.next_piece(self, meeting: Meeting, rate: Int) -> Frame {
+fn Entry.next_piece(self, meeting: Meeting, way: Way, rate: Int) -> Frame {
   label = @original.label
-  movable = @movable(meeting)
-  (giver, _) = meeting.giver_and_taker(label)
+  movable = @movable(meeting, way)
+  (giver, _) = meeting.giver_and_taker(way)
   resume_at = @last_sent_at.get(giver) else 0
   start = movable.first_where(at => at >= resume_at) else movable[0]
   var end = start + 1
   while end - start < rate and movable.has(end) { end += 1 }
 
   span = Span { start, end }
-  if meeting.is_hers_to_take(label) { :to_carrier(label, span) } else { :to_stop(label, span) }
+  if way is :takes { :to_carrier(label, span) } else { :to_stop(label, span) }
 }
 
 pub type Audit {
@@ -154,8 +162,8 @@ fn Audit.check_sent_at_depot(self, frame: Frame, meeting: Meeting) {
       })
     }
     :receipt(_) => panic("a depot issued a receipt")
-    :to_carrier(label, _) => expect meeting.serves(label.to)
-    :to_stop(label, _) => expect not meeting.serves(label.to)
+    :to_carrier(label, _) => expect meeting.allows(label, :takes)
+    :to_stop(label, _) => expect meeting.allows(label, :gives)
   }
 }
 
@@ -168,7 +176,8 @@ fn Audit.check_sent(self, frame: Frame, meeting: Meeting) {
   }
 
   if frame is :to_carrier(label, span) | :to_stop(label, span) {
-    (entry, (giver, taker)) = (@entries[label], meeting.giver_and_taker(label))
+    way = if frame is :to_carrier(_, _) { Way.takes } else { Way.gives }
+    (entry, (giver, taker)) = (@entries[label], meeting.giver_and_taker(way))
     expect not entry.bearers.has(taker)
     for at in span.start..span.end {
       expect giver == label.from or entry.held.has((giver, at))
@@ -186,26 +195,31 @@ fn Audit.check_sent(self, frame: Frame, meeting: Meeting) {
 // A contact so far. Messages are compared as they stood in `at_start`.
 data Contact { day: Int, meeting: Meeting, at_start: Map<Label, Entry>, piece_number: Int = 0 }
 
-fn Contact.usual_choice(self, waiting: [Label]) -> Label? {
-  var offers = List<Label>()
-  for is_taken in [true, false] {
-    side = waiting.filter(label => @meeting.is_hers_to_take(label) == is_taken)
-    if side.min_by(label => @at_start[label].place_in_line(@meeting)) is some(offer) {
+// One direction of a message that has bytes to go that way.
+data Move { label: Label, way: Way }
+
+fn Contact.usual_choice(self, waiting: [Move]) -> Move? {
+  var offers = List<Move>()
+  for way in Way.all {
+    side = waiting.filter(move => move.way == way)
+    if side.min_by(move => @at_start[move.label].place_in_line(@meeting, way)) is some(offer) {
       offers.push(offer)
     }
   }
 
-  offers.min_by(label => @at_start[label].bid(@meeting))
+  offers.min_by(move => @at_start[move.label].bid(@meeting, move.way))
 }
 
-// Pieces 11 to 20, 31 to 40 and so on go to the oldest overdue message that qualifies.
-fn Contact.overdue_choice(self, waiting: [Label]) -> Label? {
+// Pieces 11 to 20, 31 to 40 and so on go to the oldest overdue message that qualifies, with her
+// bytes of it first.
+fn Contact.overdue_choice(self, waiting: [Move]) -> Move? {
   if @piece_number % 20 is 1..=10 { return none }
 
-  is_any_urgent = waiting.any(label => label.priority is :urgent)
+  is_any_urgent = waiting.any(move => move.label.priority is :urgent)
   waiting
-    .filter(label => @day >= label.day + 7 and (label.priority is :urgent or not is_any_urgent))
-    .min_by(label => (label.day, label.name[..]))
+    .filter(move => @day >= move.label.day + 7)
+    .filter(move => move.label.priority is :urgent or not is_any_urgent)
+    .min_by(move => (move.label.day, move.label.name[..], move.way is :takes))
 }
 
 // Of all the pieces that the rules allow, this is the one whose turn it is. The order is worked out
@@ -214,14 +228,17 @@ fn Audit.check_turn(edit self, frame: Frame, edit contact: Contact) {
   if frame is not :to_carrier(_, _) | :to_stop(_, _) { return }
 
   contact.piece_number += 1
-  waiting = @entries.filter_map((label, entry) => {
-    if entry.could_move(contact.meeting) { copy label } else { none }
-  })
+  var waiting = List<Move>()
+  for label, entry in @entries {
+    for way in Way.all {
+      if not entry.movable(contact.meeting, way).is_empty() { waiting.push(Move { label, way }) }
+    }
+  }
 
   first = contact.overdue_choice(waiting)
     else contact.usual_choice(waiting)
     else panic("a piece was sent when none could move")
-  expect frame == @entries[first].next_piece(contact.meeting, @rate)
+  expect frame == @entries[first.label].next_piece(contact.meeting, first.way, @rate)
   if frame is :to_carrier(label, span) {
     @entries[label].last_sent_at[contact.meeting.stop] = span.start
   }

@@ -358,6 +358,14 @@ pub fn meet_depot(
   claim depot_rules.all_hold(was, today, result.arrived, Visit { carrier, depot })
   claim depot_rules.ends_well(was, today, window, result)
 
+  // No mail is stranded with a carrier who has no list, and no byte goes twice, even back again.
+  claim if was.carrier.served is :every_farm and result.ending is :finished {
+    depot_rules.hold_the_same(was, Visit { carrier, depot })
+  }
+
+  claim depot_rules.repeats_nothing(result.arrived)
+  claim if result.ending is :dropped(lost) { depot_rules.is_fresh(result.arrived, lost) }
+
   var radio = Radio { window }
   talk_at_depot(edit carrier, edit depot, edit radio, today, piece_size) catch ending {
     return Transcript { arrived: radio.arrived, ending }

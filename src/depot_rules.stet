@@ -152,3 +152,28 @@ pub spec fn may_send_all(was: Visit, today: Int, frames: [Frame]) -> Bool {
 pub spec fn is_all_sent(was: Visit, arrived: [Frame]) -> Bool {
   arrived.size >= 2 and every label: Label { not is_waiting(was, arrived, label) }
 }
+
+// Unless a message was damaged, each of the two has every byte of it that the other has.
+pub spec fn hold_the_same(was: Visit, now: Visit) -> Bool {
+  every original: Message {
+    every at: Size {
+      if was.is_true_to(original) {
+        now.carrier.has_part(original.label, at) == now.depot.has_part(original.label, at)
+      }
+    }
+  }
+}
+
+// The frame has no byte that has already gone either way in this contact.
+pub spec fn is_fresh(earlier: [Frame], frame: Frame) -> Bool {
+  match frame {
+    :to_carrier(label, span) | :to_stop(label, span) => every at in span.start..span.end {
+      not went_to_carrier(earlier, label, at) and not went_to_stop(earlier, label, at)
+    }
+    :greeting(_) | :answer(_) | :receipt(_) => true
+  }
+}
+
+pub spec fn repeats_nothing(frames: [Frame]) -> Bool {
+  every index, frame in frames { is_fresh(frames[..index], frame) }
+}

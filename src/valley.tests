@@ -398,3 +398,26 @@ test "weeks of long contacts with a backlog at a depot pass the audit" {
     }
   }
 }
+
+// Short passes of the farms give each carrier different parts, so that a message often has bytes to
+// move both ways at a depot. Few passes reach a depot until the first messages are overdue.
+test "weeks of carriers with no list at two depots pass the audit" {
+  var rng = random.new(each(0..20))
+  (rate, urgent_chance) = (1 + rng.below(2), rng.float())
+  var (valley, books) = after_steps([], rate)
+  for day in 1..=12 {
+    if day <= 4 {
+      post_at_random(edit valley, edit books, edit rng, day, urgent_chance)
+    }
+
+    for carrier in carrier_names {
+      (farm, depot) = (farm_names[rng.below(3)], depot_names[rng.below(2)])
+      audited_pass(edit valley, edit books, day, carrier, farm, Window { seconds: rng.below(16) })
+      if rng.chance(if day <= 7 { 0.9 } else { 0.3 }) { continue }
+
+      drop_at: Size? = if rng.chance(0.3) { rng.below(50) } else { none }
+      window = Window { seconds: rng.below(53), drop_at }
+      audited_pass(edit valley, edit books, day, carrier, depot, window)
+    }
+  }
+}
