@@ -34,6 +34,7 @@ They hold at farms and at depots alike.
 13. The express mark changes neither the outcome nor the speed of a scenario that doesn't use it.
 14. A cut-off transfer from a depot resumes through any carrier, repeating at most one piece before
     she gets the bytes that follow it.
+15. A carrier with no list leaves a long, clear pass of a depot holding the same bytes as the depot.
 
 ## Other rules
 - A report or a receipt takes one second, however long it is, and so does a piece, however short.
@@ -41,7 +42,7 @@ They hold at farms and at depots alike.
   is one, then one that the receiver can have whole, and then the one with the fewest bytes to send. Of
   the two offers, an express one goes first, and then the one with fewer bytes. Messages are compared
   as they stood at the start of the contact, and those that tie go in the order of the day they were
-  posted, and then by name.
+  posted, and then by name. If both offers are the same message, with as many bytes, hers goes first.
 - A message is overdue from the seventh day after it was posted, so one from day 1 is on day 8.
 - A contact's pieces are counted from 1, both directions together, without reports and receipts.
   Pieces 11 to 20, 31 to 40 and so on go to the oldest overdue message that still has bytes to move, in

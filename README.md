@@ -36,7 +36,7 @@ begins with `#`.
 | `farms alp village` | Names some farms. |
 | `carriers rosa ben` | Names some carriers. |
 | `depots office hut` | Names some depots, which can't send or be sent a message. |
-| `serves rosa alp larch` | Says which farms she takes mail for, from this line on. Until then it's all of them. |
+| `serves rosa alp larch` | Says which farms she takes mail for, from this line on. Until then she has no list, and serves them all. |
 | `rate 100` | The most bytes in a piece, which takes a second. It's 100 unless you set it. |
 | `day 1` | Starts a later day. |
 | `send vet from alp to village urgent text Please come.` | Posts a message, `urgent` or `routine`. |
@@ -129,6 +129,12 @@ The farms that a carrier serves matter only here.
    anyone, even if a drop lost that piece. It goes on to the end, and then back to the start, skipping
    what she has or it lacks. Each depot keeps its own place, which receiving bytes doesn't move.
 
+Until a carrier has a `serves` list, she both takes what she lacks and gives the depot what it lacks,
+whatever the destination. So she can take mail between two depots, and one message may move both ways
+in a contact. Each direction is ranked by its own bytes to send. Where the two tie, as they always do
+for the overdue share, her bytes go first. With a list, even of every farm, she gives only mail for
+farms outside it.
+
 A year of four rounds that share a depot, with ten messages daily, takes under a second. Each contact
 at a depot goes through all the receipts so far, so three years take about six seconds.
 
@@ -173,7 +179,11 @@ Also proved of every contact at a depot:
 - If the carrier's report gets through, the depot has every receipt that she has ever had.
 - If the depot's report gets through, she gains each of its receipts that she has never had, provided
   that she serves the sender or holds pieces of the message. No other receipt passes either way.
-- The depot sends bytes only for a destination that she serves, and she only for one that she doesn't.
+- The depot sends bytes only for a destination that she serves. If she has a list, she sends them only
+  for one that's not on it.
+- A carrier with no list ends with the same bytes as the depot, unless the time runs out or the
+  connection drops.
+- No byte is sent twice, even back the way it came.
 
 That a message ever arrives isn't proved. That and the rest are only tested, mostly by an auditor that
 follows generated rounds a byte at a time, and predicts each piece and the printed summary
@@ -183,8 +193,8 @@ follows generated rounds a byte at a time, and predicts each piece and the print
 - That eleven pieces of one urgency in a contact always include one for its oldest overdue message. So
   newer messages can't stop that one from arriving, unless they're more urgent or the passes are too
   short for an overdue share.
-- The rest of the order of pieces, such as shorter messages first, and which of two express ones goes
-  first.
+- The rest of the order of pieces, such as shorter messages first, and which of two express ones, or of
+  one message's two directions, goes first.
 - Where a farm, a depot or an interrupted message resumes, so that a substitute repeats at most one
   piece.
 - That pieces are as long as the rate allows, and that a contact does stop when its time is up or its
@@ -192,7 +202,7 @@ follows generated rounds a byte at a time, and predicts each piece and the print
 - That receipts are passed on at farms: a carrier hears each one just once, and the sender lets go as
   soon as she gets it through.
 - That no byte is sent to a farm that delivered its message in an earlier contact.
-- That a carrier without a `serves` line serves every farm.
+- That a carrier has no list until her first `serves` line, and serves every farm until then.
 - The days of a delivery and of its receipt's return, where a receipt is said to be, which receipts the
   diary lists, and the order of carriers and depots in the summary.
 - Reading a scenario, with its express marks and its limit, playing its lines in order, counting the

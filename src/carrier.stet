@@ -162,17 +162,18 @@ pub fn Carrier.plan(self, farm: Str, reported: Holdings) -> Plan {
   Plan.new(stocks, reported)
 }
 
-// She leaves at a depot only what she won't take to its destination herself.
 pub fn Carrier.plan_for_depot(self, reported: Holdings) -> Plan {
   claim every label: Label {
     every at: Size {
       result.will_send(label, at)
-        == (not @served.has(label.to) and @has_part(label, at) and not reported.has(label, at))
+        == (@served.leaves_mail_for(label.to)
+          and @has_part(label, at)
+          and not reported.has(label, at))
     }
   }
 
   stocks = @bag.filter_map((label, parcel) => {
-    if @served.has(label.to) { none } else { Stock { label, ranges: parcel.held } }
+    if @served.leaves_mail_for(label.to) { Stock { label, ranges: parcel.held } } else { none }
   })
 
   Plan.new(stocks, reported)
@@ -190,7 +191,8 @@ pub fn Carrier.send(self, edit plan: Plan, order: Order, piece_size: PieceSize) 
   }
 
   (label, span) = plan.take_next(order, piece_size)
-  parcel = @bag.get(label) else panic("a receipt only comes after the last piece that was planned")
+  parcel = @bag.get(label)
+    else panic("nothing is damaged, and a receipt only comes after the last planned piece")
   parcel.piece(span)
 }
 

@@ -88,6 +88,7 @@ test "urgent bytes go first, whichever side has them" {
 test "a depot passes on part of a message, and both sides keep their copies" {
   var rosa = Carrier.new("rosa"), ida = Carrier.new("ida"), office = Depot.new()
   rosa.receive(piece_of(sample("a", 50), 5, 30))
+  rosa.serve(["alp", "village"])
   expect heard_at_depot(edit rosa, edit office, ample) == "greeting 0, answer 0, finished"
 
   rosa.serve(["alp"])

@@ -4,7 +4,7 @@ import ./farm { Answer, Receipt, has_receipt }
 import ./message { Label, Message, Parcel, Piece }
 import ./plan { Holdings, Order, PieceSize, Plan, Stock }
 
-// The farms that a carrier takes mail for.
+// The farms that a carrier takes mail for. It's `:every_farm` only until she has a list.
 pub type Served = every_farm | only(Set<Text>)
 
 pub fn Served.has(self, farm: Str) -> Bool {
@@ -13,6 +13,9 @@ pub fn Served.has(self, farm: Str) -> Bool {
     :only(farms) => farms.has(farm)
   }
 }
+
+// Whether she leaves the farm's mail at a depot. With no list, nothing says that she'll pass it.
+pub fn Served.leaves_mail_for(self, farm: Str) -> Bool { self is :every_farm or not @has(farm) }
 
 // A carrier opens a contact at a depot with this.
 pub data Report {

@@ -104,9 +104,10 @@ pub spec fn waits_for_carrier(was: Visit, arrived: [Frame], label: Label, at: Si
     and not went_to_carrier(arrived, label, at)
 }
 
-// She doesn't serve the destination, and has the byte. The depot lacks both it and the receipt.
+// She has no list, or the destination isn't on it. She has the byte, and the depot lacks both it
+// and the receipt.
 pub spec fn waits_for_depot(was: Visit, arrived: [Frame], label: Label, at: Size) -> Bool {
-  not was.carrier.served.has(label.to)
+  (was.carrier.served is not :only(farms) or not farms.has(label.to))
     and not was.carrier.had.has(label)
     and not was.depot.receipts.has(label)
     and was.carrier.has_part(label, at)
