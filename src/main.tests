@@ -1559,3 +1559,16 @@ test "one message moves both ways at a depot, and her bytes win a tie" with scen
     """
   expect_diary(input, expected)
 }
+
+test "a remark after # isn't taken for names" with scenarios {
+  remark = "# The upper valley\nfarms alp mill # larch is shut\ncarriers rosa\nday 1\n"
+    + "send vet from alp to larch urgent size 10\n"
+  numbered = "farms alp mill\ncarriers rosa\nday 1\nsend #12 from alp to mill urgent size 10\n"
+  reason = "a name can't begin with #, and a comment needs a line of its own"
+  with_tool(() => {
+    expect run_command("run -", input: remark)
+      == CommandResult { exit_code: 1, stderr: "postround: line 2: {reason}\n" }
+    expect run_command("run -", input: numbered)
+      == CommandResult { exit_code: 1, stderr: "postround: line 4: {reason}\n" }
+  })
+}
