@@ -125,6 +125,48 @@ test "a name can't have a direction mark, though a text can" {
   expect reason_for(line) == "a name can't have control characters"
 }
 
+type Word = Text
+  where not it.is_empty() and it.chars.all(c => c != ' ' and not c.is_unsafe_to_print())
+
+test "wherever a name goes, it may have a # anywhere but at its start" (word: Word) {
+  (earlier, line) = each(
+    ("", "farms NAME"),
+    ("", "carriers ben NAME"),
+    ("", "depots NAME hut"),
+    ("", "send NAME from alp to village urgent text # 4"),
+    ("farms NAME", "send m from NAME to alp urgent size 1"),
+    ("farms NAME", "send m from alp to NAME urgent size 1"),
+    ("farms NAME", "serves rosa alp NAME"),
+    ("carriers NAME", "serves NAME alp"),
+    ("carriers NAME", "round NAME"),
+    ("depots NAME\nround rosa", "pass NAME 9s"),
+  )
+
+  setup = earlier.replace("NAME", "a{word}#") + "\n"
+  expect reason_for(setup + line.replace("NAME", "a{word}#")) == "accepted"
+  expect reason_for(setup + line.replace("NAME", "#{word}"))
+    == "a name can't begin with #, and a comment needs a line of its own"
+}
+
+test "a remark is refused after any line that has no text" (remark: List<Word>) {
+  lines = [
+    "farms a b",
+    "carriers c",
+    "depots d",
+    "serves c a",
+    "rate 5",
+    "day 1",
+    "send m from a to b urgent size 1",
+    "round c",
+    "pass a 9s",
+    "pass d 9s drop 1s",
+  ]
+
+  line_number = each(1..=lines.size)
+  input = "{lines[..line_number].join("\n")} #{each("", " ")}{remark.join(" ")}"
+  expect parse(input) fails Mistake(mistake) and mistake.line_number == line_number
+}
+
 test "mistakes in numbers are refused" {
   for size in ["0", "-1", "1.5", "99999999999999999999"] {
     expect reason_for("send m from alp to village urgent size {size}")
