@@ -29,7 +29,8 @@ option or a file that can't be read, and with 3 if its output couldn't be writte
 ## Scenarios
 
 Things happen in the order of the lines. Indents and blank lines are ignored, and so is a line that
-begins with `#`.
+begins with `#`. A comment needs a line of its own, so a name of a farm, carrier, depot or message that
+begins with `#` is refused. A `#` is fine later in a name, or anywhere in a text.
 
 | Line | Meaning |
 |-|-|

@@ -96,16 +96,16 @@ fn Reader.new_node(self, name: Str) -> Text {
   }
 
   if @scenario.depots.has(name) { refuse("there's already a depot named {name}") }
-  printable(name)
+  valid_name(name)
 }
 
 fn Reader.farm(self, name: Str) -> Text {
-  if not @scenario.farms.has(name) { refuse("there's no farm named {name}") }
+  if not @scenario.farms.has(name) { refuse_unknown("farm", name) }
   name
 }
 
 fn Reader.known_carrier(self, name: Str) -> Text {
-  if not @scenario.carriers.has(name) { refuse("there's no carrier named {name}") }
+  if not @scenario.carriers.has(name) { refuse_unknown("carrier", name) }
   name
 }
 
@@ -113,7 +113,7 @@ fn Reader.kind_of(self, stop: Str) -> StopKind {
   if @scenario.farms.has(stop) { return :farm }
   if @scenario.depots.has(stop) { return :depot }
   kinds = if @scenario.depots.is_empty() { "farm" } else { "farm or depot" }
-  refuse("there's no {kinds} named {stop}")
+  refuse_unknown(kinds, stop)
 }
 
 fn Reader.today(self) -> Int { @day else refuse("a day has to come first, such as day 1") }
@@ -134,7 +134,7 @@ fn Reader.send(
   take content: Content,
 ) {
   envelope = Envelope {
-    name: printable(name),
+    name: valid_name(name),
     from: @farm(from),
     to: @farm(to),
     priority: Priority.from_name(priority)
@@ -173,7 +173,19 @@ fn Reader.pass(edit self, stop: Str, window: Window) {
   @scenario.events.push(:pass(Pass { day: @today(), carrier, stop, kind: @kind_of(stop), window }))
 }
 
-fn printable(name: Str) -> Text {
+fn check_no_remark(name: Str) {
+  if name.starts_with("#") {
+    refuse("a name can't begin with #, and a comment needs a line of its own")
+  }
+}
+
+fn refuse_unknown(kind: Str, name: Str) -> never {
+  check_no_remark(name)
+  refuse("there's no {kind} named {name}")
+}
+
+fn valid_name(name: Str) -> Text {
+  check_no_remark(name)
   if name.chars.any(c => c.is_unsafe_to_print()) { refuse("a name can't have control characters") }
   name
 }
