@@ -165,10 +165,10 @@ test "a scenario whose lines end in CR alone isn't taken for one long comment" w
   })
 }
 
-test "an empty scenario has nothing to list" with scenarios {
+test "an empty scenario is refused" with scenarios {
   with_tool(() => {
     expect run_command("run -", input: "")
-      == CommandResult { stdout: "Delivered: 0\n\nNot delivered: 0\n" }
+      == CommandResult { exit_code: 1, stderr: "postround: the scenario names no farms\n" }
   })
 }
 
