@@ -40,6 +40,8 @@ type Reader {
 }
 
 pub fn parse(text: Str) -> Scenario {
+  claim if succeeds { not result.farms.is_empty() }
+
   with_line_feeds = text.replace("\r\n", "\n").replace("\r", "\n")
   var reader = Reader {}
   for index, line in with_line_feeds.trim_prefix("\u{feff}").lines() {
