@@ -47,6 +47,8 @@ begins with `#` is refused. A `#` is fine later in a name, or anywhere in a text
 | `pass alp 90s` | The carrier is in range of that farm or depot for 90 seconds. |
 | `pass alp 90s drop 40s` | The connection drops after 40, and the frame in the air is lost. |
 
+A scenario that names no farms is refused, so empty input doesn't pass for success.
+
 A scenario's messages, texts included, may have 1,000,000,000 bytes in all. The first `send` that goes
 over is refused, before anything is played. A scenario within the limit can still run out of memory,
 since each node that holds part of a message keeps room for all of it.
@@ -142,9 +144,10 @@ at a depot goes through all the receipts so far, so three years take about six s
 ## What's proved and what's tested
 
 The proofs cover the simulation, from the posting of a message to the lists of deliveries and gaps.
-They don't cover reading a scenario or printing those lists, and say nothing of a run that panics or
-never ends. They rely on a radio that never damages bytes, as the simulated one doesn't. One rule is
-proved even for damaged pieces: a farm delivers a message only if it's whole and has the right digest.
+Of reading a scenario, they show only that an accepted one has a farm. They don't cover printing those
+lists, and say nothing of a run that panics or never ends. They rely on a radio that never damages
+bytes, as the simulated one doesn't. One rule is proved even for damaged pieces: a farm delivers a
+message only if it's whole and has the right digest.
 
 Proved, after any posts and passes (src/valley.stet):
 - A message is delivered only when every byte has come, and it's the very message that was posted,

@@ -24,7 +24,10 @@ fn run(file: cli.FileOrDash, options: Run) -> u8 {
   input = io.reader_or_stdin(file.path()).read_all() catch e { return report_error(2, "{e}") }
   text = input.utf8() else return report_error(1, "the scenario isn't UTF-8")
   parsed = scenario.parse(text) catch e {
-    return report_error(1, "line {e.line_number}: {e.reason}")
+    return match e {
+      scenario.Mistake(mistake) => report_error(1, "line {mistake.line_number}: {mistake.reason}")
+      scenario.NoFarms(_) => report_error(1, "the scenario names no farms")
+    }
   }
 
   print(play.play(parsed, with_diary: options.diary))

@@ -27,6 +27,7 @@ pub data Scenario {
 }
 
 pub data Mistake { line_number: Int, reason: Text }
+pub data NoFarms {}
 type Refusal { reason: Text }
 
 fn refuse(reason: Str) -> never { fail Refusal { reason } }
@@ -49,6 +50,7 @@ pub fn parse(text: Str) -> Scenario {
     reader.read_line(line) catch e { fail Mistake { line_number: index + 1, reason: e.reason } }
   }
 
+  if reader.scenario.farms.is_empty() { fail NoFarms {} }
   reader.scenario
 }
 

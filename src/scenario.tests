@@ -2,7 +2,7 @@ const opening = "farms alp village\ncarriers rosa\nday 2\n"
 
 // Returns why the last of these lines is refused, when they follow the opening.
 fn reason_for(lines: Str) -> Text {
-  _ = parse(opening + lines) catch e {
+  _ = parse(opening + lines) catch Mistake(e) {
     expect e.line_number == 3 + lines.lines().size
     return e.reason
   }
@@ -220,7 +220,7 @@ test "one message may have all of the billion bytes, and days and rates aren't s
   send = "send m from alp to village urgent size"
   expect reason_for("{send} 1000000000") == "accepted"
   expect reason_for("{send} 1000000001").contains("from 1 to 1,000,000,000")
-  expect parse("rate 1000000001\nday 1000000001").rate == 1_000_000_001
+  expect parse("farms alp\nrate 1000000001\nday 1000000001").rate == 1_000_000_001
 }
 
 test "lines that are out of place or incomplete are refused" {
@@ -238,6 +238,13 @@ test "lines that are out of place or incomplete are refused" {
   expect reason_for("walk")
     == "expected farms, carriers, depots, serves, rate, day, send, round or pass"
   expect parse("carriers rosa\nround rosa") fails Mistake { line_number: 2, .. }
+}
+
+test "a scenario needs a farm, though any other mistake is told first" {
+  input = each("", "\u{feff}\n", "# farms alp", "carriers c\ndepots d\nday 1\nround c\npass d 9s")
+  expect parse(input) fails NoFarms {}
+  expect parse("{input}\nwalk") fails Mistake { .. }
+  expect parse("{input}\nfarms alp").farms.keys() == ["alp"]
 }
 
 test "express is a mark only once, and just after the urgency" {
