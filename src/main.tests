@@ -1572,3 +1572,14 @@ test "a remark after # isn't taken for names" with scenarios {
       == CommandResult { exit_code: 1, stderr: "postround: line 4: {reason}\n" }
   })
 }
+
+const too_much_to_invent = CommandResult {
+  exit_code: 2,
+  stderr: "postround: (days + 1) * (farms + messages) can't be over 5,000,000 (see --help)\n",
+}
+
+test "a huge invent is refused" with scenarios {
+  with_tool(() => {
+    expect run_command("invent --farms 1000000000000 --days 1000000000000") == too_much_to_invent
+  })
+}
