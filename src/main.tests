@@ -1583,3 +1583,23 @@ test "a huge invent is refused" with scenarios {
     expect run_command("invent --farms 1000000000000 --days 1000000000000") == too_much_to_invent
   })
 }
+
+// The longer numbers don't fit in a Size, an Int or an i128.
+test "invent gives its limit, however far over it a count is" with scenarios {
+  option = "--{each("farms", "days", "messages")}{each(" ", "=", " +", " 00")}"
+  with_tool(() => {
+    for digits in [6000, 40, 20, 19, 18, 17, 16, 12, 7] {
+      expect run_command("invent --seed 2 {option}{"9".repeat(digits)}") == too_much_to_invent
+    }
+  })
+}
+
+test "invent's other wrong options aren't put down to its limit" with scenarios {
+  long = "9".repeat(30)
+  option = each("--seed {long}", "--drops {long}", "--days -{long}", "--days {long}x", "--farms 1")
+  with_tool(() => {
+    refusal = run_command("invent {option}")
+    expect refusal.exit_code == 2 and refusal.stdout == ""
+    expect refusal.stderr.starts_with("postround: {option.cut(' ').0} ")
+  })
+}
