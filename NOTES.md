@@ -35,6 +35,7 @@ They hold at farms and at depots alike.
 14. A cut-off transfer from a depot resumes through any carrier, repeating at most one piece before
     she gets the bytes that follow it.
 15. A carrier with no list leaves a long, clear pass of a depot holding the same bytes as the depot.
+16. A refusal prints nothing on standard output.
 
 ## Other rules
 - A report or a receipt takes one second, however long it is, and so does a piece, however short.

@@ -53,6 +53,8 @@ A scenario's messages, texts included, may have 1,000,000,000 bytes in all. The 
 over is refused, before anything is played. A scenario within the limit can still run out of memory,
 since each node that holds part of a message keeps room for all of it.
 
+`invent` refuses at once, with the exit code 2, if (days + 1) × (farms + messages) is over 5,000,000.
+
 ## A contact at a farm
 
 The radio carries one frame a second, in either direction (src/contact.stet).
@@ -209,8 +211,9 @@ follows generated rounds a byte at a time, and predicts each piece and the print
 - That a carrier has no list until her first `serves` line, and serves every farm until then.
 - The days of a delivery and of its receipt's return, where a receipt is said to be, which receipts the
   diary lists, and the order of carriers and depots in the summary.
-- Reading a scenario, with its express marks and its limit, playing its lines in order, counting the
-  missing bytes, and putting the lists and the diary into words.
+- Reading a scenario, with its names, its express marks and its limit, playing its lines in order,
+  counting the missing bytes, and putting the lists and the diary into words.
+- `invent` and its limit, and that a refusal prints nothing on standard output.
 
 Checked at run time: that a carrier or a depot only sends bytes that it holds, a farm only accepts
 pieces that are addressed to it, and no message is posted twice or to its own sender.

@@ -2,6 +2,8 @@
 import cli
 import random
 
+pub const max_size = 5_000_000
+
 type FarmCount = Int where 2 <= it
 type Percent = Int where 0 <= it <= 100
 
@@ -12,6 +14,8 @@ pub data Recipe {
   messages: Size = 2,    // how many messages are posted each day
   drops: Percent = 25,   // the percentage of connections that drop
 }
+  where i128(days + 1) * (i128(farms) + messages) <= max_size,
+    "(days + 1) * (farms + messages) can't be over 5,000,000"
 
 pub Recipe is cli.Cli
 

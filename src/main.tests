@@ -1594,12 +1594,13 @@ test "invent gives its limit, however far over it a count is" with scenarios {
   })
 }
 
-test "invent's other wrong options aren't put down to its limit" with scenarios {
+test "other wrong options aren't put down to invent's limit" with scenarios {
   long = "9".repeat(30)
   option = each("--seed {long}", "--drops {long}", "--days -{long}", "--days {long}x", "--farms 1")
   with_tool(() => {
     refusal = run_command("invent {option}")
     expect refusal.exit_code == 2 and refusal.stdout == ""
     expect refusal.stderr.starts_with("postround: {option.cut(' ').0} ")
+    expect run_command("run - --days={long}").stderr.contains("unknown option --days")
   })
 }

@@ -65,3 +65,8 @@ awk 'BEGIN {
 timeout 20 "$PROGRAM" run depot > out
 grep -qx 'Delivered: 3650' out
 test "$(grep -c 'the receipt returned' out)" = 3650
+
+# The most farms, days and messages that invent allows.
+test "$("$PROGRAM" invent --farms 5000000 --days 0 --messages 0 | wc -w)" -eq 5000005
+test "$("$PROGRAM" invent --farms 2 --days 2499999 --messages 0 | grep -c '^day')" = 2499999
+test "$("$PROGRAM" invent --farms 2 --days 1 --messages 2499998 | grep -c '^  send')" = 2499998
