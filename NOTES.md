@@ -1,13 +1,9 @@
 # Notes
 
 ## Open questions
-The express ticket puts an express message ahead of unmarked ones, and mentions neither urgency nor
-overdue messages. Taken at its word it would break rules 4 and 8, so those come first.
-- Should a routine express message pass an unmarked urgent one? For now it doesn't, by rule 4.
-- Should the mark cut into the overdue share? For now it doesn't: pieces 11 to 20, 31 to 40 and so on
-  go to the oldest overdue message, marked or not. So behind a backlog an express message gets about
-  half of a contact. Rule 8 would allow cutting that share to one piece, but an overdue message would
-  then move only one piece a contact for as long as express ones kept coming.
+- When a message's two directions tie at a depot, should her bytes go first even if she has another
+  message to offer before it? For now a tie is only between the two sides' offers. So if she offers a
+  longer message that the depot can have whole, the depot's bytes of the tied one go before hers.
 
 ## Rules that must always hold
 They hold at farms and at depots alike.

@@ -140,8 +140,15 @@ in a contact. Each direction is ranked by its own bytes to send. Where the two t
 for the overdue share, her bytes go first. With a list, even of every farm, she gives only mail for
 farms outside it.
 
-A year of four rounds that share a depot, with ten messages daily, takes under a second. Each contact
-at a depot goes through all the receipts so far, so three years take about six seconds.
+## Limits
+
+- One long express message can hold up all later mail of its urgency, even overdue mail, since the
+  older message gets the overdue share too.
+- Receipts take time too, so a pass under 23 seconds may have no overdue share.
+- A scenario that was cut short may read as a whole one.
+- Ten years with a depot take about two minutes, since each contact there goes through all the receipts
+  so far. That's for four rounds and ten messages daily. One year takes under a second, and three about
+  six seconds.
 
 ## What's proved and what's tested
 

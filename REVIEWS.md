@@ -44,6 +44,8 @@ diary, in the same time, as the program from before the mark.
 None found.
 
 ### For the owner to decide
+The owner has since decided each of these, and README.md and NOTES.md have the rules.
+
 Each of these follows the rules as they're written. Passes are daily and last 90 seconds, unless a line
 says otherwise.
 - **One long express message can hold up all later mail of its urgency, even overdue mail.** alp posts
@@ -84,6 +86,8 @@ Tried what the last review didn't:
 None found.
 
 ### For the owner to decide
+The owner has since decided each of these, and README.md and NOTES.md have the rules.
+
 Each of these follows the rules as they're written. Passes are daily and last 90 seconds, unless a line
 says otherwise.
 - **At a depot, a substitute starts a message again.** ida takes bytes 0-499 of 1,000 from office before
