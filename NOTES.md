@@ -1,10 +1,5 @@
 # Notes
 
-## Open questions
-- When a message's two directions tie at a depot, should her bytes go first even if she has another
-  message to offer before it? For now a tie is only between the two sides' offers. So if she offers a
-  longer message that the depot can have whole, the depot's bytes of the tied one go before hers.
-
 ## Rules that must always hold
 They hold at farms and at depots alike.
 

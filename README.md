@@ -137,8 +137,9 @@ The farms that a carrier serves matter only here.
 Until a carrier has a `serves` list, she both takes what she lacks and gives the depot what it lacks,
 whatever the destination. So she can take mail between two depots, and one message may move both ways
 in a contact. Each direction is ranked by its own bytes to send. Where the two tie, as they always do
-for the overdue share, her bytes go first. With a list, even of every farm, she gives only mail for
-farms outside it.
+for the overdue share, her bytes go first, but only when both sides offer that message. If she offers
+another message first, the depot's bytes of the tied one may go before hers. With a list, even of every
+farm, she gives only mail for farms outside it.
 
 ## Limits
 
