@@ -4,8 +4,34 @@ import server/scenarios { CommandResult, run_command, start_command }
 const three_days: [u8] = embed "../examples/three-days.txt"
 const two_rounds: [u8] = embed "../examples/two-rounds.txt"
 
+const too_much_to_invent = CommandResult {
+  exit_code: 2,
+  stderr: "postround: (days + 1) * (farms + messages) can't be over 5,000,000 (see --help)\n",
+}
+
 fn with_tool(scene: fn()) {
   scenarios.run(main, autostart: false, files: [("three-days.txt", three_days.utf8_lossy())], scene)
+}
+
+fn expect_result(command: Str, input: Str, expected: CommandResult) {
+  with_tool(() => expect run_command(command, input: input) == expected)
+}
+
+fn expect_summary(input: Str, summary: Str) {
+  expect_result("run -", input, CommandResult { stdout: summary })
+}
+
+fn expect_in_summary(input: Str, part: Str) {
+  with_tool(() => expect run_command("run -", input: input).stdout.contains(part))
+}
+
+fn expect_diary(input: Str, diary_and_summary: Str) {
+  expect_result("run - --diary", input, CommandResult { stdout: diary_and_summary })
+}
+
+// A refused scenario exits with 1, and prints nothing on standard output.
+fn expect_refusal(input: Str, reason: Str) {
+  expect_result("run -", input, CommandResult { exit_code: 1, stderr: "postround: {reason}\n" })
 }
 
 // Ben's 60 seconds at the alp go to the two reports, the vet's message, whose receipt is still with
@@ -87,16 +113,16 @@ test "the diary names each kind of frame that a drop can lose" with scenarios {
 test "a receipt may wait at the destination, and a text can't control the terminal" with scenarios {
   input = "farms a b\ncarriers c\nday 1\nsend m from a to b urgent text x\u{1b}y\n"
     + "round c\npass a 3s\npass b 3s\n"
-  with_tool(() => {
-    expect run_command("run -", input: input).stdout
-      .contains("arrived on day 1; a keeps it, as the receipt is waiting at b\n    > x\u{fffd}y\n")
-  })
+  expect_in_summary(
+    input,
+    "arrived on day 1; a keeps it, as the receipt is waiting at b\n    > x\u{fffd}y\n",
+  )
 }
 
 test "a text with a tab isn't shown as if it were damaged" with scenarios {
   input = "farms a b\ncarriers c\nday 1\nsend m from a to b routine text milk\t40 l\n"
     + "round c\npass a 9s\npass b 9s\n"
-  with_tool(() => expect run_command("run -", input: input).stdout.contains("    > milk\t40 l\n"))
+  expect_in_summary(input, "    > milk\t40 l\n")
 }
 
 // Ida holds only bytes that have arrived, and Ben holds some that have and some that haven't.
@@ -125,7 +151,7 @@ test "each carrier who could fill a gap is listed, with just those bytes" with s
         ben is carrying 40-59
 
     """
-  with_tool(() => expect run_command("run -", input: input) == CommandResult { stdout: expected })
+  expect_summary(input, expected)
 }
 
 // Neither carrier has the whole message, and the village could use all their time for its own.
@@ -144,10 +170,7 @@ test "two carriers' halves of an urgent message don't wait for a long upload" wi
     pass alp 90s drop 7s
     pass village 120s
     """
-  with_tool(() => {
-    expect run_command("run -", input: input).stdout
-      .contains("1,000 bytes, posted on day 1\n    arrived on day 2;")
-  })
+  expect_in_summary(input, "1,000 bytes, posted on day 1\n    arrived on day 2;")
 }
 
 test "run plays what invent prints, and invent needs two farms" with scenarios {
@@ -166,16 +189,12 @@ test "a scenario whose lines end in CR alone isn't taken for one long comment" w
 }
 
 test "an empty scenario is refused" with scenarios {
-  with_tool(() => {
-    expect run_command("run -", input: "")
-      == CommandResult { exit_code: 1, stderr: "postround: the scenario names no farms\n" }
-  })
+  expect_refusal("", "the scenario names no farms")
 }
 
 test "a mistake exits with 1, and a missing file with 2" with scenarios {
+  expect_refusal("day 1\n\nround x", "line 3: there's no carrier named x")
   with_tool(() => {
-    expect run_command("run -", input: "day 1\n\nround x")
-      == CommandResult { exit_code: 1, stderr: "postround: line 3: there's no carrier named x\n" }
     expect run_command("run x")
       == CommandResult { exit_code: 2, stderr: "postround: \"x\": no such file or folder\n" }
     scenarios.write_file("binary", [u8(255)])
@@ -197,12 +216,6 @@ test "a reader that goes away ends the tool with 141" with scenarios {
     process = start_command("run three-days.txt")
     process.close_output()
     expect process.wait_for_exit(1m) == 141
-  })
-}
-
-fn expect_diary(input: Str, expected: Str) {
-  with_tool(() => {
-    expect run_command("run - --diary", input: input) == CommandResult { stdout: expected }
   })
 }
 
@@ -432,11 +445,8 @@ test "a substitute resumes each interrupted message at its last piece" with scen
 test "a mistyped size is refused like any other mistake" with scenarios {
   input = "farms alp larch village\ncarriers rosa ben\nday 1\n"
     + "send film from alp to village routine size 1000000000000\n"
-  stderr = "postround: line 4: "
-    + "a size has to be a whole number from 1 to 1,000,000,000, not 1000000000000\n"
-  with_tool(() => {
-    expect run_command("run -", input: input) == CommandResult { exit_code: 1, stderr }
-  })
+  reason = "a size has to be a whole number from 1 to 1,000,000,000, not 1000000000000"
+  expect_refusal(input, "line 4: {reason}")
 }
 
 test "a text counts toward the limit, and nothing is played once it's passed" with scenarios {
@@ -449,11 +459,8 @@ test "a text counts toward the limit, and nothing is played once it's passed" wi
     day 2
     send more from larch to alp urgent text x
     """
-  stderr = "postround: line 7: "
-    + "a scenario's messages can't have more than 1,000,000,000 bytes in all\n"
-  with_tool(() => {
-    expect run_command("run -", input: input) == CommandResult { exit_code: 1, stderr }
-  })
+  reason = "a scenario's messages can't have more than 1,000,000,000 bytes in all"
+  expect_refusal(input, "line 7: {reason}")
 }
 
 test "a text with plain direction marks isn't shown as if it were damaged" with scenarios {
@@ -470,7 +477,7 @@ test "a text with plain direction marks isn't shown as if it were damaged" with 
     Not delivered: 0
 
     """
-  with_tool(() => expect run_command("run -", input: input) == CommandResult { stdout: expected })
+  expect_summary(input, expected)
 }
 
 test "mail between two rounds goes by way of their depot, and other mail doesn't" with scenarios {
@@ -550,14 +557,9 @@ test "mail between two rounds goes by way of their depot, and other mail doesn't
 test "a depot can't be sent a message, or be served" with scenarios {
   opening = "farms alp larch mill\ncarriers rosa ida ben\ndepots office\n"
     + "serves rosa alp larch\nserves ida mill\n"
-  with_tool(() => {
-    expect run_command(
-      "run -",
-      input: opening + "day 1\nsend vet from alp to office urgent size 10\n",
-    ) == CommandResult { exit_code: 1, stderr: "postround: line 7: there's no farm named office\n" }
-    expect run_command("run -", input: opening + "serves ben alp office\n")
-      == CommandResult { exit_code: 1, stderr: "postround: line 6: there's no farm named office\n" }
-  })
+  send = "day 1\nsend vet from alp to office urgent size 10\n"
+  expect_refusal(opening + send, "line 7: there's no farm named office")
+  expect_refusal(opening + "serves ben alp office\n", "line 6: there's no farm named office")
 }
 
 test "a depot gathers parts from two carriers, and is listed with the missing ones" with scenarios {
@@ -951,10 +953,7 @@ test "two rounds list what their depot holds" with scenarios {
         office is holding 600-1999
 
     """
-  with_tool(() => {
-    expect run_command("run -", input: two_rounds.utf8_lossy())
-      == CommandResult { stdout: expected }
-  })
+  expect_summary(two_rounds.utf8_lossy(), expected)
 }
 
 test "the summary shows the express mark, whether or not the message arrived" with scenarios {
@@ -979,7 +978,7 @@ test "the summary shows the express mark, whether or not the message arrived" wi
         missing 15,000 bytes: 0-14999
 
     """
-  with_tool(() => expect run_command("run -", input: input) == CommandResult { stdout: expected })
+  expect_summary(input, expected)
 }
 
 test "express in place of the urgency, or twice, is refused with its line" with scenarios {
@@ -1565,17 +1564,8 @@ test "a remark after # isn't taken for names" with scenarios {
     + "send vet from alp to larch urgent size 10\n"
   numbered = "farms alp mill\ncarriers rosa\nday 1\nsend #12 from alp to mill urgent size 10\n"
   reason = "a name can't begin with #, and a comment needs a line of its own"
-  with_tool(() => {
-    expect run_command("run -", input: remark)
-      == CommandResult { exit_code: 1, stderr: "postround: line 2: {reason}\n" }
-    expect run_command("run -", input: numbered)
-      == CommandResult { exit_code: 1, stderr: "postround: line 4: {reason}\n" }
-  })
-}
-
-const too_much_to_invent = CommandResult {
-  exit_code: 2,
-  stderr: "postround: (days + 1) * (farms + messages) can't be over 5,000,000 (see --help)\n",
+  expect_refusal(remark, "line 2: {reason}")
+  expect_refusal(numbered, "line 4: {reason}")
 }
 
 test "a huge invent is refused" with scenarios {
