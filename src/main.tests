@@ -36,6 +36,47 @@ test "a scenario whose lines end in CR alone isn't taken for one long comment" w
   })
 }
 
+test "a file may have a byte-order mark, tabs, mixed line endings and two rates" with scenarios {
+  file = "\u{feff}farms alp mill\rcarriers rosa\r\nrate 50\n# The last rate counts.\rrate 4\r\n"
+    + "day 3\n\tsend milk from alp to mill routine text milk\t40 l\r"
+    + "round rosa\r\npass alp 4s\npass mill 9s\r"
+    + "day 5\r\nround rosa\npass alp 9s\rpass mill 9s\r\npass alp 9s\n"
+  expected = """
+    Day 3, rosa at alp
+      takes milk 0-7
+      out of range after 4s
+
+    Day 3, rosa at mill
+      gives milk 0-7
+      done in 4s
+
+    Day 5, rosa at alp
+      takes milk 8
+      done in 3s
+
+    Day 5, rosa at mill
+      gives milk 8
+      takes the receipt for milk
+      done in 4s
+
+    Day 5, rosa at alp
+      gives the receipt for milk
+      done in 2s
+
+    Delivered: 1
+      milk: alp to mill, routine, 9 bytes, posted on day 3
+        arrived on day 5; the receipt returned on day 5
+        > milk\t40 l
+
+    Not delivered: 0
+
+    """
+  with_tool(() => {
+    scenarios.write_file("round.txt", file)
+    expect run_command("run round.txt --diary") == CommandResult { stdout: expected }
+  })
+}
+
 test "a damaged scenario is refused or played, and never panics" (position: u16, new_byte: u8?) {
   var input = copy three_days
   index = Int(position) % input.size

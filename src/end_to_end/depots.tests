@@ -633,6 +633,64 @@ test "one message moves both ways at a depot, and her bytes win a tie" {
   expect_diary(input, expected)
 }
 
+// The deeds have 200 bytes to go each way. Ben offers the map, which the office can have whole.
+test "her bytes don't win a tie while she offers another message" {
+  input = """
+    farms alp larch mill
+    carriers rosa ben
+    depots office
+    serves rosa alp
+    day 1
+    send deeds from alp to mill routine size 600
+    send map from larch to mill routine size 500
+    round rosa
+    pass alp 60s drop 4s
+    pass office 60s
+    round ben
+    pass alp 4s
+    pass larch 60s
+    pass office 60s
+    """
+  expected = """
+    Day 1, rosa at alp
+      takes deeds 0-199
+      dropped at 4s, losing deeds 200-299
+
+    Day 1, rosa at office
+      gives deeds 0-199
+      done in 4s
+
+    Day 1, ben at alp
+      takes deeds 200-399
+      out of range after 4s
+
+    Day 1, ben at larch
+      takes map 0-499
+      done in 7s
+
+    Day 1, ben at office
+      takes deeds 0-199
+      gives map 0-499
+      gives deeds 200-399
+      done in 11s
+
+    Delivered: 0
+
+    Not delivered: 2
+      deeds: alp to mill, routine, 600 bytes, posted on day 1
+        missing 600 bytes: 0-599
+        rosa is carrying 0-199
+        ben is carrying 0-399
+        office is holding 0-399
+      map: larch to mill, routine, 500 bytes, posted on day 1
+        missing 500 bytes: 0-499
+        ben is carrying 0-499
+        office is holding 0-499
+
+    """
+  expect_diary(input, expected)
+}
+
 // Resuming
 
 test "a substitute resumes a message where a drop at the depot cut it off" {

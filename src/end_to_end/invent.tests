@@ -9,6 +9,30 @@ const too_much_to_invent = CommandResult {
   stderr: "postround: (days + 1) * (farms + messages) can't be over 5,000,000 (see --help)\n",
 }
 
+test "a seed always gives the same scenario" {
+  command = "invent --seed 7 --farms 3 --days 2 --messages 1 --drops 50"
+  expected = """
+    farms farm1 farm2 farm3
+    carriers rosa ben ida
+
+    day 1
+      send m1.1 from farm3 to farm1 routine size 19632
+      round rosa
+        pass farm1 113s drop 11s
+        pass farm2 84s drop 45s
+        pass farm3 104s
+
+    day 2
+      send m2.1 from farm3 to farm1 routine size 5505
+      round rosa
+        pass farm1 69s drop 11s
+        pass farm2 99s
+        pass farm3 77s
+
+    """
+  with_tool(() => expect run_command(command) == CommandResult { stdout: expected })
+}
+
 test "run plays what invent prints, and invent needs two farms" {
   with_tool(() => {
     invented = run_command("invent --seed 3 --farms 4 --days 2 --messages 3 --drops 50").stdout
@@ -20,6 +44,7 @@ test "run plays what invent prints, and invent needs two farms" {
 test "a huge invent is refused" {
   with_tool(() => {
     expect run_command("invent --farms 1000000000000 --days 1000000000000") == too_much_to_invent
+    expect run_command("invent --messages=+999999999999999999999999999999") == too_much_to_invent
   })
 }
 

@@ -1,6 +1,6 @@
 // What the summary and the diary say, and how a delivered text is shown.
 import server/scenarios { CommandResult, run_command }
-import /src/main { expect_in_summary, expect_summary, with_tool }
+import /src/main { expect_diary, expect_in_summary, expect_summary, with_tool }
 
 with scenarios
 
@@ -145,4 +145,50 @@ test "the diary names each kind of frame that a drop can lose" {
       "  dropped at 3s, losing the receipt for m",
     ]
   })
+}
+
+test "the diary lists a pass of no time, and a delivery whose receipt is lost" {
+  input = """
+    farms alp mill
+    carriers rosa
+    day 1
+    send yes from alp to mill urgent text y
+    round rosa
+    pass alp 0s
+    pass alp 9s drop 0s
+    pass alp 9s drop 1s
+    pass alp 9s
+    pass mill 9s drop 2s
+    pass mill 9s drop 3s
+    """
+  expected = """
+    Day 1, rosa at alp
+      out of range after 0s
+
+    Day 1, rosa at alp
+      dropped at 0s, losing the carrier's report
+
+    Day 1, rosa at alp
+      dropped at 1s, losing the farm's report
+
+    Day 1, rosa at alp
+      takes yes 0
+      done in 3s
+
+    Day 1, rosa at mill
+      dropped at 2s, losing yes 0
+
+    Day 1, rosa at mill
+      gives yes 0
+      dropped at 3s, losing the receipt for yes
+
+    Delivered: 1
+      yes: alp to mill, urgent, 1 byte, posted on day 1
+        arrived on day 1; alp keeps it, as the receipt is waiting at mill
+        > y
+
+    Not delivered: 0
+
+    """
+  expect_diary(input, expected)
 }

@@ -1,14 +1,28 @@
 // Scenarios and files that `run` refuses. src/scenario.tests tries each reason in more ways.
 import server/scenarios { CommandResult, run_command }
-import /src/main { expect_refusal, with_tool }
+import /src/main { expect_refusal, expect_result, with_tool }
 
 with scenarios
 
-test "a mistake exits with 1, and a missing file with 2" {
+test "a mistake exits with 1, and is told with its line" {
   expect_refusal("day 1\n\nround x", "line 3: there's no carrier named x")
+}
+
+test "a mistake in the last line leaves no diary of the passes before it" {
+  input = "farms alp mill\ncarriers rosa\nday 1\nround rosa\n"
+    + "pass alp 60s drop 59s\npass mill 60s drop 60s\n"
+  stderr = "postround: line 6: the drop has to come before the pass ends\n"
+  expect_result("run - --diary", input, CommandResult { exit_code: 1, stderr })
+}
+
+test "a missing file exits with 2, and one that isn't UTF-8 with 1" {
+  missing = each("x", "missing.txt")
   with_tool(() => {
-    expect run_command("run x")
-      == CommandResult { exit_code: 2, stderr: "postround: \"x\": no such file or folder\n" }
+    expect run_command("run {missing}") == CommandResult {
+      exit_code: 2,
+      stderr: "postround: \"{missing}\": no such file or folder\n",
+    }
+
     scenarios.write_file("binary", [u8(255)])
     expect run_command("run binary")
       == CommandResult { exit_code: 1, stderr: "postround: the scenario isn't UTF-8\n" }
@@ -24,6 +38,11 @@ test "a remark after # isn't taken for names" {
   reason = "a name can't begin with #, and a comment needs a line of its own"
   expect_refusal(remark, "line 2: {reason}")
   expect_refusal(numbered, "line 4: {reason}")
+}
+
+test "a carrier can't have a depot's name" {
+  input = "farms alp mill\ndepots office\ncarriers rosa office\n"
+  expect_refusal(input, "line 3: there's already a depot named office")
 }
 
 test "a depot can't be sent a message, or be served" {
