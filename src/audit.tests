@@ -104,7 +104,7 @@ pub type Audit {
   receipts_heard: List<(Text, Label)> = [],  // by which carrier or depot, in order
 }
 
-pub fn Audit.new(carriers: [Text], rate: Int, depots: [Text] = []) -> Audit {
+pub fn Audit.new(carriers: [Text], depots: [Text], rate: Int) -> Audit {
   Audit { carriers, depots, rate }
 }
 

@@ -1,64 +1,34 @@
-import ./audit { Audit }
 import ./contact { Window }
-import ./message { Envelope, Priority }
+import ./message { Envelope }
+import ./rehearsal { Rehearsal }
+import ./samples { sample }
 
 const farms: List<Text> = ["alp", "village"]
 const carriers: List<Text> = ["rosa", "ben", "ida"]
 
-// A scenario's text, and the auditor's books for the same events in a valley of their own.
-type Rehearsal { text: Text, valley: Valley, books: Audit }
-
-fn Rehearsal.new(rate: Int, depots: [Text] = []) -> Rehearsal {
-  var text = "farms {farms.join(" ")}\ncarriers {carriers.join(" ")}\nrate {rate}\n"
-  for depot in depots { text.add("depots {depot}\n") }
-
-  Rehearsal {
-    text,
-    valley: Valley.new(farms, carriers, rate, depots),
-    books: Audit.new(carriers, rate, depots),
-  }
+fn expect_audited_summary(rehearsal: Rehearsal) {
+  expect play(scenario.parse(rehearsal.scenario_text)) == rehearsal.books.summary()
 }
-
-fn Rehearsal.send(edit self, envelope: Envelope, size: Size) {
-  Envelope { name, from, to, priority, is_express, .. } = envelope
-  mark = if is_express { "express" } else { "" }
-  @text.add("send {name} from {from} to {to} {priority.name} {mark} size {size}\n")
-  note = Message.seal(envelope, List.filled(size, u8(1)))
-  @valley.post(note)
-  @books.post(note)
-}
-
-fn Rehearsal.serve(edit self, carrier: Str, served: [Text]) {
-  @text.add("serves {carrier} {served.join(" ")}\n")
-  @valley.serve(carrier, served)
-  @books.serve(carrier, served)
-}
-
-fn Rehearsal.pass(edit self, day: Int, carrier: Str, stop: Str, window: Window) {
-  drop = if window.drop_at is some(at) { " drop {at}s" } else { "" }
-  @text.add("round {carrier}\npass {stop} {window.seconds}s{drop}\n")
-  transcript = if farms.has(stop) {
-    @valley.pass(day, carrier, stop, window)
-  } else {
-    @valley.pass_depot(day, carrier, stop, window)
-  }
-
-  @books.hear(transcript, day, carrier, stop, window)
-}
-
-fn Rehearsal.check(self) { expect play(scenario.parse(@text)) == @books.summary() }
 
 test "each day's summary says what the auditor's books say" {
   depots = each(List<Text>(), ["office", "hut"])
   stops = farms + depots
-  var rng = random.new(each(0..30)), rehearsal = Rehearsal.new(1 + rng.below(4), depots)
+  var rng = random.new(each(0..30))
+  var rehearsal = Rehearsal.new(farms, carriers, depots, rate: 1 + rng.below(4))
   for day in 1..=12 {
-    rehearsal.text.add("day {day}\n")
+    rehearsal.start_day(day)
     if rng.chance(0.4) {
       from = rng.below(2)
-      priority = if rng.chance(0.3) { Priority.urgent } else { Priority.routine }
-      envelope = Envelope { name: "m{day}", from: farms[from], to: farms[1 - from], priority, day }
-      rehearsal.send(Envelope { ..envelope, is_express: rng.chance(0.3) }, 1 + rng.below(30))
+      envelope = Envelope {
+        name: "m{day}",
+        from: farms[from],
+        to: farms[1 - from],
+        priority: if rng.chance(0.3) { :urgent } else { :routine },
+        is_express: rng.chance(0.3),
+        day,
+      }
+
+      rehearsal.post(Message.seal(envelope, List.filled(1 + rng.below(30), u8(1))))
     }
 
     if not depots.is_empty() {
@@ -68,19 +38,19 @@ test "each day's summary says what the auditor's books say" {
     for _ in 0..2 * stops.size {
       seconds = 1 + rng.below(8)
       window = Window { seconds, drop_at: if rng.chance(0.3) { rng.below(seconds) } else { none } }
-      rehearsal.pass(day, carriers[rng.below(3)], stops[rng.below(stops.size)], window)
+      rehearsal.pass(carriers[rng.below(3)], stops[rng.below(stops.size)], window)
     }
 
-    rehearsal.check()
+    expect_audited_summary(rehearsal)
   }
 }
 
 test "a rate above the usual one is used in full" {
-  var rehearsal = Rehearsal.new(250)
-  rehearsal.text.add("day 1\n")
-  rehearsal.send(Envelope { name: "m", from: "alp", to: "village", priority: :urgent, day: 1 }, 600)
-  rehearsal.pass(1, "rosa", "alp", Window { seconds: 4 })
-  rehearsal.check()
+  var rehearsal = Rehearsal.new(farms, carriers, depots: [], rate: 250)
+  rehearsal.start_day(1)
+  rehearsal.post(sample("m", 600, :urgent))
+  rehearsal.pass("rosa", "alp", Window { seconds: 4 })
+  expect_audited_summary(rehearsal)
   expect rehearsal.books.summary().ends_with("    rosa is carrying 0-499\n")
 }
 

@@ -1,6 +1,6 @@
 import random
-import ./audit { Audit }
 import ./message { Envelope, Priority }
+import ./rehearsal { Rehearsal }
 import ./samples { sample }
 
 const ample = Window { seconds: 100 }
@@ -165,33 +165,10 @@ test "a message arrives, however many newer ones are posted at its two ends" (
   expect valley.deliveries().map(it => it.message.body) == [note.body]
 }
 
-fn audited_pass(
-  edit valley: Valley,
-  edit books: Audit,
-  day: Int,
-  carrier: Str,
-  stop: Str,
-  window: Window,
-) {
-  transcript = if depot_names.has(stop) {
-    valley.pass_depot(day, carrier, stop, window)
-  } else {
-    valley.pass(day, carrier, stop, window)
-  }
-
-  books.hear(transcript, day, carrier, stop, window)
-  books.check_state(valley)
-}
-
-fn audited_serve(edit valley: Valley, edit books: Audit, carrier: Str, farms: [Text]) {
-  valley.serve(carrier, farms)
-  books.serve(carrier, farms)
-}
-
-fn after_steps(steps: [Step], piece_size: PieceSize) -> (Valley, Audit) {
-  var valley = Valley.new(farm_names, carrier_names, piece_size, depot_names)
-  var books = Audit.new(carrier_names, piece_size, depot_names)
+fn after_steps(steps: [Step], piece_size: PieceSize) -> Rehearsal {
+  var rehearsal = Rehearsal.new(farm_names, carrier_names, depot_names, piece_size)
   for day, step in steps {
+    rehearsal.start_day(day)
     match step {
       :post(from, is_to_next, priority, is_express, size) => {
         to = farm_names[(from + if is_to_next { 1 } else { 2 }) % 3]
@@ -208,37 +185,33 @@ fn after_steps(steps: [Step], piece_size: PieceSize) -> (Valley, Audit) {
         }
 
         var rng = random.new(day)
-        note = Message.seal(envelope, rng.bytes(size))
-        valley.post(note)
-        books.post(note)
+        rehearsal.post(Message.seal(envelope, rng.bytes(size)))
       }
       :pass(carrier, farm, seconds, drop_at) => {
-        window = Window { seconds, drop_at }
-        audited_pass(edit valley, edit books, day, carrier_names[carrier], farm_names[farm], window)
+        rehearsal.pass(carrier_names[carrier], farm_names[farm], Window { seconds, drop_at })
       }
       :pass_depot(carrier, depot, seconds, drop_at) => {
-        (window, stop) = (Window { seconds, drop_at }, depot_names[depot])
-        audited_pass(edit valley, edit books, day, carrier_names[carrier], stop, window)
+        rehearsal.pass(carrier_names[carrier], depot_names[depot], Window { seconds, drop_at })
       }
-      :serve(carrier, farms) => {
-        audited_serve(edit valley, edit books, carrier_names[carrier], farms_in(farms))
-      }
+      :serve(carrier, farms) => { rehearsal.serve(carrier_names[carrier], farms_in(farms)) }
     }
   }
 
-  (valley, books)
+  rehearsal
 }
 
 fn audit_steps(steps: [Step], piece_size: PieceSize) {
-  var (valley, books) = after_steps(steps, piece_size)
+  var rehearsal = after_steps(steps, piece_size)
 
   // Whatever went before, three clear rounds each settle everything and leave no pieces behind.
+  rehearsal.start_day(steps.size)
   for carrier in carrier_names {
     for farm in farm_names + farm_names + farm_names {
-      audited_pass(edit valley, edit books, steps.size, carrier, farm, Window { seconds: 1 << 40 })
+      rehearsal.pass(carrier, farm, Window { seconds: 1 << 40 })
     }
   }
 
+  valley = rehearsal.valley
   expect valley.shortfalls().is_empty()
   expect valley.farms.all((_, farm) => farm.outbox.is_empty() and farm.arriving.is_empty())
   expect valley.carriers.all((_, carrier) => carrier.bag.is_empty() and carrier.receipts.is_empty())
@@ -283,13 +256,8 @@ test "crowded rounds pass the audit" {
   audit_steps(steps, 1 + rng.below(2))
 }
 
-fn post_at_random(
-  edit valley: Valley,
-  edit books: Audit,
-  edit rng: random.Rng,
-  day: Int,
-  urgent_chance: F64,
-) {
+fn post_at_random(edit rehearsal: Rehearsal, edit rng: random.Rng, urgent_chance: F64) {
+  day = rehearsal.day
   for index in 0..rng.below(4) {
     from = rng.below(3)
     envelope = Envelope {
@@ -301,9 +269,7 @@ fn post_at_random(
       day,
     }
 
-    note = Message.seal(envelope, rng.bytes(1 + rng.below(40)))
-    valley.post(note)
-    books.post(note)
+    rehearsal.post(Message.seal(envelope, rng.bytes(1 + rng.below(40))))
   }
 }
 
@@ -312,14 +278,15 @@ fn post_at_random(
 test "weeks of long contacts with a backlog pass the audit" {
   var rng = random.new(each(0..40))
   (rate, urgent_chance) = (1 + rng.below(2), rng.float())
-  var valley = Valley.new(farm_names, carrier_names, rate), books = Audit.new(carrier_names, rate)
+  var rehearsal = Rehearsal.new(farm_names, carrier_names, [], rate)
   for day in 1..=16 {
-    post_at_random(edit valley, edit books, edit rng, day, urgent_chance)
+    rehearsal.start_day(day)
+    post_at_random(edit rehearsal, edit rng, urgent_chance)
     for _ in 0..rng.below(4) {
       drop_at: Size? = if rng.chance(0.3) { rng.below(50) } else { none }
       window = Window { seconds: rng.below(53), drop_at }
       (carrier, farm) = (carrier_names[rng.below(3)], farm_names[rng.below(3)])
-      audited_pass(edit valley, edit books, day, carrier, farm, window)
+      rehearsal.pass(carrier, farm, window)
     }
   }
 }
@@ -327,20 +294,20 @@ test "weeks of long contacts with a backlog pass the audit" {
 // Whatever went before, each carrier now passes only the farms that she serves, and the office.
 // A message may need a day to reach the office and one to leave it, and so may its receipt.
 fn audit_shared_depot(steps: [Step], piece_size: PieceSize, lists: [FarmBits; 3]) {
-  var (valley, books) = after_steps(steps, piece_size)
-  for index, carrier in carrier_names {
-    audited_serve(edit valley, edit books, carrier, farms_in(lists[index]))
-  }
+  var rehearsal = after_steps(steps, piece_size)
+  for index, carrier in carrier_names { rehearsal.serve(carrier, farms_in(lists[index])) }
 
   for day in steps.size..steps.size + 6 {
+    rehearsal.start_day(day)
     for index, carrier in carrier_names {
       for stop in farms_in(lists[index]) + ["office"] {
-        audited_pass(edit valley, edit books, day, carrier, stop, Window { seconds: 1 << 40 })
+        rehearsal.pass(carrier, stop, Window { seconds: 1 << 40 })
       }
     }
   }
 
   served = farms_in(lists[0] | lists[1] | lists[2])
+  valley = rehearsal.valley
   deliveries = valley.deliveries()
   for label, _ in valley.histories {
     if not (served.has(label.from) and served.has(label.to)) { continue }
@@ -385,16 +352,17 @@ test "long runs of short contacts at farms and depots pass the audit" {
 test "weeks of long contacts with a backlog at a depot pass the audit" {
   var rng = random.new(each(0..30))
   (rate, urgent_chance) = (1 + rng.below(2), rng.float())
-  var (valley, books) = after_steps([:serve(0, 1), :serve(1, 2), :serve(2, 4)], rate)
+  var rehearsal = after_steps([:serve(0, 1), :serve(1, 2), :serve(2, 4)], rate)
   for day in 1..=16 {
-    post_at_random(edit valley, edit books, edit rng, day, urgent_chance)
+    rehearsal.start_day(day)
+    post_at_random(edit rehearsal, edit rng, urgent_chance)
     for index, carrier in carrier_names {
       if rng.chance(if day <= 7 { 0.8 } else { 0.3 }) { continue }
 
-      audited_pass(edit valley, edit books, day, carrier, farm_names[index], ample)
+      rehearsal.pass(carrier, farm_names[index], ample)
       drop_at: Size? = if rng.chance(0.3) { rng.below(50) } else { none }
       window = Window { seconds: rng.below(53), drop_at }
-      audited_pass(edit valley, edit books, day, carrier, "office", window)
+      rehearsal.pass(carrier, "office", window)
     }
   }
 }
@@ -404,20 +372,19 @@ test "weeks of long contacts with a backlog at a depot pass the audit" {
 test "weeks of carriers with no list at two depots pass the audit" {
   var rng = random.new(each(0..20))
   (rate, urgent_chance) = (1 + rng.below(2), rng.float())
-  var (valley, books) = after_steps([], rate)
+  var rehearsal = after_steps([], rate)
   for day in 1..=12 {
-    if day <= 4 {
-      post_at_random(edit valley, edit books, edit rng, day, urgent_chance)
-    }
+    rehearsal.start_day(day)
+    if day <= 4 { post_at_random(edit rehearsal, edit rng, urgent_chance) }
 
     for carrier in carrier_names {
       (farm, depot) = (farm_names[rng.below(3)], depot_names[rng.below(2)])
-      audited_pass(edit valley, edit books, day, carrier, farm, Window { seconds: rng.below(16) })
+      rehearsal.pass(carrier, farm, Window { seconds: rng.below(16) })
       if rng.chance(if day <= 7 { 0.9 } else { 0.3 }) { continue }
 
       drop_at: Size? = if rng.chance(0.3) { rng.below(50) } else { none }
       window = Window { seconds: rng.below(53), drop_at }
-      audited_pass(edit valley, edit books, day, carrier, depot, window)
+      rehearsal.pass(carrier, depot, window)
     }
   }
 }
