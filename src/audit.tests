@@ -3,6 +3,7 @@
 import ./contact { Frame, Transcript, Window }
 import ./message { Label, Message, Parcel, Priority }
 import ./ranges { Ranges, Span }
+import ./samples { positions }
 import ./valley { Valley }
 
 type Entry {
@@ -366,15 +367,6 @@ fn Entry.check_listed(self, listed: [(Text, Ranges)], nodes: [Text]) {
     == nodes
       .map(node => (copy node, @carried_by(node)))
       .filter(((_, bytes)) => not bytes.is_empty())
-}
-
-fn positions(ranges: Ranges) -> List<Int> {
-  var all = List<Int>()
-  for span in ranges.spans {
-    for at in span.start..span.end { all.push(at) }
-  }
-
-  all
 }
 
 // What the command should print, worded from the books. It has no text messages to show.

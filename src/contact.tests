@@ -1,7 +1,5 @@
 import ./message { Envelope, Message, Priority }
-import ./samples { piece_of, sample }
-
-const ample = Window { seconds: 100 }
+import ./samples { ample, piece_of, sample }
 
 fn Frame.brief(self) -> Text {
   match self {

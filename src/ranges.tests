@@ -1,3 +1,5 @@
+import ./samples { positions }
+
 // Positions are small, so that generated spans often overlap and touch.
 type Position = Int where 0 <= it < 24
 type Length = Int where 1 <= it <= 8
@@ -6,15 +8,6 @@ fn ranges_of(parts: [(Int, Int)]) -> Ranges {
   var ranges = Ranges.empty()
   for (start, end) in parts { ranges.add(Span { start, end }) }
   ranges
-}
-
-fn positions(ranges: Ranges) -> List<Int> {
-  var all = List<Int>()
-  for span in ranges.spans {
-    for at in span.start..span.end { all.push(at) }
-  }
-
-  all
 }
 
 test "spans that overlap or touch are merged" {

@@ -1,6 +1,9 @@
 // Helpers for the tests of several modules.
+import ./contact { Window }
 import ./message { Envelope, Message, Piece, Priority }
-import ./ranges { Span }
+import ./ranges { Ranges, Span }
+
+pub const ample = Window { seconds: 100 }
 
 // A message from alp to village, whose neighboring bytes all differ.
 pub fn sample(
@@ -18,3 +21,12 @@ pub fn piece_of(original: Message, start: Size, end: Size) -> Piece {
 }
 
 pub fn damaged(piece: Piece) -> Piece { Piece { ..piece, bytes: piece.bytes.map(byte => ~byte) } }
+
+pub fn positions(ranges: Ranges) -> List<Int> {
+  var all = List<Int>()
+  for span in ranges.spans {
+    for at in span.start..span.end { all.push(at) }
+  }
+
+  all
+}

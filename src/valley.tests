@@ -1,9 +1,7 @@
 import random
 import ./message { Envelope, Priority }
 import ./rehearsal { Rehearsal }
-import ./samples { sample }
-
-const ample = Window { seconds: 100 }
+import ./samples { ample, sample }
 
 fn valley_with(note: Message) -> Valley {
   var valley = Valley.new(["alp", "village"], ["rosa", "ben"], 10)
@@ -256,41 +254,6 @@ test "crowded rounds pass the audit" {
   audit_steps(steps, 1 + rng.below(2))
 }
 
-fn post_at_random(edit rehearsal: Rehearsal, edit rng: random.Rng, urgent_chance: F64) {
-  day = rehearsal.day
-  for index in 0..rng.below(4) {
-    from = rng.below(3)
-    envelope = Envelope {
-      name: "m{rng.below(10)}.{day}.{index}",
-      from: farm_names[from],
-      to: farm_names[(from + 1 + rng.below(2)) % 3],
-      priority: if rng.chance(urgent_chance) { :urgent } else { :routine },
-      is_express: rng.chance(0.3),
-      day,
-    }
-
-    rehearsal.post(Message.seal(envelope, rng.bytes(1 + rng.below(40))))
-  }
-}
-
-// The contacts above are too short to reach an eleventh piece. Here they end anywhere in the first
-// fifty, while messages of every age wait on both sides.
-test "weeks of long contacts with a backlog pass the audit" {
-  var rng = random.new(each(0..40))
-  (rate, urgent_chance) = (1 + rng.below(2), rng.float())
-  var rehearsal = Rehearsal.new(farm_names, carrier_names, [], rate)
-  for day in 1..=16 {
-    rehearsal.start_day(day)
-    post_at_random(edit rehearsal, edit rng, urgent_chance)
-    for _ in 0..rng.below(4) {
-      drop_at: Size? = if rng.chance(0.3) { rng.below(50) } else { none }
-      window = Window { seconds: rng.below(53), drop_at }
-      (carrier, farm) = (carrier_names[rng.below(3)], farm_names[rng.below(3)])
-      rehearsal.pass(carrier, farm, window)
-    }
-  }
-}
-
 // Whatever went before, each carrier now passes only the farms that she serves, and the office.
 // A message may need a day to reach the office and one to leave it, and so may its receipt.
 fn audit_shared_depot(steps: [Step], piece_size: PieceSize, lists: [FarmBits; 3]) {
@@ -347,22 +310,71 @@ test "long runs of short contacts at farms and depots pass the audit" {
   audit_shared_depot(steps, 1 + rng.below(3), lists)
 }
 
+// Weeks of drawn mail. The contacts above are too short to reach an eleventh piece, while these
+// have long ones, with messages of every age waiting on both sides.
+type Weeks { rehearsal: Rehearsal, rng: random.Rng, urgent_chance: F64 }
+
+fn Weeks.new(seed: Int, depots: [Text]) -> Weeks {
+  var rng = random.new(seed)
+  (rate, urgent_chance) = (1 + rng.below(2), rng.float())
+  Weeks { rehearsal: Rehearsal.new(farm_names, carrier_names, depots, rate), rng, urgent_chance }
+}
+
+fn Weeks.one_of(edit self, names: [Text]) -> Text { names[@rng.below(names.size)] }
+
+fn Weeks.post_mail(edit self) {
+  day = @rehearsal.day
+  for index in 0..@rng.below(4) {
+    from = @rng.below(3)
+    envelope = Envelope {
+      name: "m{@rng.below(10)}.{day}.{index}",
+      from: farm_names[from],
+      to: farm_names[(from + 1 + @rng.below(2)) % 3],
+      priority: if @rng.chance(@urgent_chance) { :urgent } else { :routine },
+      is_express: @rng.chance(0.3),
+      day,
+    }
+
+    @rehearsal.post(Message.seal(envelope, @rng.bytes(1 + @rng.below(40))))
+  }
+}
+
+const report_seconds = 2
+const most_pieces = 50  // enough to go into a second overdue share, and out of it again
+
+fn Weeks.long_window(edit self) -> Window {
+  drop_at: Size? = if @rng.chance(0.3) { @rng.below(most_pieces) } else { none }
+  Window { seconds: @rng.below(report_seconds + most_pieces + 1), drop_at }
+}
+
+test "weeks of long contacts with a backlog pass the audit" {
+  var weeks = Weeks.new(seed: each(0..40), depots: [])
+  for day in 1..=16 {
+    weeks.rehearsal.start_day(day)
+    weeks.post_mail()
+    for _ in 0..weeks.rng.below(4) {
+      window = weeks.long_window()
+      (carrier, farm) = (weeks.one_of(carrier_names), weeks.one_of(farm_names))
+      weeks.rehearsal.pass(carrier, farm, window)
+    }
+  }
+}
+
 // Each carrier has one farm, and the office is the bottleneck, so overdue messages wait on both of
 // its sides.
 test "weeks of long contacts with a backlog at a depot pass the audit" {
-  var rng = random.new(each(0..30))
-  (rate, urgent_chance) = (1 + rng.below(2), rng.float())
-  var rehearsal = after_steps([:serve(0, 1), :serve(1, 2), :serve(2, 4)], rate)
+  var weeks = Weeks.new(seed: each(0..30), depots: depot_names)
+  rounds = [("rosa", "alp"), ("ben", "larch"), ("ida", "village")]
+  for (carrier, farm) in rounds { weeks.rehearsal.serve(carrier, [farm]) }
   for day in 1..=16 {
-    rehearsal.start_day(day)
-    post_at_random(edit rehearsal, edit rng, urgent_chance)
-    for index, carrier in carrier_names {
-      if rng.chance(if day <= 7 { 0.8 } else { 0.3 }) { continue }
+    weeks.rehearsal.start_day(day)
+    weeks.post_mail()
+    for (carrier, farm) in rounds {
+      if weeks.rng.chance(if day <= 7 { 0.8 } else { 0.3 }) { continue }
 
-      rehearsal.pass(carrier, farm_names[index], ample)
-      drop_at: Size? = if rng.chance(0.3) { rng.below(50) } else { none }
-      window = Window { seconds: rng.below(53), drop_at }
-      rehearsal.pass(carrier, "office", window)
+      window = weeks.long_window()
+      weeks.rehearsal.pass(carrier, farm, ample)
+      weeks.rehearsal.pass(carrier, "office", window)
     }
   }
 }
@@ -370,21 +382,17 @@ test "weeks of long contacts with a backlog at a depot pass the audit" {
 // Short passes of the farms give each carrier different parts, so that a message often has bytes to
 // move both ways at a depot. Few passes reach a depot until the first messages are overdue.
 test "weeks of carriers with no list at two depots pass the audit" {
-  var rng = random.new(each(0..20))
-  (rate, urgent_chance) = (1 + rng.below(2), rng.float())
-  var rehearsal = after_steps([], rate)
+  var weeks = Weeks.new(seed: each(0..20), depots: depot_names)
   for day in 1..=12 {
-    rehearsal.start_day(day)
-    if day <= 4 { post_at_random(edit rehearsal, edit rng, urgent_chance) }
-
+    weeks.rehearsal.start_day(day)
+    if day <= 4 { weeks.post_mail() }
     for carrier in carrier_names {
-      (farm, depot) = (farm_names[rng.below(3)], depot_names[rng.below(2)])
-      rehearsal.pass(carrier, farm, Window { seconds: rng.below(16) })
-      if rng.chance(if day <= 7 { 0.9 } else { 0.3 }) { continue }
+      (farm, depot) = (weeks.one_of(farm_names), weeks.one_of(depot_names))
+      weeks.rehearsal.pass(carrier, farm, Window { seconds: weeks.rng.below(16) })
+      if weeks.rng.chance(if day <= 7 { 0.9 } else { 0.3 }) { continue }
 
-      drop_at: Size? = if rng.chance(0.3) { rng.below(50) } else { none }
-      window = Window { seconds: rng.below(53), drop_at }
-      rehearsal.pass(carrier, depot, window)
+      window = weeks.long_window()
+      weeks.rehearsal.pass(carrier, depot, window)
     }
   }
 }
