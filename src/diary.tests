@@ -9,7 +9,7 @@ test "pieces share a line only if they follow on, in one message and one directi
   downs = pieces.map(((label, start, end)) => Frame.to_stop(label, Span { start, end }))
   arrived = ups + [Frame.to_stop(b, Span { start: 15, end: 16 })] + downs
 
-  pass = Pass { day: 1, carrier: "rosa", stop: "alp", window: Window { seconds: 60 } }
+  pass = Pass { day: 1, carrier: "rosa", stop: "alp", kind: :farm, window: Window { seconds: 60 } }
   expect entry(pass, Transcript { arrived, ending: :finished }) == """
     Day 1, rosa at alp
       takes a 0-9

@@ -7,7 +7,7 @@ import ./valley { Delivery, Shortfall, Valley }
 
 pub fn play(scenario: Scenario, with_diary: Bool = false) -> Text {
   Scenario { farms, carriers, depots, rate, .. } = scenario
-  var valley = Valley.new(farms.keys(), carriers.keys(), rate, depots.keys())
+  var valley = Valley.new(farms.keys(), carriers.keys(), depots.keys(), rate)
   var text_messages = Set<Text>(), out = ""
   for index, event in scenario.events {
     match event {

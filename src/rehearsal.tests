@@ -17,7 +17,7 @@ pub fn Rehearsal.new(farms: [Text], carriers: [Text], depots: [Text], rate: Int)
   for depot in depots { scenario_text.add("depots {depot}\n") }
 
   Rehearsal {
-    valley: Valley.new(farms, carriers, rate, depots),
+    valley: Valley.new(farms, carriers, depots, rate),
     books: Audit.new(carriers, depots, rate),
     scenario_text,
   }

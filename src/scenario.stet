@@ -8,7 +8,7 @@ const max_total_bytes = 1_000_000_000  // in all of a scenario's messages
 
 pub type Content = text(Text) | filler(MessageSize)
 pub type StopKind = farm | depot
-pub data Pass { day: Int, carrier: Text, stop: Text, kind: StopKind = :farm, window: Window }
+pub data Pass { day: Int, carrier: Text, stop: Text, kind: StopKind, window: Window }
 pub type Event = send(Envelope, Content) | pass(Pass) | serve(carrier: Text, farms: List<Text>)
 
 fn Content.size(self) -> Size {

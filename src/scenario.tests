@@ -28,13 +28,14 @@ test "every kind of line is read" {
 
   vet = Envelope { name: "vet", from: "alp", to: "village", priority: :urgent, day: 3 }
   map = Envelope { name: "map", from: "village", to: "alp", priority: :routine, day: 3 }
+  (cut_off, clear) = (Window { seconds: 90, drop_at: 0 }, Window { seconds: 60 })
   expect scenario.farms.keys() == ["alp", "village"] and scenario.carriers.keys() == ["rosa", "ben"]
   expect scenario.rate == 25
   expect scenario.events == [
     :send(vet, :text("Cow  #4 is calving")),
-    :pass(Pass { day: 3, carrier: "ben", stop: "alp", window: Window { seconds: 90, drop_at: 0 } }),
+    :pass(Pass { day: 3, carrier: "ben", stop: "alp", kind: :farm, window: cut_off }),
     :send(map, :filler(700)),
-    :pass(Pass { day: 3, carrier: "ben", stop: "village", window: Window { seconds: 60 } }),
+    :pass(Pass { day: 3, carrier: "ben", stop: "village", kind: :farm, window: clear }),
   ]
 }
 

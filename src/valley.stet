@@ -100,8 +100,8 @@ spec fn is_delivered(farms: Map<Text, Farm>, label: Label) -> Bool {
 pub fn Valley.new(
   farms: [Text],
   carriers: [Text],
+  depots: [Text],
   piece_size: PieceSize,
-  depots: [Text] = [],
 ) -> Valley {
   Valley {
     farms: Map.of(farms, name => (name, Farm.new(name))),

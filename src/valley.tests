@@ -4,7 +4,7 @@ import ./rehearsal { Rehearsal }
 import ./samples { ample, sample }
 
 fn valley_with(note: Message) -> Valley {
-  var valley = Valley.new(["alp", "village"], ["rosa", "ben"], 10)
+  var valley = Valley.new(["alp", "village"], ["rosa", "ben"], depots: [], piece_size: 10)
   valley.post(note)
   valley
 }
@@ -55,7 +55,7 @@ test "a substitute who brings a message's last bytes hands them over first" {
 
 test "a message and its receipt cross between two rounds at a depot" {
   note = sample("note", 50)
-  var valley = Valley.new(["alp", "village"], ["rosa", "ben"], 10, depots: ["office"])
+  var valley = Valley.new(["alp", "village"], ["rosa", "ben"], depots: ["office"], piece_size: 10)
   valley.post(note)
   valley.serve("rosa", ["alp"])
   valley.serve("ben", ["village"])
@@ -110,7 +110,7 @@ test "a message in parts isn't held up by longer ones that its destination is se
   longer_by: List<SmallSize>,
 ) {
   note = sample("note", shares.sum(), priority)
-  var valley = Valley.new(farm_names, carrier_names, 1)
+  var valley = Valley.new(farm_names, carrier_names, depots: [], piece_size: 1)
   valley.post(note)
   for index, extra in longer_by {
     envelope = Envelope { name: "m{index}", from: "village", to: "larch", priority, day: 1 }
@@ -139,7 +139,7 @@ test "a message arrives, however many newer ones are posted at its two ends" (
   are_rivals_express: Bool,
 ) {
   note = sample("note", rival_size + longer_by, priority, is_note_express)
-  var valley = Valley.new(farm_names, carrier_names, 1)
+  var valley = Valley.new(farm_names, carrier_names, depots: [], piece_size: 1)
   valley.post(note)
   for day in 2..=7 + note.label.size.ceil_div(10) {
     for from in ["alp", "village"] {
