@@ -57,19 +57,18 @@ pub fn parse(text: Str) -> Scenario {
 fn Reader.read_line(edit self, line: Str) {
   words = line.words().list()
   match words {
-    ["farms", _, ..] => for name in words[1..] { @scenario.farms.add(@new_node(name)) }
-    ["carriers", _, ..] => for name in words[1..] { @scenario.carriers.add(@new_node(name)) }
-    ["depots", _, ..] => for name in words[1..] { @scenario.depots.add(@new_node(name)) }
+    ["farms", _, ..] => for name in words[1..] { @scenario.farms.add(@unused_name(name)) }
+    ["carriers", _, ..] => for name in words[1..] { @scenario.carriers.add(@unused_name(name)) }
+    ["depots", _, ..] => for name in words[1..] { @scenario.depots.add(@unused_name(name)) }
     ["serves", carrier, _, ..] => @serve(carrier, words[2..])
     ["rate", rate] => {
       if @day is not none { refuse("the rate has to come before the first day") }
-      @scenario.rate = positive(rate, "the rate")
+      @scenario.rate = positive_number(rate, "the rate")
     }
-    ["day", day] => @start_day(positive(day, "a day"))
+    ["day", day] => @start_day(positive_number(day, "a day"))
     ["send", name, "from", from, "to", to, priority, next, ..] => {
       is_express = next == "express"
-      content = content_at(line, words, start: if is_express { 8 } else { 7 })
-      @send(name, from, to, priority, is_express, content)
+      @send(name, from, to, priority, is_express, content_of(line, words, is_express))
     }
     ["round", carrier] => @start_round(carrier)
     ["pass", stop, time] => @pass(stop, Window { seconds: seconds(time) })
@@ -94,16 +93,20 @@ table usage(keyword: Str) -> Text {
   else       => "farms, carriers, depots, serves, rate, day, send, round or pass"
 }
 
-fn Reader.new_node(self, name: Str) -> Text {
-  if @scenario.farms.has(name) or @scenario.carriers.has(name) {
-    refuse("there's already a farm or a carrier named {name}")
-  }
-
-  if @scenario.depots.has(name) { refuse("there's already a depot named {name}") }
+// No two nodes share a name, even if they're of different kinds.
+fn Reader.unused_name(self, name: Str) -> Text {
+  if @owner_of(name) is some(owner) { refuse("there's already {owner} named {name}") }
   valid_name(name)
 }
 
-fn Reader.farm(self, name: Str) -> Text {
+// What has this name so far, in the words of a refusal.
+fn Reader.owner_of(self, name: Str) -> Text? {
+  if @scenario.farms.has(name) or @scenario.carriers.has(name) { return "a farm or a carrier" }
+  if @scenario.depots.has(name) { return "a depot" }
+  none
+}
+
+fn Reader.known_farm(self, name: Str) -> Text {
   if not @scenario.farms.has(name) { refuse_unknown("farm", name) }
   name
 }
@@ -139,8 +142,8 @@ fn Reader.send(
 ) {
   envelope = Envelope {
     name: valid_name(name),
-    from: @farm(from),
-    to: @farm(to),
+    from: @known_farm(from),
+    to: @known_farm(to),
     priority: Priority.from_name(priority)
       else refuse("expected urgent or routine, not {priority}"),
     is_express,
@@ -160,7 +163,7 @@ fn Reader.send(
 }
 
 fn Reader.serve(edit self, carrier: Str, farms: [Str]) {
-  @scenario.events.push(:serve(@known_carrier(carrier), farms.map(name => @farm(name))))
+  @scenario.events.push(:serve(@known_carrier(carrier), farms.map(name => @known_farm(name))))
 }
 
 fn Reader.start_round(edit self, carrier: Str) {
@@ -194,15 +197,20 @@ fn valid_name(name: Str) -> Text {
   name
 }
 
+type Positive = Size where it > 0
+
 fn number(word: Str) -> Size? { Size.of(try word.parse_digits(10)) }
 
-fn positive(word: Str, what: Str) -> MessageSize {
+fn positive_number(word: Str, what: Str) -> Positive {
   if number(word) is some(n) and n > 0 { return n }
   refuse("{what} has to be a whole number from 1 to 2^56, not {word}")
 }
 
-// Reads the size or the text that ends a `send`, from the word at `start`.
-fn content_at(line: Str, words: [Str], start: Size) -> Content {
+const words_before_mark = "send NAME from FARM to FARM PRIORITY".words().count()
+
+// Reads the size or the text that ends a `send`, after the express mark if there is one.
+fn content_of(line: Str, words: [Str], is_express: Bool) -> Content {
+  start = if is_express { words_before_mark + 1 } else { words_before_mark }
   match words[start..] {
     ["size", size] => :filler(filler_size(size))
     ["text", _, ..] => :text(after_words(line, words[..start + 1]))
