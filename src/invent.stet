@@ -2,7 +2,7 @@
 import cli
 import random
 
-pub const max_size = 5_000_000
+const max_size = 5_000_000  // Recipe's message repeats this, since it can't name a constant.
 
 type FarmCount = Int where 2 <= it
 type Percent = Int where 0 <= it <= 100
@@ -18,6 +18,36 @@ pub data Recipe {
     "(days + 1) * (farms + messages) can't be over 5,000,000"
 
 pub Recipe is cli.Cli
+
+// A count that's too large for its type is refused before Recipe's limit is tested, and in other
+// words. This turns that error into the limit's own, and leaves any other as it is.
+pub fn with_limit_explained(e: cli.Error, args: [Setting]) -> cli.Error {
+  if refused_count(e, args) is some(count) and is_over_limit(count) { limit_error() } else { e }
+}
+
+// What was typed for a count, if that's what the error is about.
+fn refused_count(e: cli.Error, args: [Setting]) -> Text? {
+  if e.reason is not :invalid | :bad_number { return none }
+  if e.name.unquoted() is not "--farms" | "--days" | "--messages" { return none }
+
+  // The error has only the argument's position. That's the value alone, or else all of --days=N.
+  args[try e.position].trim_prefix("{e.name}=")
+}
+
+fn is_over_limit(count: Str) -> Bool {
+  // A number may have a plus sign. A negative one, or one with a letter, is a different mistake.
+  digits = count.trim_prefix("+")
+  if digits.is_empty() or not digits.bytes.all(byte => byte.is_digit()) { return false }
+
+  number = digits.to_int() else return true  // It's too long even for an Int.
+  number > max_size
+}
+
+// The limit's sentence can only be written in Recipe's `where`, so this gets it by breaking that.
+fn limit_error() -> cli.Error {
+  _ = cli.parse<Recipe>("postround", ["--days", "{max_size + 1}"]) catch e { return e }
+  panic("that many days are over the limit")
+}
 
 pub fn scenario_text(recipe: Recipe) -> Text {
   var rng = random.new(recipe.seed)

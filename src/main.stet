@@ -45,21 +45,11 @@ fn report_error(exit_code: u8, message: Str) -> u8 {
   io.report(exit_code, "postround: {system.unquoted_line(message)}")
 }
 
-// A count that doesn't fit its type is refused before the recipe's limit is tested. This gives that
-// refusal the same words.
-fn with_invent_limit(e: cli.Error) -> cli.Error {
-  if e.reason is not :invalid | :bad_number { return e }
-  if e.name.unquoted() is not "--farms" | "--days" | "--messages" { return e }
-  position = e.position else return e
-  digits = Env.args()[position].trim_prefix("{e.name}=").trim_prefix("+")
-  if digits.is_empty() or not digits.bytes.all(byte => byte.is_digit()) { return e }
-  if digits.to_int() is some(count) and count <= invent.max_size { return e }
-
-  cli.invalid("postround", "(days + 1) * (farms + messages) can't be over 5,000,000")
-}
-
 fn main() -> u8 {
-  options = cli.read<Options>("postround") catch e { return cli.report(with_invent_limit(e)) }
+  options = cli.read<Options>("postround") catch e {
+    return cli.report(invent.with_limit_explained(e, Env.args()))
+  }
+
   match options.command {
     :run(file, run_options) => run(file, run_options)
     :invent(recipe) => print(invent.scenario_text(recipe))
