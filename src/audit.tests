@@ -133,7 +133,7 @@ fn Audit.receipts_new_to(self, taker: Text, giver: Text) -> List<Label> {
 fn Audit.check_sent_at_farm(self, frame: Frame, meeting: Meeting) {
   (carrier, farm) = (meeting.carrier, meeting.stop)
   match frame {
-    :greeting(receipts) => {
+    :report(receipts) => {
       for label in receipts {
         expect label.from == farm and @entries[label].bearers.has(carrier)
       }
@@ -156,7 +156,7 @@ fn Audit.check_sent_at_farm(self, frame: Frame, meeting: Meeting) {
 fn Audit.check_sent_at_depot(self, frame: Frame, meeting: Meeting) {
   (carrier, depot) = (meeting.carrier, meeting.stop)
   match frame {
-    :greeting(receipts) => expect receipts == @receipts_new_to(depot, giver: carrier)
+    :report(receipts) => expect receipts == @receipts_new_to(depot, giver: carrier)
     :answer(receipts) => {
       expect receipts == @receipts_new_to(carrier, giver: depot).filter(label => {
         meeting.serves(label.from) or @entries[label].held.any(((node, _)) => node == carrier)
@@ -273,7 +273,7 @@ fn Audit.note_receipt(edit self, label: Label, node: Text) {
 
 fn Audit.note_arrival(edit self, frame: Frame, day: Int, meeting: Meeting) {
   match frame {
-    :greeting(receipts) => for label in receipts {
+    :report(receipts) => for label in receipts {
       if meeting.is_depot {
         @note_receipt(label, meeting.stop)
       } else if @entries[label].receipt_on is none {

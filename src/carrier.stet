@@ -1,6 +1,6 @@
 // The rules that a carrier's device follows.
-import ./depot { Report, Served }
-import ./farm { Answer, Greeting, Receipt, has_receipt }
+import ./depot { ReportToDepot, Served }
+import ./farm { Answer, ReportToFarm, Receipt, has_receipt }
 import ./message { Label, Message, Parcel, Piece }
 import ./plan { Holdings, Order, PieceSize, Plan, Stock }
 import ./ranges { Ranges, Span }
@@ -8,25 +8,30 @@ import ./ranges { Ranges, Span }
 pub type Carrier {
   pub readonly name: Text,
   pub readonly bag: Map<Label, Parcel> = Map(),
-  pub readonly receipts: Map<Label, Receipt> = Map(),  // on their way back to the senders
-  pub readonly had: Map<Label, Receipt> = Map(),  // every receipt, in the order that she got them
-  pub readonly served: Served = :every_farm,
-  receipts_seen: Map<Text, Ranges> = Map(),  // their numbers, by the farm that issued them
+  pub readonly served: Served = :no_list,
+
+  // Every receipt that she has ever had, in the order that she got them. Depots are told of these.
+  pub readonly receipts_had: Map<Label, Receipt> = Map(),
+  // Those of them that are still on their way back to the senders.
+  pub readonly receipts_carried: Map<Label, Receipt> = Map(),
+  // An index of `receipts_had`: their numbers, by the farm that issued them. It lets a farm find
+  // the receipts that are new to her without going through all of its old ones.
+  numbers_had: Map<Text, Ranges> = Map(),
 }
   claim every label, parcel in @bag { parcel.label == label }
-  claim every label, receipt in @receipts { receipt.label == label }
-  claim every label, receipt in @had { receipt.label == label }
-  claim every label, _ in @receipts { @had.has(label) }
+  claim every label, receipt in @receipts_carried { receipt.label == label }
+  claim every label, receipt in @receipts_had { receipt.label == label }
+  claim every label, _ in @receipts_carried { @receipts_had.has(label) }
   // She has no pieces of a message whose receipt she has had, and remembers each for good.
-  claim every label, _ in @had { not @bag.has(label) }
+  claim every label, _ in @receipts_had { not @bag.has(label) }
   claim every method {
-    every label, _ in old @had { @had.has(label) }
+    every label, _ in old @receipts_had { @receipts_had.has(label) }
   }
   claim every method { @name == old @name }
   claim every method except [serve] { identical(@served, old @served) }
   // Only the sender's answer makes her stop carrying a receipt.
   claim every method except [hear_answer] {
-    every label, _ in old @receipts { @receipts.has(label) }
+    every label, _ in old @receipts_carried { @receipts_carried.has(label) }
   }
 
 pub fn Carrier.new(name: Str) -> Carrier { Carrier { name } }
@@ -42,9 +47,10 @@ pub spec fn Carrier.is_true_to(self, original: Message) -> Bool {
   @bag.get(original.label) is not some(parcel) or parcel.is_from(original.body)
 }
 
-pub fn Carrier.greet(self, farm: Str) -> Greeting {
+pub fn Carrier.report_to_farm(self, farm: Str) -> ReportToFarm {
   claim every label: Label {
-    has_receipt(result.receipts, label) == (label.from == farm and @receipts.has(label))
+    has_receipt(result.receipts_carried, label)
+      == (label.from == farm and @receipts_carried.has(label))
   }
 
   claim every label: Label {
@@ -58,19 +64,19 @@ pub fn Carrier.greet(self, farm: Str) -> Greeting {
     if label.from == farm { holdings.by_label[label] = parcel.held }
   }
 
-  Greeting {
+  ReportToFarm {
     holdings,
-    receipts: @receipts.filter_map((label, receipt) => if label.from == farm {
+    receipts_carried: @receipts_carried.filter_map((label, receipt) => if label.from == farm {
       copy receipt
     } else {
       none
     }),
-    receipts_seen: @receipts_seen.get(farm) else Ranges.empty(),
+    numbers_had: @numbers_had.get(farm) else Ranges.empty(),
   }
 }
 
-pub fn Carrier.report(self) -> Report {
-  claim identical(result.receipts, @had) and identical(result.served, @served)
+pub fn Carrier.report_to_depot(self) -> ReportToDepot {
+  claim identical(result.receipts_had, @receipts_had) and identical(result.served, @served)
   claim every label: Label { result.holdings.by_label.has(label) == @bag.has(label) }
   claim every label: Label {
     every at: Size { result.holdings.has(label, at) == @has_part(label, at) }
@@ -78,10 +84,10 @@ pub fn Carrier.report(self) -> Report {
 
   var holdings = Holdings {}
   for label, parcel in @bag { holdings.by_label[label] = parcel.held }
-  Report { holdings, receipts: @had, served: @served }
+  ReportToDepot { holdings, receipts_had: @receipts_had, served: @served }
 }
 
-// An answer shows that the farm heard the greeting, so only now does she put its receipts down.
+// An answer shows that the farm heard her report, so only now does she put its receipts down.
 pub fn Carrier.hear_answer(edit self, farm: Str, answer: Answer) {
   claim every receipt in answer.receipts { not @bag.has(receipt.label) }
 
@@ -96,26 +102,27 @@ pub fn Carrier.hear_answer(edit self, farm: Str, answer: Answer) {
 
   // She takes its receipts, and keeps all of her own but those that she has just handed over.
   claim every label: Label {
-    @receipts.has(label)
+    @receipts_carried.has(label)
       == (has_receipt(answer.receipts, label)
-        or (label.from != farm and (old @receipts).has(label)))
+        or (label.from != farm and (old @receipts_carried).has(label)))
   }
 
   claim every label: Label {
-    @had.has(label) == (has_receipt(answer.receipts, label) or (old @had).has(label))
+    @receipts_had.has(label)
+      == (has_receipt(answer.receipts, label) or (old @receipts_had).has(label))
   }
 
-  @receipts.retain((label, _) => label.from != farm)
+  @receipts_carried.retain((label, _) => label.from != farm)
   @take_receipts(answer.receipts)
 }
 
 pub fn Carrier.take_receipts(edit self, receipts: [Receipt]) {
   claim every label: Label {
     if has_receipt(receipts, label) {
-      @receipts.has(label)
+      @receipts_carried.has(label)
     } else {
-      @receipts.has(label) == (old @receipts).has(label)
-        and @had.has(label) == (old @had).has(label)
+      @receipts_carried.has(label) == (old @receipts_carried).has(label)
+        and @receipts_had.has(label) == (old @receipts_had).has(label)
         and identical(@bag.get(label), (old @bag).get(label))
     }
   }
@@ -124,26 +131,26 @@ pub fn Carrier.take_receipts(edit self, receipts: [Receipt]) {
 }
 
 pub fn Carrier.take_receipt(edit self, receipt: Receipt) {
-  claim @receipts.get(receipt.label) == receipt and not @bag.has(receipt.label)
+  claim @receipts_carried.get(receipt.label) == receipt and not @bag.has(receipt.label)
   claim every label: Label {
     label == receipt.label or identical(@bag.get(label), (old @bag).get(label))
   }
 
   claim every label: Label {
-    @had.has(label) == (label == receipt.label or (old @had).has(label))
+    @receipts_had.has(label) == (label == receipt.label or (old @receipts_had).has(label))
   }
 
   claim every label: Label {
-    @receipts.has(label) == (label == receipt.label or (old @receipts).has(label))
+    @receipts_carried.has(label) == (label == receipt.label or (old @receipts_carried).has(label))
   }
 
   @bag.swap_remove(receipt.label)
-  @receipts[receipt.label] = receipt
-  @had[receipt.label] = receipt
+  @receipts_carried[receipt.label] = receipt
+  @receipts_had[receipt.label] = receipt
 
   // A depot may give her a farm's receipts in any order, so a count of them wouldn't do.
-  edit seen = @receipts_seen.get_or_insert(receipt.label.to, Ranges.empty())
-  seen.add(Span { start: receipt.number, end: receipt.number + 1 })
+  edit numbers = @numbers_had.get_or_insert(receipt.label.to, Ranges.empty())
+  numbers.add(Span { start: receipt.number, end: receipt.number + 1 })
 }
 
 pub fn Carrier.plan(self, farm: Str, reported: Holdings) -> Plan {
@@ -197,7 +204,7 @@ pub fn Carrier.send(self, edit plan: Plan, order: Order, piece_size: PieceSize) 
 }
 
 pub fn Carrier.receive(edit self, piece: Piece) {
-  proved require not @had.has(piece.label)
+  proved require not @receipts_had.has(piece.label)
 
   // Her receipts, and her pieces of every other message, are left alone.
   claim identical(self, Carrier { ..old self, bag: @bag })

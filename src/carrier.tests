@@ -5,8 +5,8 @@ test "a carrier reports its pieces to the sender, and offers them only to the de
   note = sample("note", 30)
   var rosa = Carrier.new("rosa")
   rosa.receive(piece_of(note, 5, 20))
-  expect rosa.greet("alp").holdings.by_label.map((_, held) => "{held}") == ["5-19"]
-  expect rosa.greet("larch").holdings == Holdings {}
+  expect rosa.report_to_farm("alp").holdings.by_label.map((_, held) => "{held}") == ["5-19"]
+  expect rosa.report_to_farm("larch").holdings == Holdings {}
   expect rosa.plan("larch", Holdings {}).is_done()
 
   var plan = rosa.plan("village", Holdings {})
@@ -21,14 +21,14 @@ test "a receipt empties the bag, and is carried until the sender has answered" {
   _ = village.receive(piece_of(note, 0, 30))
 
   rosa.hear_answer("village", village.answer(Ranges.empty()))
-  expect rosa.bag.is_empty() and "{rosa.greet("village").receipts_seen}" == "0"
+  expect rosa.bag.is_empty() and "{rosa.report_to_farm("village").numbers_had}" == "0"
 
   rosa.hear_answer("larch", Farm.new("larch").answer(Ranges.empty()))
-  expect rosa.greet("larch").receipts.is_empty()
-  expect rosa.greet("alp").receipts.map(receipt => receipt.label) == [note.label]
+  expect rosa.report_to_farm("larch").receipts_carried.is_empty()
+  expect rosa.report_to_farm("alp").receipts_carried.map(receipt => receipt.label) == [note.label]
 
   rosa.hear_answer("alp", Farm.new("alp").answer(Ranges.empty()))
-  expect rosa.receipts.is_empty()
+  expect rosa.receipts_carried.is_empty()
 }
 
 test "a receipt that's repeated, or out of turn, isn't given again, and hides no other" {
@@ -37,7 +37,7 @@ test "a receipt that's repeated, or out of turn, isn't given again, and hides no
 
   receipts = village.answer(Ranges.empty()).receipts
   for number in [0, 0, 2] { rosa.take_receipt(receipts[number]) }
-  expect village.answer(rosa.greet("village").receipts_seen).receipts == [receipts[1]]
+  expect village.answer(rosa.report_to_farm("village").numbers_had).receipts == [receipts[1]]
 }
 
 test "a carrier throws away a whole copy that's damaged" {

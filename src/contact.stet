@@ -17,7 +17,7 @@ pub data Window { seconds: Size, drop_at: Size? = none }
 // What a listener would note of each frame. A stop is the farm or the depot. Of the receipts in a
 // report at a depot, only those that are new to their receiver are noted.
 pub type Frame =
-  | greeting(receipts: List<Label>)
+  | report(receipts: List<Label>)
   | answer(receipts: List<Label>)
   | to_carrier(Label, Span)
   | to_stop(Label, Span)
@@ -116,7 +116,7 @@ fn talk(
   claim before Radio.carry(_, frame) {
     match frame {
       :to_carrier(label, span) => {
-        last Carrier.greet returned greeting and greeting.holdings.has_none_of(label, span)
+        last Carrier.report_to_farm returned report and report.holdings.has_none_of(label, span)
       }
       :to_stop(label, span) => {
         last Farm.answer returned answer and answer.holdings.has_none_of(label, span)
@@ -129,7 +129,8 @@ fn talk(
   claim before Radio.carry(_, frame) {
     match frame {
       :to_carrier(label, _) => {
-        last Carrier.greet returned greeting and not has_receipt(greeting.receipts, label)
+        last Carrier.report_to_farm returned report
+          and not has_receipt(report.receipts_carried, label)
       }
       :to_stop(label, _) => {
         last Farm.answer returned answer and not has_receipt(answer.receipts, label)
@@ -141,7 +142,7 @@ fn talk(
   // The farm lets go of a message only if this carrier came with the receipt for it.
   claim every label, _ in old farm.outbox {
     farm.outbox.get(label) == (old farm.outbox).get(label)
-      or any _, receipt in old carrier.receipts { receipt.label == label }
+      or any _, receipt in old carrier.receipts_carried { receipt.label == label }
   }
 
   // These are what `meet` needs for its own claims.
@@ -152,19 +153,19 @@ fn talk(
   claim radio.window == old radio.window
   claim if fails ending { ending is not :finished and radio.explains(ending) }
 
-  greeting = carrier.greet(farm.name)
-  radio.carry(:greeting(greeting.receipts.map(receipt => receipt.label)))
-  farm.take_receipts(greeting.receipts)
+  report = carrier.report_to_farm(farm.name)
+  radio.carry(:report(report.receipts_carried.map(receipt => receipt.label)))
+  farm.take_receipts(report.receipts_carried)
 
-  answer = farm.answer(greeting.receipts_seen)
+  answer = farm.answer(report.numbers_had)
   radio.carry(:answer(answer.receipts.map(receipt => receipt.label)))
   carrier.hear_answer(farm.name, answer)
 
   prove identical(farm.arriving, was.farm.arriving) and identical(farm.inbox, was.farm.inbox)
-  prove every frame in radio.arrived { frame is :greeting(_) | :answer(_) }
+  prove every frame in radio.arrived { frame is :report(_) | :answer(_) }
   prove rules.farm_keeps_pieces(was, radio.arrived, Pair { carrier, farm })
 
-  var farm_plan = farm.plan(greeting.holdings)
+  var farm_plan = farm.plan(report.holdings)
   var carrier_plan = carrier.plan(farm.name, answer.holdings)
   var pieces_sent: Size = 0
   while whose_turn(carrier_plan, farm_plan, today, pieces_sent) is some(turn) {
@@ -172,7 +173,7 @@ fn talk(
     invariant rules.farm_keeps_messages(was, Pair { carrier, farm })
     invariant rules.carrier_keeps_receipts(was, Pair { carrier, farm })
     invariant rules.carrier_remembers(was, Pair { carrier, farm })
-    invariant every label, _ in farm.outbox { not carrier.had.has(label) }
+    invariant every label, _ in farm.outbox { not carrier.receipts_had.has(label) }
     invariant rules.pieces_stay_true(was, Pair { carrier, farm })
     invariant rules.no_label_is_new(was, Pair { carrier, farm })
     invariant rules.farm_keeps_pieces(was, radio.arrived, Pair { carrier, farm })
@@ -181,7 +182,8 @@ fn talk(
     invariant pieces_sent == rules.piece_count(radio.arrived)
     invariant is_all_planned(was, radio.arrived, carrier_plan, farm_plan)
     invariant plans_no_repeat(radio.arrived, carrier_plan, farm_plan)
-    invariant leaves_out(farm_plan, greeting.receipts) and leaves_out(carrier_plan, answer.receipts)
+    invariant leaves_out(farm_plan, report.receipts_carried)
+      and leaves_out(carrier_plan, answer.receipts)
 
     spec next = turn.label(carrier_plan, farm_plan)
     proof if next is some(sent) {
@@ -195,7 +197,8 @@ fn talk(
         spec earlier_plan = farm_plan
         piece = farm.send(edit farm_plan, turn.order, piece_size)
         prove was.holds(piece.label)
-        prove not carrier.had.has(piece.label) and not was.carrier.had.has(piece.label)
+        prove not carrier.receipts_had.has(piece.label)
+          and not was.carrier.receipts_had.has(piece.label)
         spec frame = Frame.to_carrier(piece.label, piece.span)
         proof is_sent_once(radio.arrived, carrier_plan, earlier_plan, frame, farm_plan)
         prove piece.span.has(piece.span.start)
@@ -285,9 +288,9 @@ fn talk_at_depot(
   claim radio.window == old radio.window
   claim if fails ending { ending is not :finished and radio.explains(ending) }
 
-  report = carrier.report()
+  report = carrier.report_to_depot()
   news = depot.news_in(report)
-  radio.carry(:greeting(news.map(receipt => receipt.label)))
+  radio.carry(:report(news.map(receipt => receipt.label)))
   depot.take_receipts(news)
 
   answer = depot.answer(report)
@@ -295,7 +298,7 @@ fn talk_at_depot(
   var depot_plan = depot.plan(report)  // Her report borrows from her, so this can't come later.
   carrier.take_receipts(answer.receipts)
 
-  prove every frame in radio.arrived { frame is :greeting(_) | :answer(_) }
+  prove every frame in radio.arrived { frame is :report(_) | :answer(_) }
   prove every label: Label { has_receipt(answer.receipts, label) == was.is_due(label) }
   prove depot_rules.trade_receipts(was, 2, Visit { carrier, depot })
 
@@ -359,7 +362,7 @@ pub fn meet_depot(
   claim depot_rules.ends_well(was, today, window, result)
 
   // No mail is stranded with a carrier who has no list, and no byte goes twice, even back again.
-  claim if was.carrier.served is :every_farm and result.ending is :finished {
+  claim if was.carrier.served is :no_list and result.ending is :finished {
     depot_rules.hold_the_same(was, Visit { carrier, depot })
   }
 

@@ -3,7 +3,7 @@ import ./samples { ample, piece_of, sample }
 
 fn Frame.brief(self) -> Text {
   match self {
-    :greeting(receipts) => "greeting {receipts.size}"
+    :report(receipts) => "report {receipts.size}"
     :answer(receipts) => "answer {receipts.size}"
     :to_carrier(label, span) => "up {label.name} {span}"
     :to_stop(label, span) => "down {label.name} {span}"
@@ -34,12 +34,12 @@ test "a cut-off transfer resumes with the piece that was lost" {
   var rosa = Carrier.new("rosa"), alp = Farm.new("alp")
   alp.post(sample("a", 35))
   expect heard(edit rosa, edit alp, Window { seconds: 60, drop_at: 3 })
-    == "greeting 0, answer 0, up a 0-9, lost up a 10-19"
+    == "report 0, answer 0, up a 0-9, lost up a 10-19"
   expect heard(edit rosa, edit alp, Window { seconds: 3 })
-    == "greeting 0, answer 0, up a 10-19, out of range"
+    == "report 0, answer 0, up a 10-19, out of range"
   expect heard(edit rosa, edit alp, Window { seconds: 4 })
-    == "greeting 0, answer 0, up a 20-29, up a 30-34, finished"
-  expect heard(edit rosa, edit alp, ample) == "greeting 0, answer 0, finished"
+    == "report 0, answer 0, up a 20-29, up a 30-34, finished"
+  expect heard(edit rosa, edit alp, ample) == "report 0, answer 0, finished"
 }
 
 test "a receipt survives a drop at each step of its way back" {
@@ -47,15 +47,15 @@ test "a receipt survives a drop at each step of its way back" {
   alp.post(sample("a", 5))
   _ = heard(edit rosa, edit alp, ample)
   expect heard(edit rosa, edit village, Window { seconds: 60, drop_at: 3 })
-    == "greeting 0, answer 0, down a 0-4, lost receipt a"
+    == "report 0, answer 0, down a 0-4, lost receipt a"
   expect heard(edit rosa, edit village, Window { seconds: 60, drop_at: 1 })
-    == "greeting 0, lost answer 1"
-  expect heard(edit rosa, edit village, ample) == "greeting 0, answer 1, finished"
+    == "report 0, lost answer 1"
+  expect heard(edit rosa, edit village, ample) == "report 0, answer 1, finished"
 
-  expect heard(edit rosa, edit alp, Window { seconds: 60, drop_at: 0 }) == "lost greeting 1"
+  expect heard(edit rosa, edit alp, Window { seconds: 60, drop_at: 0 }) == "lost report 1"
   expect alp.outbox.size == 1
-  expect heard(edit rosa, edit alp, ample) == "greeting 1, answer 0, finished"
-  expect alp.outbox.is_empty() and rosa.receipts.is_empty() and rosa.bag.is_empty()
+  expect heard(edit rosa, edit alp, ample) == "report 1, answer 0, finished"
+  expect alp.outbox.is_empty() and rosa.receipts_carried.is_empty() and rosa.bag.is_empty()
 }
 
 test "a receipt that came with the last piece isn't carried back a second time" {
@@ -63,10 +63,10 @@ test "a receipt that came with the last piece isn't carried back a second time" 
   alp.post(sample("a", 5))
   _ = heard(edit rosa, edit alp, ample)
   expect heard(edit rosa, edit village, ample)
-    == "greeting 0, answer 0, down a 0-4, receipt a, finished"
-  expect heard(edit rosa, edit alp, ample) == "greeting 1, answer 0, finished"
-  expect heard(edit rosa, edit village, ample) == "greeting 0, answer 0, finished"
-  expect heard(edit rosa, edit alp, ample) == "greeting 0, answer 0, finished"
+    == "report 0, answer 0, down a 0-4, receipt a, finished"
+  expect heard(edit rosa, edit alp, ample) == "report 1, answer 0, finished"
+  expect heard(edit rosa, edit village, ample) == "report 0, answer 0, finished"
+  expect heard(edit rosa, edit alp, ample) == "report 0, answer 0, finished"
 }
 
 test "urgent bytes go first, whichever side has them" {
@@ -79,7 +79,7 @@ test "urgent bytes go first, whichever side has them" {
 
     (down, up) = ("down a 0-9, down a 10-19, receipt a", "up b 0-9, up b 10-19")
     pieces = if is_reply_urgent { "{up}, {down}" } else { "{down}, {up}" }
-    expect heard(edit rosa, edit village, ample) == "greeting 0, answer 0, {pieces}, finished"
+    expect heard(edit rosa, edit village, ample) == "report 0, answer 0, {pieces}, finished"
   }
 }
 
@@ -87,16 +87,16 @@ test "a depot passes on part of a message, and both sides keep their copies" {
   var rosa = Carrier.new("rosa"), ida = Carrier.new("ida"), office = Depot.new()
   rosa.receive(piece_of(sample("a", 50), 5, 30))
   rosa.serve(["alp", "village"])
-  expect heard_at_depot(edit rosa, edit office, ample) == "greeting 0, answer 0, finished"
+  expect heard_at_depot(edit rosa, edit office, ample) == "report 0, answer 0, finished"
 
   rosa.serve(["alp"])
   expect heard_at_depot(edit rosa, edit office, Window { seconds: 60, drop_at: 3 })
-    == "greeting 0, answer 0, down a 5-14, lost down a 15-24"
-  expect heard_at_depot(edit ida, edit office, ample) == "greeting 0, answer 0, up a 5-14, finished"
+    == "report 0, answer 0, down a 5-14, lost down a 15-24"
+  expect heard_at_depot(edit ida, edit office, ample) == "report 0, answer 0, up a 5-14, finished"
   expect heard_at_depot(edit rosa, edit office, ample)
-    == "greeting 0, answer 0, down a 15-24, down a 25-29, finished"
+    == "report 0, answer 0, down a 15-24, down a 25-29, finished"
   expect heard_at_depot(edit ida, edit office, Window { seconds: 3 })
-    == "greeting 0, answer 0, up a 15-24, out of range"
+    == "report 0, answer 0, up a 15-24, out of range"
   expect [rosa.bag, office.shelf, ida.bag].map(parcels => "{parcels.value_at(0).held}")
     == ["5-29", "5-29", "5-24"]
 }
@@ -112,16 +112,18 @@ test "a receipt crosses a depot only in reports that get through, and nobody for
   _ = heard(edit ida, edit village, ample)
 
   (first_lost, second_lost) = (Window { seconds: 9, drop_at: 0 }, Window { seconds: 9, drop_at: 1 })
-  expect heard_at_depot(edit ida, edit office, first_lost) == "lost greeting 1"
+  expect heard_at_depot(edit ida, edit office, first_lost) == "lost report 1"
   expect office.shelf.has(note.label) and office.receipts.is_empty()
-  expect heard_at_depot(edit ida, edit office, second_lost) == "greeting 1, lost answer 0"
-  expect office.shelf.is_empty() and ida.receipts.has(note.label)
+  expect heard_at_depot(edit ida, edit office, second_lost) == "report 1, lost answer 0"
+  expect office.shelf.is_empty() and ida.receipts_carried.has(note.label)
 
-  expect heard_at_depot(edit rosa, edit office, second_lost) == "greeting 0, lost answer 1"
-  expect rosa.bag.has(note.label) and rosa.had.is_empty()
-  expect heard_at_depot(edit rosa, edit office, ample) == "greeting 0, answer 1, finished"
-  expect rosa.bag.is_empty() and rosa.receipts.has(note.label) and office.receipts.has(note.label)
-  expect heard(edit rosa, edit village, ample) == "greeting 0, answer 0, finished"
+  expect heard_at_depot(edit rosa, edit office, second_lost) == "report 0, lost answer 1"
+  expect rosa.bag.has(note.label) and rosa.receipts_had.is_empty()
+  expect heard_at_depot(edit rosa, edit office, ample) == "report 0, answer 1, finished"
+  expect rosa.bag.is_empty()
+    and rosa.receipts_carried.has(note.label)
+    and office.receipts.has(note.label)
+  expect heard(edit rosa, edit village, ample) == "report 0, answer 0, finished"
 }
 
 type Seconds = Int where 0 <= it <= 9

@@ -4,23 +4,25 @@ import ./farm { Answer, Receipt, has_receipt }
 import ./message { Label, Message, Parcel, Piece }
 import ./plan { Holdings, Order, PieceSize, Plan, Stock }
 
-// The farms that a carrier takes mail for. It's `:every_farm` only until she has a list.
-pub type Served = every_farm | only(Set<Text>)
+// The farms that a carrier takes mail for. With no list she takes it for every farm, and also
+// leaves all of it at depots, which she doesn't do with a list of every farm.
+pub type Served = no_list | only(Set<Text>)
 
 pub fn Served.has(self, farm: Str) -> Bool {
   match self {
-    :every_farm => true
+    :no_list => true
     :only(farms) => farms.has(farm)
   }
 }
 
 // Whether she leaves the farm's mail at a depot. With no list, nothing says that she'll pass it.
-pub fn Served.leaves_mail_for(self, farm: Str) -> Bool { self is :every_farm or not @has(farm) }
+pub fn Served.leaves_mail_for(self, farm: Str) -> Bool { self is :no_list or not @has(farm) }
 
 // A carrier opens a contact at a depot with this.
-pub data Report {
-  holdings: Holdings,                  // of every message
-  receipts: read Map<Label, Receipt>,  // all that she has ever had, in the order that she got them
+pub data ReportToDepot {
+  holdings: Holdings,  // of every message
+  // all that she has ever had, in the order that she got them
+  receipts_had: read Map<Label, Receipt>,
   served: read Served,
 }
 
@@ -57,14 +59,14 @@ pub spec fn Depot.is_true_to(self, original: Message) -> Bool {
 }
 
 // The receipts in her report that it doesn't have yet.
-pub fn Depot.news_in(self, report: Report) -> List<Receipt> {
-  proved require every label, receipt in report.receipts { receipt.label == label }
+pub fn Depot.news_in(self, report: ReportToDepot) -> List<Receipt> {
+  proved require every label, receipt in report.receipts_had { receipt.label == label }
   claim every label: Label {
-    has_receipt(result, label) == (report.receipts.has(label) and not @receipts.has(label))
+    has_receipt(result, label) == (report.receipts_had.has(label) and not @receipts.has(label))
   }
 
   var news = List<Receipt>()
-  for label, receipt in report.receipts {
+  for label, receipt in report.receipts_had {
     if not @receipts.has(label) { news.push(receipt) }
   }
 
@@ -87,11 +89,11 @@ pub fn Depot.take_receipts(edit self, receipts: [Receipt]) {
   }
 }
 
-pub fn Depot.answer(self, report: Report) -> Answer {
+pub fn Depot.answer(self, report: ReportToDepot) -> Answer {
   claim every label: Label {
     has_receipt(result.receipts, label)
       == (@receipts.has(label)
-        and not report.receipts.has(label)
+        and not report.receipts_had.has(label)
         and (report.served.has(label.from) or report.holdings.by_label.has(label)))
   }
 
@@ -103,13 +105,13 @@ pub fn Depot.answer(self, report: Report) -> Answer {
   for label, parcel in @shelf { holdings.by_label[label] = parcel.held }
   for label, receipt in @receipts {
     is_of_use = report.served.has(label.from) or report.holdings.by_label.has(label)
-    if is_of_use and not report.receipts.has(label) { receipts.push(receipt) }
+    if is_of_use and not report.receipts_had.has(label) { receipts.push(receipt) }
   }
 
   Answer { holdings, receipts }
 }
 
-pub fn Depot.plan(self, report: Report) -> Plan {
+pub fn Depot.plan(self, report: ReportToDepot) -> Plan {
   claim every label: Label {
     every at: Size {
       result.will_send(label, at)

@@ -16,11 +16,14 @@ test "a depot offers what it has of a message to those who serve its destination
   office.receive(piece_of(note, 20, 30))
   office.receive(piece_of(note, 5, 10))
 
-  (near, far) = (only("alp"), each(only("village"), Served.every_farm))
-  expect office.plan(Report { holdings: Holdings {}, receipts: no_receipts, served: near })
-    .is_done()
+  (near, far) = (only("alp"), each(only("village"), Served.no_list))
+  expect office.plan(ReportToDepot {
+    holdings: Holdings {},
+    receipts_had: no_receipts,
+    served: near,
+  }).is_done()
 
-  report = Report { holdings: Holdings {}, receipts: no_receipts, served: far }
+  report = ReportToDepot { holdings: Holdings {}, receipts_had: no_receipts, served: far }
   var plan = office.plan(report)
   expect office.send(edit plan, :by_rank, 100) == piece_of(note, 5, 10)
   expect office.send(edit plan, :by_rank, 100) == piece_of(note, 20, 30)
@@ -44,7 +47,7 @@ test "only the receipts that are new to their receiver pass, in the giver's orde
   office.take_receipts([d, c, a])
 
   (hers, served) = (Map.of([e, c, b], receipt => (receipt.label, receipt)), only("alp"))
-  report = Report { holdings: Holdings {}, receipts: hers, served }
+  report = ReportToDepot { holdings: Holdings {}, receipts_had: hers, served }
   expect office.news_in(report) == [e, b]
   expect office.answer(report).receipts == [d, a]
 }
@@ -56,6 +59,6 @@ test "a carrier who doesn't serve the sender gets a receipt only if she holds pi
 
   holdings = Holdings { by_label: Map.of_pairs([(held.label, held.label.every_byte())]) }
   served = only("village")
-  expect office.answer(Report { holdings, receipts: no_receipts, served }).receipts
+  expect office.answer(ReportToDepot { holdings, receipts_had: no_receipts, served }).receipts
     == [receipt_for(held)]
 }

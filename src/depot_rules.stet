@@ -33,7 +33,7 @@ pub spec fn ends_well(was: Visit, today: Int, window: Window, transcript: Transc
 // The depot has the receipt, she has never had it, and she serves the sender or holds pieces.
 pub spec fn Visit.is_due(self, label: Label) -> Bool {
   @depot.receipts.has(label)
-    and not @carrier.had.has(label)
+    and not @carrier.receipts_had.has(label)
     and (@carrier.served.has(label.from) or @carrier.bag.has(label))
 }
 
@@ -41,11 +41,12 @@ pub spec fn Visit.is_due(self, label: Label) -> Bool {
 // those that are due. Neither gets any other, or loses one.
 pub spec fn trade_receipts(was: Visit, frames_arrived: Int, now: Visit) -> Bool {
   every label: Label {
-    is_left = frames_arrived >= 1 and was.carrier.had.has(label)
+    is_left = frames_arrived >= 1 and was.carrier.receipts_had.has(label)
     is_taken = frames_arrived >= 2 and was.is_due(label)
     now.depot.receipts.has(label) == (was.depot.receipts.has(label) or is_left)
-      and now.carrier.had.has(label) == (was.carrier.had.has(label) or is_taken)
-      and now.carrier.receipts.has(label) == (was.carrier.receipts.has(label) or is_taken)
+      and now.carrier.receipts_had.has(label) == (was.carrier.receipts_had.has(label) or is_taken)
+      and now.carrier.receipts_carried.has(label)
+        == (was.carrier.receipts_carried.has(label) or is_taken)
   }
 }
 
@@ -87,7 +88,7 @@ pub spec fn carrier_keeps_pieces(was: Visit, arrived: [Frame], now: Visit) -> Bo
       label = original.label
       if was.is_true_to(original) {
         now.carrier.has_part(label, at)
-          == (not now.carrier.had.has(label)
+          == (not now.carrier.receipts_had.has(label)
             and (was.carrier.has_part(label, at) or went_to_carrier(arrived, label, at)))
       }
     }
@@ -97,7 +98,7 @@ pub spec fn carrier_keeps_pieces(was: Visit, arrived: [Frame], now: Visit) -> Bo
 // She serves the destination and hasn't had the receipt. The depot has the byte, and she lacks it.
 pub spec fn waits_for_carrier(was: Visit, arrived: [Frame], label: Label, at: Size) -> Bool {
   was.carrier.served.has(label.to)
-    and not was.carrier.had.has(label)
+    and not was.carrier.receipts_had.has(label)
     and not was.depot.receipts.has(label)
     and was.depot.has_part(label, at)
     and not was.carrier.has_part(label, at)
@@ -108,7 +109,7 @@ pub spec fn waits_for_carrier(was: Visit, arrived: [Frame], label: Label, at: Si
 // and the receipt.
 pub spec fn waits_for_depot(was: Visit, arrived: [Frame], label: Label, at: Size) -> Bool {
   (was.carrier.served is not :only(farms) or not farms.has(label.to))
-    and not was.carrier.had.has(label)
+    and not was.carrier.receipts_had.has(label)
     and not was.depot.receipts.has(label)
     and was.carrier.has_part(label, at)
     and not was.depot.has_part(label, at)
@@ -134,7 +135,7 @@ pub spec fn is_in_turn(was: Visit, today: Int, earlier: [Frame], sent: Label) ->
 pub spec fn may_send(was: Visit, today: Int, earlier: [Frame], frame: Frame) -> Bool {
   opaque
   match frame {
-    :greeting(_) => earlier.size == 0
+    :report(_) => earlier.size == 0
     :answer(_) => earlier.size == 1
     :to_carrier(label, span) => is_in_turn(was, today, earlier, label)
       and every at in span.start..span.end { waits_for_carrier(was, earlier, label, at) }
@@ -171,7 +172,7 @@ pub spec fn is_fresh(earlier: [Frame], frame: Frame) -> Bool {
     :to_carrier(label, span) | :to_stop(label, span) => every at in span.start..span.end {
       not went_to_carrier(earlier, label, at) and not went_to_stop(earlier, label, at)
     }
-    :greeting(_) | :answer(_) | :receipt(_) => true
+    :report(_) | :answer(_) | :receipt(_) => true
   }
 }
 

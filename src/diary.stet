@@ -7,7 +7,7 @@ pub fn entry(pass: Pass, transcript: Transcript) -> Text {
   var out = "Day {pass.day}, {pass.carrier} at {pass.stop}\n"
   for frame in join_pieces(transcript.arrived) {
     match frame {
-      :greeting(receipts) => for label in receipts {
+      :report(receipts) => for label in receipts {
         out.add("  gives {name(:receipt(label), pass.kind)}\n")
       }
       :answer(receipts) => for label in receipts {
@@ -28,7 +28,7 @@ pub fn entry(pass: Pass, transcript: Transcript) -> Text {
 
 fn name(frame: Frame, stop: StopKind) -> Text {
   match frame {
-    :greeting(_) => "the carrier's report"
+    :report(_) => "the carrier's report"
     :answer(_) => "the {stop.name}'s report"
     :to_carrier(label, span) | :to_stop(label, span) => "{label.name} {span}"
     :receipt(label) => "the receipt for {label.name}"

@@ -13,15 +13,15 @@ pub spec fn has_receipt(receipts: [Receipt], label: Label) -> Bool {
   any receipt in receipts { receipt.label == label }
 }
 
-// A carrier opens a contact with this.
-pub data Greeting {
-  holdings: Holdings,       // of the messages from this farm
-  receipts: List<Receipt>,  // for the messages from this farm
-  receipts_seen: Ranges,    // the numbers of the farm's own receipts that the carrier has had
+// A carrier opens a contact at a farm with this.
+pub data ReportToFarm {
+  holdings: Holdings,               // of the messages from this farm
+  receipts_carried: List<Receipt>,  // for the messages from this farm
+  numbers_had: Ranges,              // of the receipts that this farm issued
 }
 
-// The farm's reply. It leaves out the receipts that the carrier has seen, so that it doesn't grow
-// with the years.
+// The report that a farm or a depot gives in reply. It leaves out the receipts that the carrier has
+// had, so that it doesn't grow with the years.
 pub data Answer { holdings: Holdings, receipts: List<Receipt> }
 
 pub type Farm {
@@ -80,12 +80,12 @@ pub fn Farm.take_receipts(edit self, receipts: [Receipt]) {
   }
 }
 
-pub fn Farm.answer(self, receipts_seen: Ranges) -> Answer {
+pub fn Farm.answer(self, numbers_had: Ranges) -> Answer {
   claim every receipt in result.receipts { @inbox.has(receipt.label) }
 
   // It has just the receipts that she hasn't had, in the order of delivery.
   claim every receipt in result.receipts { @inbox.position(receipt.label) == receipt.number }
-  claim are_unseen(result.receipts.map(receipt => receipt.number), @inbox.size, receipts_seen)
+  claim are_the_new(result.receipts.map(receipt => receipt.number), @inbox.size, numbers_had)
 
   claim every label: Label {
     every at: Size { result.holdings.has(label, at) == @has_part(label, at) }
@@ -93,7 +93,7 @@ pub fn Farm.answer(self, receipts_seen: Ranges) -> Answer {
 
   var holdings = Holdings {}, receipts = List<Receipt>()
   for label, parcel in @arriving { holdings.by_label[label] = parcel.held }
-  for number in unseen_numbers(@inbox.size, receipts_seen) {
+  for number in new_numbers(@inbox.size, numbers_had) {
     receipts.push(Receipt { label: @inbox.key_at(number), number })
   }
 
@@ -101,18 +101,18 @@ pub fn Farm.answer(self, receipts_seen: Ranges) -> Answer {
 }
 
 // Its time doesn't depend on how many numbers are left out.
-fn unseen_numbers(count: Size, seen: Ranges) -> List<Size> {
-  claim are_unseen(result, count, seen)
+fn new_numbers(count: Size, had: Ranges) -> List<Size> {
+  claim are_the_new(result, count, had)
 
   var numbers = List<Size>()
   if count == 0 { return numbers }
 
-  unseen = Ranges.of(Span { start: 0, end: count }).without(seen)
-  for index, span in unseen.spans {
-    invariant are_unseen(numbers, if index == 0 { 0 } else { unseen.spans[index - 1].end }, seen)
+  new = Ranges.of(Span { start: 0, end: count }).without(had)
+  for index, span in new.spans {
+    invariant are_the_new(numbers, if index == 0 { 0 } else { new.spans[index - 1].end }, had)
 
     for number in span.start..span.end {
-      invariant are_unseen(numbers, number, seen)
+      invariant are_the_new(numbers, number, had)
 
       numbers.push(number)
     }
@@ -121,9 +121,9 @@ fn unseen_numbers(count: Size, seen: Ranges) -> List<Size> {
   numbers
 }
 
-spec fn are_unseen(numbers: [Size], count: Int, seen: Ranges) -> Bool {
+spec fn are_the_new(numbers: [Size], count: Int, had: Ranges) -> Bool {
   every number: Size {
-    numbers.has(number) == (number < count and not seen.has(number))
+    numbers.has(number) == (number < count and not had.has(number))
   }
     and every j in 0..numbers.size {
       every i in 0..j { numbers[i] < numbers[j] }

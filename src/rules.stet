@@ -9,7 +9,9 @@ pub spec data Pair { carrier: Carrier, farm: Farm }
 
 // If the farm still keeps a message whose receipt she has had, she's still carrying that receipt.
 pub spec fn Pair.is_in_step(self) -> Bool {
-  every label, _ in @farm.outbox { not @carrier.had.has(label) or @carrier.receipts.has(label) }
+  every label, _ in @farm.outbox {
+    not @carrier.receipts_had.has(label) or @carrier.receipts_carried.has(label)
+  }
 }
 
 // These hold after each frame, so it doesn't matter how or when the contact ends.
@@ -42,7 +44,7 @@ pub spec fn ends_well(was: Pair, today: Int, window: Window, transcript: Transcr
 pub spec fn farm_keeps_messages(was: Pair, now: Pair) -> Bool {
   every label: Label {
     (now.farm.outbox.get(label) == was.farm.outbox.get(label)
-        or (was.carrier.receipts.has(label) and not now.farm.outbox.has(label)))
+        or (was.carrier.receipts_carried.has(label) and not now.farm.outbox.has(label)))
       and (not was.farm.inbox.has(label) or now.farm.inbox.get(label) == was.farm.inbox.get(label))
   }
 }
@@ -51,11 +53,11 @@ pub spec fn farm_keeps_messages(was: Pair, now: Pair) -> Bool {
 // once the sender has let the message go.
 pub spec fn carrier_keeps_receipts(was: Pair, now: Pair) -> Bool {
   every label: Label {
-    if was.carrier.receipts.has(label) {
-      now.carrier.receipts.has(label)
+    if was.carrier.receipts_carried.has(label) {
+      now.carrier.receipts_carried.has(label)
         or (label.from == now.farm.name and not now.farm.outbox.has(label))
     } else {
-      not now.carrier.receipts.has(label) or now.farm.inbox.has(label)
+      not now.carrier.receipts_carried.has(label) or now.farm.inbox.has(label)
     }
   }
 }
@@ -63,10 +65,10 @@ pub spec fn carrier_keeps_receipts(was: Pair, now: Pair) -> Bool {
 // She remembers every receipt, and any that she has newly had, she's carrying.
 pub spec fn carrier_remembers(was: Pair, now: Pair) -> Bool {
   every label: Label {
-    if was.carrier.had.has(label) {
-      now.carrier.had.has(label)
+    if was.carrier.receipts_had.has(label) {
+      now.carrier.receipts_had.has(label)
     } else {
-      not now.carrier.had.has(label) or now.carrier.receipts.has(label)
+      not now.carrier.receipts_had.has(label) or now.carrier.receipts_carried.has(label)
     }
   }
 }
@@ -122,7 +124,7 @@ pub spec fn carrier_keeps_pieces(was: Pair, arrived: [Frame], now: Pair) -> Bool
       if was.is_true_to(original) {
         now.carrier.has_part(label, at)
             == (was.carrier.has_part(label, at) or went_to_carrier(arrived, label, at))
-          or (now.carrier.receipts.has(label) and now.farm.inbox.has(label))
+          or (now.carrier.receipts_carried.has(label) and now.farm.inbox.has(label))
       }
     }
   }
@@ -132,10 +134,10 @@ pub spec fn carrier_keeps_pieces(was: Pair, arrived: [Frame], now: Pair) -> Bool
 // receipt the carrier had had.
 pub spec fn is_news(was: Pair, frame: Frame) -> Bool {
   match frame {
-    :to_carrier(label, span) => not was.carrier.had.has(label)
+    :to_carrier(label, span) => not was.carrier.receipts_had.has(label)
       and every at in span.start..span.end { not was.carrier.has_part(label, at) }
     :to_stop(label, span) => every at in span.start..span.end { not was.farm.has_part(label, at) }
-    :greeting(_) | :answer(_) | :receipt(_) => true
+    :report(_) | :answer(_) | :receipt(_) => true
   }
 }
 
@@ -149,7 +151,7 @@ pub spec fn is_no_repeat(earlier: [Frame], frame: Frame) -> Bool {
     :to_stop(label, span) => every at in span.start..span.end {
       not went_to_stop(earlier, label, at)
     }
-    :greeting(_) | :answer(_) | :receipt(_) => true
+    :report(_) | :answer(_) | :receipt(_) => true
   }
 }
 
@@ -157,7 +159,7 @@ pub spec fn is_no_repeat(earlier: [Frame], frame: Frame) -> Bool {
 pub spec fn waits_for_carrier(was: Pair, arrived: [Frame], label: Label, at: Size) -> Bool {
   was.farm.outbox.has(label)
     and at < label.size
-    and not was.carrier.receipts.has(label)
+    and not was.carrier.receipts_carried.has(label)
     and not was.carrier.has_part(label, at)
     and not went_to_carrier(arrived, label, at)
 }
@@ -204,7 +206,7 @@ pub spec fn is_in_turn(was: Pair, today: Int, earlier: [Frame], sent: Label) -> 
 pub spec fn may_send(was: Pair, today: Int, earlier: [Frame], frame: Frame) -> Bool {
   is_news(was, frame) and is_no_repeat(earlier, frame) and match frame {
     :to_carrier(sent, _) | :to_stop(sent, _) => is_in_turn(was, today, earlier, sent)
-    :greeting(_) | :answer(_) | :receipt(_) => true
+    :report(_) | :answer(_) | :receipt(_) => true
   }
 }
 

@@ -25,14 +25,16 @@ pub type Valley {
   claim every label, _ in @histories { is_kept(@farms, label) or is_delivered(@farms, label) }
   // No carrier or depot has ever had a receipt for a message that hasn't been delivered.
   claim every _, carrier in @carriers {
-    every label, _ in carrier.had { is_delivered(@farms, label) }
+    every label, _ in carrier.receipts_had { is_delivered(@farms, label) }
   }
   claim every _, depot in @depots {
     every label, _ in depot.receipts { is_delivered(@farms, label) }
   }
   // A carrier carries each receipt that she has had for as long as the sender keeps the message.
   claim every _, carrier in @carriers {
-    every label, _ in carrier.had { carrier.receipts.has(label) or not is_kept(@farms, label) }
+    every label, _ in carrier.receipts_had {
+      carrier.receipts_carried.has(label) or not is_kept(@farms, label)
+    }
   }
   // Every copy is true to the message that was posted. Under a label that hasn't been posted, the
   // nodes are true to any message, so nothing that they hold can spoil it later.
@@ -139,7 +141,7 @@ pub fn Valley.pass(edit self, day: Int, carrier: Str, farm: Str, window: Window)
   transcript = contact.meet(edit @carriers[carrier], edit @farms[farm], day, window, @piece_size)
   for frame in transcript.arrived {
     match frame {
-      :greeting(receipts) => for label in receipts {
+      :report(receipts) => for label in receipts {
         edit history = @histories[label]
         history.receipt_on = history.receipt_on else day
       }
@@ -159,7 +161,7 @@ pub fn Valley.serve(edit self, carrier: Str, farms: [Text]) {
   // Her list is replaced, and she keeps all that she has.
   claim @carriers.get(carrier) is some(device)
     and identical(device.bag, (old @carriers)[carrier].bag)
-    and identical(device.had, (old @carriers)[carrier].had)
+    and identical(device.receipts_had, (old @carriers)[carrier].receipts_had)
     and every farm: Text { device.served.has(farm) == farms.has(farm) }
 
   @carriers[carrier].serve(farms)
@@ -230,7 +232,7 @@ pub fn Valley.deliveries(self) -> List<Delivery> {
 fn Valley.receipt_state(self, label: Label, history: History) -> ReceiptState {
   if history.receipt_on is some(day) { return :returned(day) }
   var bearers = @carriers.filter_map((name, carrier) => {
-    if carrier.receipts.has(label) { copy name } else { none }
+    if carrier.receipts_carried.has(label) { copy name } else { none }
   })
 
   for name, depot in @depots {

@@ -212,7 +212,9 @@ fn audit_steps(steps: [Step], piece_size: PieceSize) {
   valley = rehearsal.valley
   expect valley.shortfalls().is_empty()
   expect valley.farms.all((_, farm) => farm.outbox.is_empty() and farm.arriving.is_empty())
-  expect valley.carriers.all((_, carrier) => carrier.bag.is_empty() and carrier.receipts.is_empty())
+  expect valley.carriers.all(
+    (_, carrier) => carrier.bag.is_empty() and carrier.receipts_carried.is_empty()
+  )
 }
 
 test "any steps pass the audit" (steps: List<Step>, piece_size: SmallSize) {

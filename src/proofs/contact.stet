@@ -50,7 +50,7 @@ proof fn is_sent_once(
   require match frame {
     :to_carrier(label, span) => rest.has_the_rest(stop_plan, label, span)
     :to_stop(label, span) => rest.has_the_rest(carrier_plan, label, span)
-    :greeting(_) | :answer(_) | :receipt(_) => false
+    :report(_) | :answer(_) | :receipt(_) => false
   }
 
   claim rules.is_no_repeat(arrived, frame)

@@ -37,7 +37,7 @@ proof fn one_more_piece(
   require if frame is :to_stop(label, span) { rest.has_the_rest(carrier_plan, label, span) }
 
   claim if frame is :to_carrier(label, _) | :to_stop(label, _) {
-    not was.carrier.had.has(label) and not was.depot.receipts.has(label)
+    not was.carrier.receipts_had.has(label) and not was.depot.receipts.has(label)
   }
 
   claim depot_rules.may_send(was, today, arrived, frame)
