@@ -153,7 +153,7 @@ pub fn Carrier.take_receipt(edit self, receipt: Receipt) {
   numbers.add(Span { start: receipt.number, end: receipt.number + 1 })
 }
 
-pub fn Carrier.plan(self, farm: Str, reported: Holdings) -> Plan {
+pub fn Carrier.plan_for_farm(self, farm: Str, reported: Holdings) -> Plan {
   claim identical(result.reported, reported)
   claim every label: Label {
     every at: Size {

@@ -7,9 +7,9 @@ test "a carrier reports its pieces to the sender, and offers them only to the de
   rosa.receive(piece_of(note, 5, 20))
   expect rosa.report_to_farm("alp").holdings.by_label.map((_, held) => "{held}") == ["5-19"]
   expect rosa.report_to_farm("larch").holdings == Holdings {}
-  expect rosa.plan("larch", Holdings {}).is_done()
+  expect rosa.plan_for_farm("larch", Holdings {}).is_done()
 
-  var plan = rosa.plan("village", Holdings {})
+  var plan = rosa.plan_for_farm("village", Holdings {})
   expect rosa.send(edit plan, :by_rank, 100) == piece_of(note, 5, 20)
   expect rosa.bag.has(note.label)
 }

@@ -4,12 +4,12 @@ part proofs/contact, proofs/depot_contact
 
 import ./carrier { Carrier }
 import ./depot { Depot }
-import ./depot_rules { Visit }
+import ./depot_rules { DepotVisit }
 import ./farm { Farm, Receipt, has_receipt }
 import ./message { Label, Message }
 import ./plan { Order, PieceSize, Plan }
 import ./ranges { Span }
-import ./rules { Pair }
+import ./farm_rules { FarmVisit }
 
 // How long the two are in range, and when the connection drops, if it does.
 pub data Window { seconds: Size, drop_at: Size? = none }
@@ -63,7 +63,7 @@ spec fn may_pass_all(sent: Label, plan: Plan, today: Int, piece_number: Int) -> 
   opaque
   every label: Label {
     every at: Size {
-      not plan.will_send(label, at) or rules.may_pass(sent, label, today, piece_number)
+      not plan.will_send(label, at) or farm_rules.may_pass(sent, label, today, piece_number)
     }
   }
 }
@@ -103,14 +103,14 @@ fn whose_turn(carrier_plan: Plan, stop_plan: Plan, today: Int, pieces_sent: Size
   first_turn(carrier_plan, stop_plan, :by_rank)
 }
 
-fn talk(
+fn talk_at_farm(
   edit carrier: Carrier,
   edit farm: Farm,
   edit radio: Radio,
   today: Int,
   piece_size: PieceSize,
 ) {
-  proved require radio.arrived.is_empty() and Pair { carrier, farm }.is_in_step()
+  proved require radio.arrived.is_empty() and FarmVisit { carrier, farm }.is_in_step()
 
   // No byte goes on the air that its receiver reported holding in this contact.
   claim before Radio.carry(_, frame) {
@@ -146,10 +146,10 @@ fn talk(
   }
 
   // These are what `meet` needs for its own claims.
-  spec was = old Pair { carrier, farm }
-  claim rules.all_hold(was, today, radio.arrived, Pair { carrier, farm })
-  claim if fails Ending.dropped(lost) { rules.may_send(was, today, radio.arrived, lost) }
-  claim if succeeds { rules.is_all_sent(was, radio.arrived) }
+  spec was = old FarmVisit { carrier, farm }
+  claim farm_rules.all_hold(was, today, radio.arrived, FarmVisit { carrier, farm })
+  claim if fails Ending.dropped(lost) { farm_rules.may_send(was, today, radio.arrived, lost) }
+  claim if succeeds { farm_rules.is_all_sent(was, radio.arrived) }
   claim radio.window == old radio.window
   claim if fails ending { ending is not :finished and radio.explains(ending) }
 
@@ -163,23 +163,23 @@ fn talk(
 
   prove identical(farm.arriving, was.farm.arriving) and identical(farm.inbox, was.farm.inbox)
   prove every frame in radio.arrived { frame is :report(_) | :answer(_) }
-  prove rules.farm_keeps_pieces(was, radio.arrived, Pair { carrier, farm })
+  prove farm_rules.farm_keeps_pieces(was, radio.arrived, FarmVisit { carrier, farm })
 
   var farm_plan = farm.plan(report.holdings)
-  var carrier_plan = carrier.plan(farm.name, answer.holdings)
+  var carrier_plan = carrier.plan_for_farm(farm.name, answer.holdings)
   var pieces_sent: Size = 0
   while whose_turn(carrier_plan, farm_plan, today, pieces_sent) is some(turn) {
     invariant carrier.name == was.carrier.name and farm.name == was.farm.name
-    invariant rules.farm_keeps_messages(was, Pair { carrier, farm })
-    invariant rules.carrier_keeps_receipts(was, Pair { carrier, farm })
-    invariant rules.carrier_remembers(was, Pair { carrier, farm })
+    invariant farm_rules.farm_keeps_messages(was, FarmVisit { carrier, farm })
+    invariant farm_rules.carrier_keeps_receipts(was, FarmVisit { carrier, farm })
+    invariant farm_rules.carrier_remembers(was, FarmVisit { carrier, farm })
     invariant every label, _ in farm.outbox { not carrier.receipts_had.has(label) }
-    invariant rules.pieces_stay_true(was, Pair { carrier, farm })
-    invariant rules.no_label_is_new(was, Pair { carrier, farm })
-    invariant rules.farm_keeps_pieces(was, radio.arrived, Pair { carrier, farm })
-    invariant rules.carrier_keeps_pieces(was, radio.arrived, Pair { carrier, farm })
-    invariant rules.may_send_all(was, today, radio.arrived)
-    invariant pieces_sent == rules.piece_count(radio.arrived)
+    invariant farm_rules.pieces_stay_true(was, FarmVisit { carrier, farm })
+    invariant farm_rules.no_label_is_new(was, FarmVisit { carrier, farm })
+    invariant farm_rules.farm_keeps_pieces(was, radio.arrived, FarmVisit { carrier, farm })
+    invariant farm_rules.carrier_keeps_pieces(was, radio.arrived, FarmVisit { carrier, farm })
+    invariant farm_rules.may_send_all(was, today, radio.arrived)
+    invariant pieces_sent == farm_rules.piece_count(radio.arrived)
     invariant is_all_planned(was, radio.arrived, carrier_plan, farm_plan)
     invariant plans_no_repeat(radio.arrived, carrier_plan, farm_plan)
     invariant leaves_out(farm_plan, report.receipts_carried)
@@ -202,11 +202,11 @@ fn talk(
         spec frame = Frame.to_carrier(piece.label, piece.span)
         proof is_sent_once(radio.arrived, carrier_plan, earlier_plan, frame, farm_plan)
         prove piece.span.has(piece.span.start)
-        proof rules.one_more_frame(was, today, radio.arrived, frame)
+        proof farm_rules.one_more_frame(was, today, radio.arrived, frame)
         radio.carry(:to_carrier(piece.label, piece.span))
         carrier.receive(piece)
-        prove rules.farm_keeps_pieces(was, radio.arrived, Pair { carrier, farm })
-        prove rules.no_label_is_new(was, Pair { carrier, farm })
+        prove farm_rules.farm_keeps_pieces(was, radio.arrived, FarmVisit { carrier, farm })
+        prove farm_rules.no_label_is_new(was, FarmVisit { carrier, farm })
       }
       :carrier => {
         spec earlier_plan = carrier_plan
@@ -215,7 +215,7 @@ fn talk(
         spec frame = Frame.to_stop(piece.label, piece.span)
         proof is_sent_once(radio.arrived, earlier_plan, farm_plan, frame, carrier_plan)
         prove piece.span.has(piece.span.start)
-        proof rules.one_more_frame(was, today, radio.arrived, frame)
+        proof farm_rules.one_more_frame(was, today, radio.arrived, frame)
         radio.carry(:to_stop(piece.label, piece.span))
         prove every original: Message {
           if was.is_true_to(original) { farm.is_true_to(original) and piece.is_true_to(original) }
@@ -233,38 +233,38 @@ fn talk(
           }
         }
 
-        prove rules.pieces_stay_true(was, Pair { carrier, farm })
-        prove rules.farm_keeps_pieces(was, radio.arrived, Pair { carrier, farm })
-        prove rules.no_label_is_new(was, Pair { carrier, farm })
-        prove rules.carrier_keeps_pieces(was, radio.arrived, Pair { carrier, farm })
+        prove farm_rules.pieces_stay_true(was, FarmVisit { carrier, farm })
+        prove farm_rules.farm_keeps_pieces(was, radio.arrived, FarmVisit { carrier, farm })
+        prove farm_rules.no_label_is_new(was, FarmVisit { carrier, farm })
+        prove farm_rules.carrier_keeps_pieces(was, radio.arrived, FarmVisit { carrier, farm })
         if delivered is some(receipt) {
-          proof rules.one_more_frame(was, today, radio.arrived, :receipt(receipt.label))
+          proof farm_rules.one_more_frame(was, today, radio.arrived, :receipt(receipt.label))
           radio.carry(:receipt(receipt.label))
           carrier.take_receipt(receipt)
-          prove rules.farm_keeps_pieces(was, radio.arrived, Pair { carrier, farm })
-          prove rules.no_label_is_new(was, Pair { carrier, farm })
+          prove farm_rules.farm_keeps_pieces(was, radio.arrived, FarmVisit { carrier, farm })
+          prove farm_rules.no_label_is_new(was, FarmVisit { carrier, farm })
         }
       }
     }
   }
 }
 
-pub fn meet(
+pub fn meet_farm(
   edit carrier: Carrier,
   edit farm: Farm,
   today: Int,
   window: Window,
   piece_size: PieceSize,
 ) -> Transcript {
-  proved require Pair { carrier, farm }.is_in_step()
+  proved require FarmVisit { carrier, farm }.is_in_step()
 
   // Nothing is lost or changed that should be kept, and no frame is sent that shouldn't be.
-  spec was = old Pair { carrier, farm }
-  claim rules.all_hold(was, today, result.arrived, Pair { carrier, farm })
-  claim rules.ends_well(was, today, window, result)
+  spec was = old FarmVisit { carrier, farm }
+  claim farm_rules.all_hold(was, today, result.arrived, FarmVisit { carrier, farm })
+  claim farm_rules.ends_well(was, today, window, result)
 
   var radio = Radio { window }
-  talk(edit carrier, edit farm, edit radio, today, piece_size) catch ending {
+  talk_at_farm(edit carrier, edit farm, edit radio, today, piece_size) catch ending {
     return Transcript { arrived: radio.arrived, ending }
   }
 
@@ -281,8 +281,8 @@ fn talk_at_depot(
   proved require radio.arrived.is_empty()
 
   // These are what `meet_depot` needs for its own claims.
-  spec was = old Visit { carrier, depot }
-  claim depot_rules.all_hold(was, today, radio.arrived, Visit { carrier, depot })
+  spec was = old DepotVisit { carrier, depot }
+  claim depot_rules.all_hold(was, today, radio.arrived, DepotVisit { carrier, depot })
   claim if fails Ending.dropped(lost) { depot_rules.may_send(was, today, radio.arrived, lost) }
   claim if succeeds { depot_rules.is_all_sent(was, radio.arrived) }
   claim radio.window == old radio.window
@@ -300,19 +300,19 @@ fn talk_at_depot(
 
   prove every frame in radio.arrived { frame is :report(_) | :answer(_) }
   prove every label: Label { has_receipt(answer.receipts, label) == was.is_due(label) }
-  prove depot_rules.trade_receipts(was, 2, Visit { carrier, depot })
+  prove depot_rules.trade_receipts(was, 2, DepotVisit { carrier, depot })
 
   var carrier_plan = carrier.plan_for_depot(answer.holdings)
   var pieces_sent: Size = 0
   while whose_turn(carrier_plan, depot_plan, today, pieces_sent) is some(turn) {
     invariant carrier.name == was.carrier.name and radio.arrived.size >= 2
-    invariant depot_rules.trade_receipts(was, 2, Visit { carrier, depot })
-    invariant depot_rules.pieces_stay_true(was, Visit { carrier, depot })
-    invariant depot_rules.no_label_is_new(was, Visit { carrier, depot })
-    invariant depot_rules.depot_keeps_pieces(was, radio.arrived, Visit { carrier, depot })
-    invariant depot_rules.carrier_keeps_pieces(was, radio.arrived, Visit { carrier, depot })
+    invariant depot_rules.trade_receipts(was, 2, DepotVisit { carrier, depot })
+    invariant depot_rules.pieces_stay_true(was, DepotVisit { carrier, depot })
+    invariant depot_rules.no_label_is_new(was, DepotVisit { carrier, depot })
+    invariant depot_rules.depot_keeps_pieces(was, radio.arrived, DepotVisit { carrier, depot })
+    invariant depot_rules.carrier_keeps_pieces(was, radio.arrived, DepotVisit { carrier, depot })
     invariant depot_rules.may_send_all(was, today, radio.arrived)
-    invariant pieces_sent == rules.piece_count(radio.arrived)
+    invariant pieces_sent == farm_rules.piece_count(radio.arrived)
     invariant plans_are_exact(was, radio.arrived, carrier_plan, depot_plan)
 
     radio.check_range()  // This comes first, since a depot moves its resume point as it sends.
@@ -357,17 +357,19 @@ pub fn meet_depot(
   window: Window,
   piece_size: PieceSize,
 ) -> Transcript {
-  spec was = old Visit { carrier, depot }
-  claim depot_rules.all_hold(was, today, result.arrived, Visit { carrier, depot })
+  spec was = old DepotVisit { carrier, depot }
+  claim depot_rules.all_hold(was, today, result.arrived, DepotVisit { carrier, depot })
   claim depot_rules.ends_well(was, today, window, result)
 
   // No mail is stranded with a carrier who has no list, and no byte goes twice, even back again.
   claim if was.carrier.served is :no_list and result.ending is :finished {
-    depot_rules.hold_the_same(was, Visit { carrier, depot })
+    depot_rules.hold_the_same(was, DepotVisit { carrier, depot })
   }
 
   claim depot_rules.repeats_nothing(result.arrived)
-  claim if result.ending is :dropped(lost) { depot_rules.is_fresh(result.arrived, lost) }
+  claim if result.ending is :dropped(lost) {
+    depot_rules.has_not_gone_either_way(result.arrived, lost)
+  }
 
   var radio = Radio { window }
   talk_at_depot(edit carrier, edit depot, edit radio, today, piece_size) catch ending {

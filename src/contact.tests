@@ -12,8 +12,8 @@ fn Frame.brief(self) -> Text {
 }
 
 // Runs a contact at ten bytes a piece, and lists its frames and how it ended.
-fn heard(edit carrier: Carrier, edit farm: Farm, window: Window) -> Text {
-  meet(edit carrier, edit farm, 1, window, 10).brief()
+fn heard_at_farm(edit carrier: Carrier, edit farm: Farm, window: Window) -> Text {
+  meet_farm(edit carrier, edit farm, 1, window, 10).brief()
 }
 
 fn heard_at_depot(edit carrier: Carrier, edit depot: Depot, window: Window) -> Text {
@@ -33,40 +33,40 @@ fn Transcript.brief(self) -> Text {
 test "a cut-off transfer resumes with the piece that was lost" {
   var rosa = Carrier.new("rosa"), alp = Farm.new("alp")
   alp.post(sample("a", 35))
-  expect heard(edit rosa, edit alp, Window { seconds: 60, drop_at: 3 })
+  expect heard_at_farm(edit rosa, edit alp, Window { seconds: 60, drop_at: 3 })
     == "report 0, answer 0, up a 0-9, lost up a 10-19"
-  expect heard(edit rosa, edit alp, Window { seconds: 3 })
+  expect heard_at_farm(edit rosa, edit alp, Window { seconds: 3 })
     == "report 0, answer 0, up a 10-19, out of range"
-  expect heard(edit rosa, edit alp, Window { seconds: 4 })
+  expect heard_at_farm(edit rosa, edit alp, Window { seconds: 4 })
     == "report 0, answer 0, up a 20-29, up a 30-34, finished"
-  expect heard(edit rosa, edit alp, ample) == "report 0, answer 0, finished"
+  expect heard_at_farm(edit rosa, edit alp, ample) == "report 0, answer 0, finished"
 }
 
 test "a receipt survives a drop at each step of its way back" {
   var rosa = Carrier.new("rosa"), alp = Farm.new("alp"), village = Farm.new("village")
   alp.post(sample("a", 5))
-  _ = heard(edit rosa, edit alp, ample)
-  expect heard(edit rosa, edit village, Window { seconds: 60, drop_at: 3 })
+  _ = heard_at_farm(edit rosa, edit alp, ample)
+  expect heard_at_farm(edit rosa, edit village, Window { seconds: 60, drop_at: 3 })
     == "report 0, answer 0, down a 0-4, lost receipt a"
-  expect heard(edit rosa, edit village, Window { seconds: 60, drop_at: 1 })
+  expect heard_at_farm(edit rosa, edit village, Window { seconds: 60, drop_at: 1 })
     == "report 0, lost answer 1"
-  expect heard(edit rosa, edit village, ample) == "report 0, answer 1, finished"
+  expect heard_at_farm(edit rosa, edit village, ample) == "report 0, answer 1, finished"
 
-  expect heard(edit rosa, edit alp, Window { seconds: 60, drop_at: 0 }) == "lost report 1"
+  expect heard_at_farm(edit rosa, edit alp, Window { seconds: 60, drop_at: 0 }) == "lost report 1"
   expect alp.outbox.size == 1
-  expect heard(edit rosa, edit alp, ample) == "report 1, answer 0, finished"
+  expect heard_at_farm(edit rosa, edit alp, ample) == "report 1, answer 0, finished"
   expect alp.outbox.is_empty() and rosa.receipts_carried.is_empty() and rosa.bag.is_empty()
 }
 
 test "a receipt that came with the last piece isn't carried back a second time" {
   var rosa = Carrier.new("rosa"), alp = Farm.new("alp"), village = Farm.new("village")
   alp.post(sample("a", 5))
-  _ = heard(edit rosa, edit alp, ample)
-  expect heard(edit rosa, edit village, ample)
+  _ = heard_at_farm(edit rosa, edit alp, ample)
+  expect heard_at_farm(edit rosa, edit village, ample)
     == "report 0, answer 0, down a 0-4, receipt a, finished"
-  expect heard(edit rosa, edit alp, ample) == "report 1, answer 0, finished"
-  expect heard(edit rosa, edit village, ample) == "report 0, answer 0, finished"
-  expect heard(edit rosa, edit alp, ample) == "report 0, answer 0, finished"
+  expect heard_at_farm(edit rosa, edit alp, ample) == "report 1, answer 0, finished"
+  expect heard_at_farm(edit rosa, edit village, ample) == "report 0, answer 0, finished"
+  expect heard_at_farm(edit rosa, edit alp, ample) == "report 0, answer 0, finished"
 }
 
 test "urgent bytes go first, whichever side has them" {
@@ -79,7 +79,7 @@ test "urgent bytes go first, whichever side has them" {
 
     (down, up) = ("down a 0-9, down a 10-19, receipt a", "up b 0-9, up b 10-19")
     pieces = if is_reply_urgent { "{up}, {down}" } else { "{down}, {up}" }
-    expect heard(edit rosa, edit village, ample) == "report 0, answer 0, {pieces}, finished"
+    expect heard_at_farm(edit rosa, edit village, ample) == "report 0, answer 0, {pieces}, finished"
   }
 }
 
@@ -109,7 +109,7 @@ test "a receipt crosses a depot only in reports that get through, and nobody for
   rosa.receive(piece_of(note, 0, 5))
   _ = heard_at_depot(edit rosa, edit office, ample)
   _ = heard_at_depot(edit ida, edit office, ample)
-  _ = heard(edit ida, edit village, ample)
+  _ = heard_at_farm(edit ida, edit village, ample)
 
   (first_lost, second_lost) = (Window { seconds: 9, drop_at: 0 }, Window { seconds: 9, drop_at: 1 })
   expect heard_at_depot(edit ida, edit office, first_lost) == "lost report 1"
@@ -123,7 +123,7 @@ test "a receipt crosses a depot only in reports that get through, and nobody for
   expect rosa.bag.is_empty()
     and rosa.receipts_carried.has(note.label)
     and office.receipts.has(note.label)
-  expect heard(edit rosa, edit village, ample) == "report 0, answer 0, finished"
+  expect heard_at_farm(edit rosa, edit village, ample) == "report 0, answer 0, finished"
 }
 
 type Seconds = Int where 0 <= it <= 9

@@ -30,8 +30,8 @@ pub data Rank {
 
 pub Rank is Ordered
 
-// For comparing the two directions. A farm has every byte of what it sends, so if gaps counted, its
-// longest message would go before any part that a carrier has brought.
+// For comparing the two directions. If gaps counted, the longest message that one side can make
+// whole, as a farm always can its own, would go before any part that the other side has to offer.
 pub fn Rank.ignoring_gaps(self) -> Rank { Rank { ..self, leaves_gaps: false } }
 
 // A transfer is chosen by its whole rank, or as the oldest. Either way, urgent ones come first.

@@ -18,7 +18,7 @@ pub fn play(scenario: Scenario, with_diary: Bool = false) -> Text {
       :serve(carrier, served) => valley.serve(carrier, served)
       :pass(pass) => {
         transcript = match pass.kind {
-          :farm => valley.pass(pass.day, pass.carrier, pass.stop, pass.window)
+          :farm => valley.pass_farm(pass.day, pass.carrier, pass.stop, pass.window)
           :depot => valley.pass_depot(pass.day, pass.carrier, pass.stop, pass.window)
         }
 

@@ -47,7 +47,7 @@ pub fn Rehearsal.pass(edit self, carrier: Str, stop: Str, window: Window) {
   drop = if window.drop_at is some(at) { " drop {at}s" } else { "" }
   @scenario_text.add("round {carrier}\npass {stop} {window.seconds}s{drop}\n")
   transcript = if @valley.farms.has(stop) {
-    @valley.pass(@day, carrier, stop, window)
+    @valley.pass_farm(@day, carrier, stop, window)
   } else {
     @valley.pass_depot(@day, carrier, stop, window)
   }

@@ -3,12 +3,12 @@
 import ./carrier { Carrier }
 import ./contact { Transcript, Window }
 import ./depot { Depot }
-import ./depot_rules { Visit }
+import ./depot_rules { DepotVisit }
 import ./farm { Farm }
 import ./message { Label, Message }
 import ./plan { PieceSize }
 import ./ranges { Ranges }
-import ./rules { Pair }
+import ./farm_rules { FarmVisit }
 
 data History { original: ProofOnly<Message>, delivered_on: Int? = none, receipt_on: Int? = none }
 
@@ -63,7 +63,7 @@ pub type Valley {
       is_delivered(@farms, label) or not is_delivered(old @farms, label)
     }
   }
-  claim every method except [pass] {
+  claim every method except [pass_farm] {
     every label: Label { is_kept(@farms, label) or not is_kept(old @farms, label) }
   }
   // A depot changes only when a carrier passes it.
@@ -124,21 +124,28 @@ pub fn Valley.post(edit self, take message: Message) {
   sender.post(message)
 }
 
-pub fn Valley.pass(edit self, day: Int, carrier: Str, farm: Str, window: Window) -> Transcript {
+pub fn Valley.pass_farm(
+  edit self,
+  day: Int,
+  carrier: Str,
+  farm: Str,
+  window: Window,
+) -> Transcript {
   require @carriers.has(carrier) and @farms.has(farm)
 
   // These two keep the rules of a contact, and no other node changes.
-  spec was = old Pair { carrier: @carriers[carrier], farm: @farms[farm] }
+  spec was = old FarmVisit { carrier: @carriers[carrier], farm: @farms[farm] }
   claim @carriers.get(carrier) is some(device)
     and @farms.get(farm) is some(relay)
-    and rules.all_hold(was, day, result.arrived, Pair { carrier: device, farm: relay })
-  claim rules.ends_well(was, day, window, result)
+    and farm_rules.all_hold(was, day, result.arrived, FarmVisit { carrier: device, farm: relay })
+  claim farm_rules.ends_well(was, day, window, result)
   claim every name: Text {
     (name == farm or identical(@farms.get(name), (old @farms).get(name)))
       and (name == carrier or identical(@carriers.get(name), (old @carriers).get(name)))
   }
 
-  transcript = contact.meet(edit @carriers[carrier], edit @farms[farm], day, window, @piece_size)
+  transcript =
+    contact.meet_farm(edit @carriers[carrier], edit @farms[farm], day, window, @piece_size)
   for frame in transcript.arrived {
     match frame {
       :report(receipts) => for label in receipts {
@@ -178,10 +185,10 @@ pub fn Valley.pass_depot(
   require @carriers.has(carrier) and @depots.has(depot)
 
   // These two keep the rules of a contact at a depot, and no other node changes.
-  spec was = old Visit { carrier: @carriers[carrier], depot: @depots[depot] }
+  spec was = old DepotVisit { carrier: @carriers[carrier], depot: @depots[depot] }
   claim @carriers.get(carrier) is some(device)
     and @depots.get(depot) is some(relay)
-    and depot_rules.all_hold(was, day, result.arrived, Visit { carrier: device, depot: relay })
+    and depot_rules.all_hold(was, day, result.arrived, DepotVisit { carrier: device, depot: relay })
   claim depot_rules.ends_well(was, day, window, result)
   claim identical(self, Valley { ..old self, carriers: @carriers, depots: @depots })
   claim every name: Text {

@@ -12,44 +12,44 @@ fn valley_with(note: Message) -> Valley {
 test "two carriers each bring a part, and the receipt waits for days" {
   note = sample("note", 50)
   var valley = valley_with(note)
-  _ = valley.pass(1, "rosa", "alp", Window { seconds: 5 })
-  _ = valley.pass(2, "ben", "alp", Window { seconds: 4 })
-  _ = valley.pass(2, "ben", "village", ample)
+  _ = valley.pass_farm(1, "rosa", "alp", Window { seconds: 5 })
+  _ = valley.pass_farm(2, "ben", "alp", Window { seconds: 4 })
+  _ = valley.pass_farm(2, "ben", "village", ample)
   [shortfall] = valley.shortfalls() else panic("one message was posted")
   expect "{shortfall.gaps}" == "0-19, 40-49"
   expect shortfall.carried.map(((name, held)) => "{name} {held}") == ["rosa 0-19"]
 
-  _ = valley.pass(3, "rosa", "alp", Window { seconds: 4 })
-  _ = valley.pass(3, "rosa", "village", Window { seconds: 5 })
+  _ = valley.pass_farm(3, "rosa", "alp", Window { seconds: 4 })
+  _ = valley.pass_farm(3, "rosa", "village", Window { seconds: 5 })
   expect valley.shortfalls().is_empty()
   expect valley.deliveries().map(it => (it.message.body, it.day)) == [(note.body, 3)]
   expect valley.deliveries()[0].receipt == :at_destination
 
-  _ = valley.pass(5, "ben", "village", ample)
+  _ = valley.pass_farm(5, "ben", "village", ample)
   expect valley.deliveries()[0].receipt == :carried(["ben"])
   expect valley.farms["alp"].outbox.has(note.label)
 
-  _ = valley.pass(9, "ben", "alp", ample)
+  _ = valley.pass_farm(9, "ben", "alp", ample)
   expect valley.farms["alp"].outbox.is_empty()
 
   // A second copy of the receipt changes nothing.
-  _ = valley.pass(10, "rosa", "village", ample)
-  _ = valley.pass(10, "rosa", "alp", ample)
+  _ = valley.pass_farm(10, "rosa", "village", ample)
+  _ = valley.pass_farm(10, "rosa", "alp", ample)
   expect valley.deliveries()[0].receipt == :returned(9)
 }
 
 // Ben has time for two pieces at the village. His one piece of the scrap is less to send.
 test "a substitute who brings a message's last bytes hands them over first" {
   var valley = valley_with(sample("note", 50))
-  _ = valley.pass(1, "rosa", "alp", Window { seconds: 5 })
-  _ = valley.pass(1, "rosa", "village", ample)
-  _ = valley.pass(2, "ben", "alp", Window { seconds: 5 })
+  _ = valley.pass_farm(1, "rosa", "alp", Window { seconds: 5 })
+  _ = valley.pass_farm(1, "rosa", "village", ample)
+  _ = valley.pass_farm(2, "ben", "alp", Window { seconds: 5 })
   valley.post(sample("scrap", 15))
-  _ = valley.pass(2, "ben", "alp", Window { seconds: 3 })
+  _ = valley.pass_farm(2, "ben", "alp", Window { seconds: 3 })
   expect valley.shortfalls().map(it => "{it.gaps}, ben has {it.carried[0].1}")
     == ["30-49, ben has 30-49", "0-14, ben has 0-9"]
 
-  _ = valley.pass(2, "ben", "village", Window { seconds: 4 })
+  _ = valley.pass_farm(2, "ben", "village", Window { seconds: 4 })
   expect valley.deliveries().map(it => it.message.label.name) == ["note"]
 }
 
@@ -59,19 +59,19 @@ test "a message and its receipt cross between two rounds at a depot" {
   valley.post(note)
   valley.serve("rosa", ["alp"])
   valley.serve("ben", ["village"])
-  _ = valley.pass(1, "rosa", "alp", ample)
+  _ = valley.pass_farm(1, "rosa", "alp", ample)
   _ = valley.pass_depot(1, "rosa", "office", ample)
   _ = valley.pass_depot(2, "ben", "office", ample)
-  _ = valley.pass(2, "ben", "village", Window { seconds: 4 })
+  _ = valley.pass_farm(2, "ben", "village", Window { seconds: 4 })
   expect valley.deliveries().is_empty()
   expect valley.shortfalls()[0].held.map(((name, held)) => "{name} {held}") == ["office 20-49"]
 
-  _ = valley.pass(3, "ben", "village", ample)
+  _ = valley.pass_farm(3, "ben", "village", ample)
   _ = valley.pass_depot(3, "ben", "office", ample)
   _ = valley.pass_depot(4, "rosa", "office", ample)
   expect valley.deliveries()[0].receipt == :carried(["rosa", "ben", "office"])
 
-  _ = valley.pass(5, "rosa", "alp", ample)
+  _ = valley.pass_farm(5, "rosa", "alp", ample)
   expect valley.deliveries().map(it => (it.message.body, it.day)) == [(note.body, 3)]
   expect valley.deliveries()[0].receipt == :returned(5)
 }
@@ -88,7 +88,7 @@ type SmallSize = Int where 1 <= it <= 30
 
 type Step =
   | post(from: Index, is_to_next: Bool, priority: Priority, is_express: Bool, size: SmallSize)
-  | pass(carrier: Index, farm: Index, seconds: Seconds, drop_at: Seconds?)
+  | pass_farm(carrier: Index, farm: Index, seconds: Seconds, drop_at: Seconds?)
   | pass_depot(carrier: Index, depot: DepotIndex, seconds: Seconds, drop_at: Seconds?)
   | serve(carrier: Index, farms: FarmBits)
 
@@ -118,12 +118,12 @@ test "a message in parts isn't held up by longer ones that its destination is se
   }
 
   for index, carrier in carrier_names {
-    _ = valley.pass(1, carrier, "alp", Window { seconds: 100, drop_at: 2 + shares[index] })
+    _ = valley.pass_farm(1, carrier, "alp", Window { seconds: 100, drop_at: 2 + shares[index] })
   }
 
   for turn in 0..3 {
     index = (order + turn) % 3
-    _ = valley.pass(2, carrier_names[index], "village", Window { seconds: 2 + shares[index] })
+    _ = valley.pass_farm(2, carrier_names[index], "village", Window { seconds: 2 + shares[index] })
   }
 
   expect valley.deliveries().map(it => it.message.body) == [note.body]
@@ -156,7 +156,7 @@ test "a message arrives, however many newer ones are posted at its two ends" (
         valley.post(Message.seal(envelope, List.filled(rival_size, u8(0))))
       }
 
-      _ = valley.pass(day, "rosa", from, Window { seconds: 22 })
+      _ = valley.pass_farm(day, "rosa", from, Window { seconds: 22 })
     }
   }
 
@@ -185,7 +185,7 @@ fn after_steps(steps: [Step], piece_size: PieceSize) -> Rehearsal {
         var rng = random.new(day)
         rehearsal.post(Message.seal(envelope, rng.bytes(size)))
       }
-      :pass(carrier, farm, seconds, drop_at) => {
+      :pass_farm(carrier, farm, seconds, drop_at) => {
         rehearsal.pass(carrier_names[carrier], farm_names[farm], Window { seconds, drop_at })
       }
       :pass_depot(carrier, depot, seconds, drop_at) => {
@@ -229,7 +229,7 @@ fn random_steps(edit rng: random.Rng, count: Size, post_chance: F64, max_size: I
         priority = if rng.chance(0.3) { Priority.urgent } else { Priority.routine }
         :post(rng.below(3), rng.chance(0.5), priority, rng.chance(0.3), 1 + rng.below(max_size))
       } else {
-        :pass(
+        :pass_farm(
           rng.below(3),
           rng.below(3),
           rng.below(10),

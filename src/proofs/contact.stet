@@ -1,39 +1,45 @@
 // How the two plans follow a contact's frames, for the proof of `talk`. None of this runs.
 part of contact
 
-spec fn is_all_planned(was: Pair, arrived: [Frame], carrier_plan: Plan, farm_plan: Plan) -> Bool {
+spec fn is_all_planned(
+  was: FarmVisit,
+  arrived: [Frame],
+  carrier_plan: Plan,
+  farm_plan: Plan,
+) -> Bool {
   every label: Label {
     every at: Size {
-      (not rules.waits_for_carrier(was, arrived, label, at) or farm_plan.will_send(label, at))
-        and (not rules.waits_for_farm(was, arrived, label, at) or carrier_plan.will_send(label, at))
+      (not farm_rules.waits_for_carrier(was, arrived, label, at) or farm_plan.will_send(label, at))
+        and (not farm_rules.waits_for_farm(was, arrived, label, at)
+          or carrier_plan.will_send(label, at))
     }
   }
 }
 
 // All that's waiting is in the plans, so a message that may pass those may pass it all.
 proof fn passes_all_waiting(
-  was: Pair,
+  was: FarmVisit,
   today: Int,
   arrived: [Frame],
   carrier_plan: Plan,
   farm_plan: Plan,
   sent: Label,
 ) {
-  spec number = rules.piece_count(arrived) + 1
+  spec number = farm_rules.piece_count(arrived) + 1
 
   require is_all_planned(was, arrived, carrier_plan, farm_plan)
   require may_pass_all(sent, carrier_plan, today, number)
   require may_pass_all(sent, farm_plan, today, number)
 
-  claim rules.is_in_turn(was, today, arrived, sent)
+  claim farm_rules.is_in_turn(was, today, arrived, sent)
 }
 
 spec fn plans_no_repeat(arrived: [Frame], carrier_plan: Plan, stop_plan: Plan) -> Bool {
   opaque
   every label: Label {
     every at: Size {
-      not (stop_plan.will_send(label, at) and rules.went_to_carrier(arrived, label, at))
-        and not (carrier_plan.will_send(label, at) and rules.went_to_stop(arrived, label, at))
+      not (stop_plan.will_send(label, at) and farm_rules.went_to_carrier(arrived, label, at))
+        and not (carrier_plan.will_send(label, at) and farm_rules.went_to_stop(arrived, label, at))
     }
   }
 }
@@ -53,7 +59,7 @@ proof fn is_sent_once(
     :report(_) | :answer(_) | :receipt(_) => false
   }
 
-  claim rules.is_no_repeat(arrived, frame)
+  claim farm_rules.has_not_gone_this_way(arrived, frame)
   claim if frame is :to_carrier(_, _) { plans_no_repeat(arrived + [frame], carrier_plan, rest) }
   claim if frame is :to_stop(_, _) { plans_no_repeat(arrived + [frame], rest, stop_plan) }
 }

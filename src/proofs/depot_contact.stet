@@ -2,7 +2,7 @@
 part of contact
 
 spec fn plans_are_exact(
-  was: Visit,
+  was: DepotVisit,
   arrived: [Frame],
   carrier_plan: Plan,
   depot_plan: Plan,
@@ -19,7 +19,7 @@ spec fn plans_are_exact(
 
 // A piece that comes off its sender's plan in its turn may be sent, and leaves the plans exact.
 proof fn one_more_piece(
-  was: Visit,
+  was: DepotVisit,
   today: Int,
   arrived: [Frame],
   carrier_plan: Plan,
@@ -27,7 +27,7 @@ proof fn one_more_piece(
   frame: Frame,
   rest: Plan,
 ) {
-  spec number = rules.piece_count(arrived) + 1
+  spec number = farm_rules.piece_count(arrived) + 1
 
   require plans_are_exact(was, arrived, carrier_plan, depot_plan)
   require frame is :to_carrier(sent, _) | :to_stop(sent, _)
@@ -48,22 +48,22 @@ proof fn one_more_piece(
   claim if frame is :to_stop(_, _) { plans_are_exact(was, arrived + [frame], rest, depot_plan) }
 }
 
-proof fn one_more_frame_at_depot(was: Visit, today: Int, earlier: [Frame], frame: Frame) {
+proof fn one_more_frame_at_depot(was: DepotVisit, today: Int, earlier: [Frame], frame: Frame) {
   require depot_rules.may_send_all(was, today, earlier)
   require depot_rules.may_send(was, today, earlier, frame)
   claim depot_rules.may_send_all(was, today, earlier + [frame])
   claim every label: Label {
     every at: Size {
-      rules.went_to_stop(earlier + [frame], label, at)
-        == (rules.went_to_stop(earlier, label, at)
+      farm_rules.went_to_stop(earlier + [frame], label, at)
+        == (farm_rules.went_to_stop(earlier, label, at)
           or (frame is :to_stop(sent, span) and sent == label and span.has(at)))
     }
   }
 
   claim every label: Label {
     every at: Size {
-      rules.went_to_carrier(earlier + [frame], label, at)
-        == (rules.went_to_carrier(earlier, label, at)
+      farm_rules.went_to_carrier(earlier + [frame], label, at)
+        == (farm_rules.went_to_carrier(earlier, label, at)
           or (frame is :to_carrier(sent, span) and sent == label and span.has(at)))
     }
   }
