@@ -59,13 +59,8 @@ pub fn Carrier.report_to_farm(self, farm: Str) -> ReportToFarm {
     }
   }
 
-  var holdings = Holdings {}
-  for label, parcel in @bag {
-    if label.from == farm { holdings.by_label[label] = parcel.held }
-  }
-
   ReportToFarm {
-    holdings,
+    holdings: Holdings.of_some(@bag, label => label.from == farm),
     receipts_carried: @receipts_carried.filter_map((label, receipt) => if label.from == farm {
       copy receipt
     } else {
@@ -82,9 +77,7 @@ pub fn Carrier.report_to_depot(self) -> ReportToDepot {
     every at: Size { result.holdings.has(label, at) == @has_part(label, at) }
   }
 
-  var holdings = Holdings {}
-  for label, parcel in @bag { holdings.by_label[label] = parcel.held }
-  ReportToDepot { holdings, receipts_had: @receipts_had, served: @served }
+  ReportToDepot { holdings: Holdings.of(@bag), receipts_had: @receipts_had, served: @served }
 }
 
 // An answer shows that the farm heard her report, so only now does she put its receipts down.
@@ -162,11 +155,7 @@ pub fn Carrier.plan_for_farm(self, farm: Str, reported: Holdings) -> Plan {
     }
   }
 
-  stocks = @bag.filter_map((label, parcel) => {
-    if label.to == farm { Stock { label, ranges: parcel.held } } else { none }
-  })
-
-  Plan.new(stocks, reported)
+  @plan(reported, label => label.to == farm)
 }
 
 pub fn Carrier.plan_for_depot(self, reported: Holdings) -> Plan {
@@ -179,8 +168,12 @@ pub fn Carrier.plan_for_depot(self, reported: Holdings) -> Plan {
     }
   }
 
+  @plan(reported, label => @served.leaves_mail_for(label.to))
+}
+
+fn Carrier.plan(self, reported: Holdings, is_offered: fn(Label) -> Bool) -> Plan {
   stocks = @bag.filter_map((label, parcel) => {
-    if @served.leaves_mail_for(label.to) { Stock { label, ranges: parcel.held } } else { none }
+    if is_offered(label) { Stock { label, ranges: parcel.held } } else { none }
   })
 
   Plan.new(stocks, reported)

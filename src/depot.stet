@@ -101,14 +101,13 @@ pub fn Depot.answer(self, report: ReportToDepot) -> Answer {
     every at: Size { result.holdings.has(label, at) == @has_part(label, at) }
   }
 
-  var holdings = Holdings {}, receipts = List<Receipt>()
-  for label, parcel in @shelf { holdings.by_label[label] = parcel.held }
+  var receipts = List<Receipt>()
   for label, receipt in @receipts {
     is_of_use = report.served.has(label.from) or report.holdings.by_label.has(label)
     if is_of_use and not report.receipts_had.has(label) { receipts.push(receipt) }
   }
 
-  Answer { holdings, receipts }
+  Answer { holdings: Holdings.of(@shelf), receipts }
 }
 
 pub fn Depot.plan(self, report: ReportToDepot) -> Plan {

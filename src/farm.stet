@@ -91,13 +91,12 @@ pub fn Farm.answer(self, numbers_had: Ranges) -> Answer {
     every at: Size { result.holdings.has(label, at) == @has_part(label, at) }
   }
 
-  var holdings = Holdings {}, receipts = List<Receipt>()
-  for label, parcel in @arriving { holdings.by_label[label] = parcel.held }
+  var receipts = List<Receipt>()
   for number in new_numbers(@inbox.size, numbers_had) {
     receipts.push(Receipt { label: @inbox.key_at(number), number })
   }
 
-  Answer { holdings, receipts }
+  Answer { holdings: Holdings.of(@arriving), receipts }
 }
 
 // Its time doesn't depend on how many numbers are left out.

@@ -1,11 +1,28 @@
 // What one node sends to another during one contact, and in what order.
-import ./message { Label }
+import ./message { Label, Parcel }
 import ./ranges { Ranges, Span }
 
 pub type PieceSize = Size where it > 0
 
 // The ranges that a node says it holds, at the start of a contact.
 pub data Holdings { by_label: Map<Label, Ranges> = Map() }
+
+pub fn Holdings.of(parcels: Map<Label, Parcel>) -> Holdings { Holdings.of_some(parcels, _ => true) }
+
+pub fn Holdings.of_some(parcels: Map<Label, Parcel>, is_reported: fn(Label) -> Bool) -> Holdings {
+  claim every label: Label {
+    result.by_label.has(label) == (parcels.has(label) and is_reported(label))
+  }
+
+  claim every label, held in result.by_label { parcels.get(label)?.held == held }
+
+  var holdings = Holdings {}
+  for label, parcel in parcels {
+    if is_reported(label) { holdings.by_label[label] = parcel.held }
+  }
+
+  holdings
+}
 
 pub spec fn Holdings.has(self, label: Label, at: Int) -> Bool {
   @by_label.get(label) is some(held) and held.has(at)
