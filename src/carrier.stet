@@ -1,6 +1,7 @@
 // The rules that a carrier's device follows.
 import ./depot { ReportToDepot, Served }
 import ./farm { Answer, ReportToFarm, Receipt, has_receipt }
+import ./holder { Holder }
 import ./message { Label, Message, Parcel, Piece }
 import ./plan { Holdings, Order, PieceSize, Plan, Stock }
 import ./ranges { Ranges, Span }
@@ -38,8 +39,12 @@ pub fn Carrier.new(name: Str) -> Carrier { Carrier { name } }
 
 pub fn Carrier.serve(edit self, farms: [Text]) { @served = :only(Set.of(farms)) }
 
-pub spec fn Carrier.has_part(self, label: Label, at: Int) -> Bool {
-  @bag.get(label) is some(parcel) and parcel.held.has(at)
+pub Carrier is Holder {
+  fn parcel(self, label: Label) -> read Parcel? { @bag.get(label) }
+
+  spec fn has_part(self, label: Label, at: Int) -> Bool {
+    @bag.get(label) is some(parcel) and parcel.held.has(at)
+  }
 }
 
 // Whatever she holds of this message is as it was posted.

@@ -1,6 +1,7 @@
 // The rules that a depot's relay follows. It holds pieces and receipts for others, and never
 // delivers a message or issues a receipt.
 import ./farm { Answer, Receipt, has_receipt }
+import ./holder { Holder }
 import ./message { Label, Message, Parcel, Piece }
 import ./plan { Holdings, Order, PieceSize, Plan, Stock }
 
@@ -49,8 +50,12 @@ pub type Depot {
 
 pub fn Depot.new() -> Depot { Depot {} }
 
-pub spec fn Depot.has_part(self, label: Label, at: Int) -> Bool {
-  @shelf.get(label) is some(parcel) and parcel.held.has(at)
+pub Depot is Holder {
+  fn parcel(self, label: Label) -> read Parcel? { @shelf.get(label) }
+
+  spec fn has_part(self, label: Label, at: Int) -> Bool {
+    @shelf.get(label) is some(parcel) and parcel.held.has(at)
+  }
 }
 
 // Whatever it holds of this message is as it was posted.

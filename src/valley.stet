@@ -5,6 +5,7 @@ import ./contact { Transcript, Window }
 import ./depot { Depot }
 import ./depot_rules { DepotVisit }
 import ./farm { Farm }
+import ./holder { are_listed, who_could_fill }
 import ./message { Label, Message }
 import ./plan { PieceSize }
 import ./ranges { Ranges }
@@ -261,7 +262,8 @@ pub fn Valley.shortfalls(self) -> List<Shortfall> {
     if destination.inbox.has(label) { continue }
 
     gaps = destination.gaps(label)
-    (carried, held) = (@carried(label, gaps), @held(label, gaps))
+    carried = who_could_fill(@carriers, label, gaps)
+    held = who_could_fill(@depots, label, gaps)
     shortfalls.push(Shortfall { label, gaps, carried, held })
   }
 
@@ -274,86 +276,6 @@ pub spec fn Valley.is_exact(self, shortfall: Shortfall) -> Bool {
   label = shortfall.label
   @farms.get(label.to) is some(destination)
     and every at: Size { shortfall.gaps.has(at) == destination.lacks(label, at) }
-    and @are_carrying(shortfall.carried, label, shortfall.gaps)
-    and @are_holding(shortfall.held, label, shortfall.gaps)
-}
-
-spec fn Valley.are_carrying(self, listed: [(Text, Ranges)], label: Label, gaps: Ranges) -> Bool {
-  every line in listed { @is_true_line(line.0, line.1, label, gaps) }
-    and every name, carrier in @carriers {
-      has_line(listed, name) or has_none_of(carrier, label, gaps)
-    }
-}
-
-spec fn Valley.is_true_line(self, name: Text, bytes: Ranges, label: Label, gaps: Ranges) -> Bool {
-  @carriers.get(name) is some(carrier) and not bytes.is_empty() and every at: Size {
-    bytes.has(at) == (gaps.has(at) and carrier.has_part(label, at))
-  }
-}
-
-spec fn has_line(listed: [(Text, Ranges)], name: Text) -> Bool {
-  any line in listed { line.0 == name }
-}
-
-spec fn has_none_of(carrier: Carrier, label: Label, gaps: Ranges) -> Bool {
-  every at: Size { not (gaps.has(at) and carrier.has_part(label, at)) }
-}
-
-fn Valley.carried(self, label: Label, gaps: Ranges) -> List<(Text, Ranges)> {
-  proved require every at: Size { at < label.size or not gaps.has(at) }
-  claim @are_carrying(result, label, gaps)
-
-  var carried = List<(Text, Ranges)>()
-  for name, carrier in @carriers {
-    invariant every line in carried { @is_true_line(line.0, line.1, label, gaps) }
-    invariant every other, her in @carriers {
-      _rest.has(other) or has_line(carried, other) or has_none_of(her, label, gaps)
-    }
-
-    parcel = carrier.bag.get(label) else continue
-    useful = gaps.without(parcel.gaps())
-    if not useful.is_empty() { carried.push((name, useful)) }
-  }
-
-  carried
-}
-
-spec fn Valley.are_holding(self, listed: [(Text, Ranges)], label: Label, gaps: Ranges) -> Bool {
-  every line in listed { @is_true_depot_line(line.0, line.1, label, gaps) }
-    and every name, depot in @depots { has_line(listed, name) or holds_none_of(depot, label, gaps) }
-}
-
-spec fn Valley.is_true_depot_line(
-  self,
-  name: Text,
-  bytes: Ranges,
-  label: Label,
-  gaps: Ranges,
-) -> Bool {
-  @depots.get(name) is some(depot) and not bytes.is_empty() and every at: Size {
-    bytes.has(at) == (gaps.has(at) and depot.has_part(label, at))
-  }
-}
-
-spec fn holds_none_of(depot: Depot, label: Label, gaps: Ranges) -> Bool {
-  every at: Size { not (gaps.has(at) and depot.has_part(label, at)) }
-}
-
-fn Valley.held(self, label: Label, gaps: Ranges) -> List<(Text, Ranges)> {
-  proved require every at: Size { at < label.size or not gaps.has(at) }
-  claim @are_holding(result, label, gaps)
-
-  var held = List<(Text, Ranges)>()
-  for name, depot in @depots {
-    invariant every line in held { @is_true_depot_line(line.0, line.1, label, gaps) }
-    invariant every other, relay in @depots {
-      _rest.has(other) or has_line(held, other) or holds_none_of(relay, label, gaps)
-    }
-
-    parcel = depot.shelf.get(label) else continue
-    useful = gaps.without(parcel.gaps())
-    if not useful.is_empty() { held.push((name, useful)) }
-  }
-
-  held
+    and are_listed(@carriers, shortfall.carried, label, shortfall.gaps)
+    and are_listed(@depots, shortfall.held, label, shortfall.gaps)
 }
