@@ -1,7 +1,7 @@
 // An auditor that listens to every frame, and keeps its own books a byte at a time. It's written
 // from the spec, and uses none of the program's ranges, parcels or plans.
-import ./contact { Frame, Transcript, Window }
 import ./message { Label, Message, Parcel, Priority }
+import ./radio { Frame, Transcript, Window }
 import ./ranges { Ranges, Span }
 import ./samples { positions }
 import ./valley { Valley }

@@ -3,105 +3,15 @@
 part proofs/contact, proofs/depot_contact
 
 import ./carrier { Carrier }
+import ./contact_rules { piece_count, went_to_carrier, went_to_stop }
 import ./depot { Depot }
 import ./depot_rules { DepotVisit }
 import ./farm { Farm, Receipt, has_receipt }
-import ./message { Label, Message }
-import ./plan { Order, PieceSize, Plan }
-import ./ranges { Span }
 import ./farm_rules { FarmVisit }
-
-// How long the two are in range, and when the connection drops, if it does.
-pub data Window { seconds: Size, drop_at: Size? = none }
-
-// What a listener would note of each frame. A stop is the farm or the depot. Of the receipts in a
-// report at a depot, only those that are new to their receiver are noted.
-pub type Frame =
-  | report(receipts: List<Label>)
-  | answer(receipts: List<Label>)
-  | to_carrier(Label, Span)
-  | to_stop(Label, Span)
-  | receipt(Label)
-
-pub type Ending = finished | out_of_range | dropped(lost: Frame)
-pub data Transcript { arrived: List<Frame>, ending: Ending }
-
-type Radio { window: Window, arrived: List<Frame> = [] }
-
-spec fn Radio.explains(self, ending: Ending) -> Bool {
-  match ending {
-    :finished => true
-    :out_of_range => @arrived.size >= @window.seconds
-    :dropped(_) => @window.drop_at == @arrived.size
-  }
-}
-
-fn Radio.check_range(self) {
-  if @arrived.size >= @window.seconds { fail Ending.out_of_range }
-}
-
-// Returns only if the frame got through.
-fn Radio.carry(edit self, take frame: Frame) {
-  @check_range()
-  if @window.drop_at == @arrived.size { fail Ending.dropped(frame) }
-  @arrived.push(frame)
-}
-
-type Side = carrier | stop
-
-// Who sends the next piece, how they choose its message, and the day when that was posted.
-data Turn { side: Side, order: Order, posted_on: Int }
-
-spec fn Turn.label(self, carrier_plan: Plan, stop_plan: Plan) -> Label? {
-  match @side {
-    :carrier => carrier_plan.next_label(@order)
-    :stop => stop_plan.next_label(@order)
-  }
-}
-
-spec fn may_pass_all(sent: Label, plan: Plan, today: Int, piece_number: Int) -> Bool {
-  opaque
-  every label: Label {
-    every at: Size {
-      not plan.will_send(label, at) or farm_rules.may_pass(sent, label, today, piece_number)
-    }
-  }
-}
-
-// The two directions share the radio, so a piece goes to the side whose message comes first.
-fn first_turn(carrier_plan: Plan, stop_plan: Plan, order: Order) -> Turn? {
-  (side, posted_on) = match (carrier_plan.next_rank(order), stop_plan.next_rank(order)) {
-    (some(carriers), some(stops)) => {
-      is_stop_first = stops.ignoring_gaps().is_before(carriers.ignoring_gaps(), order)
-      if is_stop_first { (Side.stop, stops.day) } else { (Side.carrier, carriers.day) }
-    }
-    (some(carriers), none) => (Side.carrier, carriers.day)
-    (none, some(stops)) => (Side.stop, stops.day)
-    (none, none) => return none
-  }
-
-  Turn { side, order, posted_on }
-}
-
-const overdue_after_days = 7
-const pieces_in_a_run = 10
-
-// Every second run of pieces goes to the oldest of the most urgent messages, if that's overdue.
-fn whose_turn(carrier_plan: Plan, stop_plan: Plan, today: Int, pieces_sent: Size) -> Turn? {
-  claim (result is none) == (carrier_plan.is_done() and stop_plan.is_done())
-  claim if result is some(turn) {
-    turn.label(carrier_plan, stop_plan) is some(next)
-      and may_pass_all(next, carrier_plan, today, pieces_sent + 1)
-      and may_pass_all(next, stop_plan, today, pieces_sent + 1)
-  }
-
-  if (pieces_sent / pieces_in_a_run) % 2 == 1 {
-    oldest = try first_turn(carrier_plan, stop_plan, :by_age)
-    if today - oldest.posted_on >= overdue_after_days { return oldest }
-  }
-
-  first_turn(carrier_plan, stop_plan, :by_rank)
-}
+import ./message { Label, Message }
+import ./plan { PieceSize, Plan }
+import ./radio { Ending, Frame, Radio, Transcript, Window }
+import ./turns { may_pass_all, whose_turn }
 
 fn talk_at_farm(
   edit carrier: Carrier,
@@ -179,7 +89,7 @@ fn talk_at_farm(
     invariant farm_rules.farm_keeps_pieces(was, radio.arrived, FarmVisit { carrier, farm })
     invariant farm_rules.carrier_keeps_pieces(was, radio.arrived, FarmVisit { carrier, farm })
     invariant farm_rules.may_send_all(was, today, radio.arrived)
-    invariant pieces_sent == farm_rules.piece_count(radio.arrived)
+    invariant pieces_sent == piece_count(radio.arrived)
     invariant is_all_planned(was, radio.arrived, carrier_plan, farm_plan)
     invariant plans_no_repeat(radio.arrived, carrier_plan, farm_plan)
     invariant leaves_out(farm_plan, report.receipts_carried)
@@ -284,6 +194,7 @@ fn talk_at_depot(
   spec was = old DepotVisit { carrier, depot }
   claim depot_rules.all_hold(was, today, radio.arrived, DepotVisit { carrier, depot })
   claim if fails Ending.dropped(lost) { depot_rules.may_send(was, today, radio.arrived, lost) }
+
   claim if succeeds { depot_rules.is_all_sent(was, radio.arrived) }
   claim radio.window == old radio.window
   claim if fails ending { ending is not :finished and radio.explains(ending) }
@@ -312,7 +223,7 @@ fn talk_at_depot(
     invariant depot_rules.depot_keeps_pieces(was, radio.arrived, DepotVisit { carrier, depot })
     invariant depot_rules.carrier_keeps_pieces(was, radio.arrived, DepotVisit { carrier, depot })
     invariant depot_rules.may_send_all(was, today, radio.arrived)
-    invariant pieces_sent == farm_rules.piece_count(radio.arrived)
+    invariant pieces_sent == piece_count(radio.arrived)
     invariant plans_are_exact(was, radio.arrived, carrier_plan, depot_plan)
 
     radio.check_range()  // This comes first, since a depot moves its resume point as it sends.

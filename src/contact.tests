@@ -1,8 +1,8 @@
-import ./message { Envelope, Message, Priority }
+import ./message { Envelope, Priority }
 import ./samples { ample, piece_of, sample }
 
-fn Frame.brief(self) -> Text {
-  match self {
+fn frame_in_brief(frame: Frame) -> Text {
+  match frame {
     :report(receipts) => "report {receipts.size}"
     :answer(receipts) => "answer {receipts.size}"
     :to_carrier(label, span) => "up {label.name} {span}"
@@ -13,21 +13,21 @@ fn Frame.brief(self) -> Text {
 
 // Runs a contact at ten bytes a piece, and lists its frames and how it ended.
 fn heard_at_farm(edit carrier: Carrier, edit farm: Farm, window: Window) -> Text {
-  meet_farm(edit carrier, edit farm, 1, window, 10).brief()
+  in_brief(meet_farm(edit carrier, edit farm, 1, window, 10))
 }
 
 fn heard_at_depot(edit carrier: Carrier, edit depot: Depot, window: Window) -> Text {
-  meet_depot(edit carrier, edit depot, 1, window, 10).brief()
+  in_brief(meet_depot(edit carrier, edit depot, 1, window, 10))
 }
 
-fn Transcript.brief(self) -> Text {
-  ending = match @ending {
+fn in_brief(transcript: Transcript) -> Text {
+  ending = match transcript.ending {
     :finished => "finished"
     :out_of_range => "out of range"
-    :dropped(lost) => "lost {lost.brief()}"
+    :dropped(lost) => "lost {frame_in_brief(lost)}"
   }
 
-  (@arrived.map(frame => frame.brief()) + [ending]).join(", ")
+  (transcript.arrived.map(frame => frame_in_brief(frame)) + [ending]).join(", ")
 }
 
 test "a cut-off transfer resumes with the piece that was lost" {

@@ -1,10 +1,10 @@
 // What every contact at a depot is proved to do, in terms of the two nodes as they were and as they
 // are now. None of this runs.
 import ./carrier { Carrier }
-import ./contact { Frame, Transcript, Window }
+import ./contact_rules { may_pass, piece_count, went_to_carrier, went_to_stop }
 import ./depot { Depot }
 import ./message { Label, Message }
-import ./farm_rules { may_pass, piece_count, went_to_carrier, went_to_stop }
+import ./radio { Frame, Transcript, Window }
 
 pub spec data DepotVisit { carrier: Carrier, depot: Depot }
 

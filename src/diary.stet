@@ -1,5 +1,5 @@
 // Tells what happened in a contact, from the carrier's side.
-import ./contact { Frame, Transcript }
+import ./radio { Frame, Transcript }
 import ./ranges { Span }
 import ./scenario { Pass, StopKind }
 

@@ -1,4 +1,4 @@
-import ./contact { Window }
+import ./radio { Window }
 import ./samples { sample }
 
 // A wrong join would show bytes that weren't sent, or that were another message's.
@@ -10,6 +10,7 @@ test "pieces share a line only if they follow on, in one message and one directi
   arrived = ups + [Frame.to_stop(b, Span { start: 15, end: 16 })] + downs
 
   pass = Pass { day: 1, carrier: "rosa", stop: "alp", kind: :farm, window: Window { seconds: 60 } }
+
   expect entry(pass, Transcript { arrived, ending: :finished }) == """
     Day 1, rosa at alp
       takes a 0-9

@@ -1,9 +1,10 @@
 // What every contact at a farm is proved to do, in terms of the two nodes as they were and as they
 // are now. None of this runs.
 import ./carrier { Carrier }
-import ./contact { Frame, Transcript, Window }
+import ./contact_rules { may_pass, piece_count, went_to_carrier, went_to_stop }
 import ./farm { Farm }
 import ./message { Label, Message }
+import ./radio { Frame, Transcript, Window }
 
 pub spec data FarmVisit { carrier: Carrier, farm: Farm }
 
@@ -75,18 +76,6 @@ pub spec fn carrier_remembers(was: FarmVisit, now: FarmVisit) -> Bool {
 
 pub spec fn FarmVisit.is_true_to(self, original: Message) -> Bool {
   @carrier.is_true_to(original) and @farm.is_true_to(original)
-}
-
-pub spec fn went_to_carrier(frames: [Frame], label: Label, at: Int) -> Bool {
-  any frame in frames {
-    frame is :to_carrier(its_label, span) and its_label == label and span.has(at)
-  }
-}
-
-pub spec fn went_to_stop(frames: [Frame], label: Label, at: Int) -> Bool {
-  any frame in frames {
-    frame is :to_stop(its_label, span) and its_label == label and span.has(at)
-  }
 }
 
 pub spec fn pieces_stay_true(was: FarmVisit, now: FarmVisit) -> Bool {
@@ -178,23 +167,6 @@ pub spec fn is_waiting(was: FarmVisit, arrived: [Frame], label: Label) -> Bool {
   any at: Size {
     waits_for_carrier(was, arrived, label, at) or waits_for_farm(was, arrived, label, at)
   }
-}
-
-// Routine bytes never pass urgent ones. Among equally urgent messages, pieces 11 to 20, 31 to 40
-// and so on never pass one that's older and overdue. An unmarked message passes an express one
-// only with those pieces, and only if it's overdue and the older of the two.
-pub spec fn may_pass(sent: Label, waiting: Label, today: Int, piece_number: Int) -> Bool {
-  if sent.priority != waiting.priority { return sent.priority is :urgent }
-  is_usual_turn = 1 <= piece_number % 20 <= 10
-  if waiting.is_express and not sent.is_express {
-    return not is_usual_turn and today >= sent.day + 7 and sent.is_as_old_as(waiting)
-  }
-
-  is_usual_turn or today < waiting.day + 7 or sent.is_as_old_as(waiting)
-}
-
-pub spec fn piece_count(frames: [Frame]) -> Int {
-  frames.count(frame => frame is :to_carrier(_, _) | :to_stop(_, _))
 }
 
 // The message may pass every one that's waiting, on either side.

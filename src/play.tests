@@ -1,5 +1,5 @@
-import ./contact { Window }
 import ./message { Envelope }
+import ./radio { Window }
 import ./rehearsal { Rehearsal }
 import ./samples { sample }
 
@@ -38,6 +38,7 @@ test "each day's summary says what the auditor's books say" {
     for _ in 0..2 * stops.size {
       seconds = 1 + rng.below(8)
       window = Window { seconds, drop_at: if rng.chance(0.3) { rng.below(seconds) } else { none } }
+
       rehearsal.pass(carriers[rng.below(3)], stops[rng.below(stops.size)], window)
     }
 

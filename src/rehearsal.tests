@@ -1,8 +1,8 @@
 // The harness of the audited tests. It plays each event in a valley, tells the auditor of it, and
 // writes it down as a line of a scenario.
 import ./audit { Audit }
-import ./contact { Window }
 import ./message { Label, Message }
+import ./radio { Window }
 import ./valley { Valley }
 
 pub type Rehearsal {

@@ -1,6 +1,6 @@
 // Helpers for the tests of several modules.
-import ./contact { Window }
 import ./message { Envelope, Message, Piece, Priority }
+import ./radio { Window }
 import ./ranges { Ranges, Span }
 
 pub const ample = Window { seconds: 100 }

@@ -1,8 +1,8 @@
 // Reads a scenario: the farms, carriers and depots, and each day's messages and rounds. README.md
 // has the format.
-import ./contact { Window }
 import ./message { Envelope, MessageSize, Priority }
 import ./plan { PieceSize }
+import ./radio { Window }
 
 const max_total_bytes = 1_000_000_000  // in all of a scenario's messages
 

@@ -1,15 +1,16 @@
 // The simulated network: all the farms, carriers and depots, and an onlooker's record of each
 // message. The nodes never see that record.
 import ./carrier { Carrier }
-import ./contact { Transcript, Window }
+import ./contact
 import ./depot { Depot }
 import ./depot_rules { DepotVisit }
 import ./farm { Farm }
+import ./farm_rules { FarmVisit }
 import ./holder { are_listed, who_could_fill }
 import ./message { Label, Message }
 import ./plan { PieceSize }
+import ./radio { Transcript, Window }
 import ./ranges { Ranges }
-import ./farm_rules { FarmVisit }
 
 data History { original: ProofOnly<Message>, delivered_on: Int? = none, receipt_on: Int? = none }
 

@@ -1,6 +1,10 @@
 // How the two plans follow a contact's frames, for the proof of `talk`. None of this runs.
 part of contact
 
+import ../radio
+import ../turns
+import ../contact_rules
+
 spec fn is_all_planned(
   was: FarmVisit,
   arrived: [Frame],
@@ -25,7 +29,7 @@ proof fn passes_all_waiting(
   farm_plan: Plan,
   sent: Label,
 ) {
-  spec number = farm_rules.piece_count(arrived) + 1
+  spec number = piece_count(arrived) + 1
 
   require is_all_planned(was, arrived, carrier_plan, farm_plan)
   require may_pass_all(sent, carrier_plan, today, number)
@@ -38,8 +42,8 @@ spec fn plans_no_repeat(arrived: [Frame], carrier_plan: Plan, stop_plan: Plan) -
   opaque
   every label: Label {
     every at: Size {
-      not (stop_plan.will_send(label, at) and farm_rules.went_to_carrier(arrived, label, at))
-        and not (carrier_plan.will_send(label, at) and farm_rules.went_to_stop(arrived, label, at))
+      not (stop_plan.will_send(label, at) and went_to_carrier(arrived, label, at))
+        and not (carrier_plan.will_send(label, at) and went_to_stop(arrived, label, at))
     }
   }
 }

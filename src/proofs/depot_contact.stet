@@ -1,6 +1,10 @@
 // How the two plans follow a contact's frames, for the proof of `talk_at_depot`. None of this runs.
 part of contact
 
+import ../radio
+import ../turns
+import ../contact_rules
+
 spec fn plans_are_exact(
   was: DepotVisit,
   arrived: [Frame],
@@ -27,7 +31,7 @@ proof fn one_more_piece(
   frame: Frame,
   rest: Plan,
 ) {
-  spec number = farm_rules.piece_count(arrived) + 1
+  spec number = piece_count(arrived) + 1
 
   require plans_are_exact(was, arrived, carrier_plan, depot_plan)
   require frame is :to_carrier(sent, _) | :to_stop(sent, _)
@@ -54,16 +58,16 @@ proof fn one_more_frame_at_depot(was: DepotVisit, today: Int, earlier: [Frame], 
   claim depot_rules.may_send_all(was, today, earlier + [frame])
   claim every label: Label {
     every at: Size {
-      farm_rules.went_to_stop(earlier + [frame], label, at)
-        == (farm_rules.went_to_stop(earlier, label, at)
+      went_to_stop(earlier + [frame], label, at)
+        == (went_to_stop(earlier, label, at)
           or (frame is :to_stop(sent, span) and sent == label and span.has(at)))
     }
   }
 
   claim every label: Label {
     every at: Size {
-      farm_rules.went_to_carrier(earlier + [frame], label, at)
-        == (farm_rules.went_to_carrier(earlier, label, at)
+      went_to_carrier(earlier + [frame], label, at)
+        == (went_to_carrier(earlier, label, at)
           or (frame is :to_carrier(sent, span) and sent == label and span.has(at)))
     }
   }
