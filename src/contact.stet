@@ -11,7 +11,7 @@ import ./farm_rules { FarmVisit }
 import ./message { Label, Message }
 import ./plan { PieceSize, Plan }
 import ./radio { Ending, Frame, Radio, Transcript, Window }
-import ./turns { may_pass_all, whose_turn }
+import ./turns { Plans, may_pass_all }
 
 fn talk_at_farm(
   edit carrier: Carrier,
@@ -75,10 +75,13 @@ fn talk_at_farm(
   prove every frame in radio.arrived { frame is :report(_) | :answer(_) }
   prove farm_rules.farm_keeps_pieces(was, radio.arrived, FarmVisit { carrier, farm })
 
-  var farm_plan = farm.plan(report.holdings)
-  var carrier_plan = carrier.plan_for_farm(farm.name, answer.holdings)
+  var plans = Plans {
+    carrier: carrier.plan_for_farm(farm.name, answer.holdings),
+    stop: farm.plan(report.holdings),
+  }
+
   var pieces_sent: Size = 0
-  while whose_turn(carrier_plan, farm_plan, today, pieces_sent) is some(turn) {
+  while plans.whose_turn(today, pieces_sent) is some(turn) {
     invariant carrier.name == was.carrier.name and farm.name == was.farm.name
     invariant farm_rules.farm_keeps_messages(was, FarmVisit { carrier, farm })
     invariant farm_rules.carrier_keeps_receipts(was, FarmVisit { carrier, farm })
@@ -90,27 +93,27 @@ fn talk_at_farm(
     invariant farm_rules.carrier_keeps_pieces(was, radio.arrived, FarmVisit { carrier, farm })
     invariant farm_rules.may_send_all(was, today, radio.arrived)
     invariant pieces_sent == piece_count(radio.arrived)
-    invariant is_all_planned(was, radio.arrived, carrier_plan, farm_plan)
-    invariant plans_no_repeat(radio.arrived, carrier_plan, farm_plan)
-    invariant leaves_out(farm_plan, report.receipts_carried)
-      and leaves_out(carrier_plan, answer.receipts)
+    invariant is_all_planned(was, radio.arrived, plans.carrier, plans.stop)
+    invariant plans_no_repeat(radio.arrived, plans.carrier, plans.stop)
+    invariant leaves_out(plans.stop, report.receipts_carried)
+      and leaves_out(plans.carrier, answer.receipts)
 
-    spec next = turn.label(carrier_plan, farm_plan)
+    spec next = plans.next_label(turn)
     proof if next is some(sent) {
-      passes_all_waiting(was, today, radio.arrived, carrier_plan, farm_plan, sent)
+      passes_all_waiting(was, today, radio.arrived, plans.carrier, plans.stop, sent)
     }
 
     radio.check_range()  // This comes first, since a farm moves its resume point as it sends.
     pieces_sent += 1
     match turn.side {
       :stop => {
-        spec earlier_plan = farm_plan
-        piece = farm.send(edit farm_plan, turn.order, piece_size)
+        spec earlier_plan = plans.stop
+        piece = farm.send(edit plans.stop, turn.order, piece_size)
         prove was.holds(piece.label)
         prove not carrier.receipts_had.has(piece.label)
           and not was.carrier.receipts_had.has(piece.label)
         spec frame = Frame.to_carrier(piece.label, piece.span)
-        proof is_sent_once(radio.arrived, carrier_plan, earlier_plan, frame, farm_plan)
+        proof is_sent_once(radio.arrived, plans.carrier, earlier_plan, frame, plans.stop)
         prove piece.span.has(piece.span.start)
         proof farm_rules.one_more_frame(was, today, radio.arrived, frame)
         radio.carry(:to_carrier(piece.label, piece.span))
@@ -119,11 +122,11 @@ fn talk_at_farm(
         prove farm_rules.no_label_is_new(was, FarmVisit { carrier, farm })
       }
       :carrier => {
-        spec earlier_plan = carrier_plan
-        piece = carrier.send(edit carrier_plan, turn.order, piece_size)
+        spec earlier_plan = plans.carrier
+        piece = carrier.send(edit plans.carrier, turn.order, piece_size)
         prove was.holds(piece.label)
         spec frame = Frame.to_stop(piece.label, piece.span)
-        proof is_sent_once(radio.arrived, earlier_plan, farm_plan, frame, carrier_plan)
+        proof is_sent_once(radio.arrived, earlier_plan, plans.stop, frame, plans.carrier)
         prove piece.span.has(piece.span.start)
         proof farm_rules.one_more_frame(was, today, radio.arrived, frame)
         radio.carry(:to_stop(piece.label, piece.span))
@@ -206,16 +209,16 @@ fn talk_at_depot(
 
   answer = depot.answer(report)
   radio.carry(:answer(answer.receipts.map(receipt => receipt.label)))
-  var depot_plan = depot.plan(report)  // Her report borrows from her, so this can't come later.
+  depot_plan = depot.plan(report)  // Her report borrows from her, so this can't come later.
   carrier.take_receipts(answer.receipts)
 
   prove every frame in radio.arrived { frame is :report(_) | :answer(_) }
   prove every label: Label { has_receipt(answer.receipts, label) == was.is_due(label) }
   prove depot_rules.trade_receipts(was, 2, DepotVisit { carrier, depot })
 
-  var carrier_plan = carrier.plan_for_depot(answer.holdings)
+  var plans = Plans { carrier: carrier.plan_for_depot(answer.holdings), stop: depot_plan }
   var pieces_sent: Size = 0
-  while whose_turn(carrier_plan, depot_plan, today, pieces_sent) is some(turn) {
+  while plans.whose_turn(today, pieces_sent) is some(turn) {
     invariant carrier.name == was.carrier.name and radio.arrived.size >= 2
     invariant depot_rules.trade_receipts(was, 2, DepotVisit { carrier, depot })
     invariant depot_rules.pieces_stay_true(was, DepotVisit { carrier, depot })
@@ -224,30 +227,30 @@ fn talk_at_depot(
     invariant depot_rules.carrier_keeps_pieces(was, radio.arrived, DepotVisit { carrier, depot })
     invariant depot_rules.may_send_all(was, today, radio.arrived)
     invariant pieces_sent == piece_count(radio.arrived)
-    invariant plans_are_exact(was, radio.arrived, carrier_plan, depot_plan)
+    invariant plans_are_exact(was, radio.arrived, plans.carrier, plans.stop)
 
     radio.check_range()  // This comes first, since a depot moves its resume point as it sends.
     pieces_sent += 1
     match turn.side {
       :stop => {
-        spec earlier_plan = depot_plan
-        piece = depot.send(edit depot_plan, turn.order, piece_size)
+        spec earlier_plan = plans.stop
+        piece = depot.send(edit plans.stop, turn.order, piece_size)
         prove was.holds(piece.label)
         spec frame = Frame.to_carrier(piece.label, piece.span)
         proof one_more_piece(
-          was, today, radio.arrived, carrier_plan, earlier_plan, frame, depot_plan,
+          was, today, radio.arrived, plans.carrier, earlier_plan, frame, plans.stop,
         )
         proof one_more_frame_at_depot(was, today, radio.arrived, frame)
         radio.carry(:to_carrier(piece.label, piece.span))
         carrier.receive(piece)
       }
       :carrier => {
-        spec earlier_plan = carrier_plan
-        piece = carrier.send(edit carrier_plan, turn.order, piece_size)
+        spec earlier_plan = plans.carrier
+        piece = carrier.send(edit plans.carrier, turn.order, piece_size)
         prove was.holds(piece.label)
         spec frame = Frame.to_stop(piece.label, piece.span)
         proof one_more_piece(
-          was, today, radio.arrived, earlier_plan, depot_plan, frame, carrier_plan,
+          was, today, radio.arrived, earlier_plan, plans.stop, frame, plans.carrier,
         )
         proof one_more_frame_at_depot(was, today, radio.arrived, frame)
         prove every original: Message {

@@ -5,13 +5,16 @@ import ./plan { Order, Plan }
 
 pub type Side = carrier | stop
 
+// What each side has left to send.
+pub data Plans { carrier: Plan, stop: Plan }
+
 // Who sends the next piece, how they choose its message, and the day when that was posted.
 pub data Turn { side: Side, order: Order, posted_on: Int }
 
-pub spec fn Turn.label(self, carrier_plan: Plan, stop_plan: Plan) -> Label? {
-  match @side {
-    :carrier => carrier_plan.next_label(@order)
-    :stop => stop_plan.next_label(@order)
+pub spec fn Plans.next_label(self, turn: Turn) -> Label? {
+  match turn.side {
+    :carrier => @carrier.next_label(turn.order)
+    :stop => @stop.next_label(turn.order)
   }
 }
 
@@ -25,8 +28,8 @@ pub spec fn may_pass_all(sent: Label, plan: Plan, today: Int, piece_number: Int)
 }
 
 // The two directions share the radio, so a piece goes to the side whose message comes first.
-fn first_turn(carrier_plan: Plan, stop_plan: Plan, order: Order) -> Turn? {
-  (side, posted_on) = match (carrier_plan.next_rank(order), stop_plan.next_rank(order)) {
+fn Plans.first_turn(self, order: Order) -> Turn? {
+  (side, posted_on) = match (@carrier.next_rank(order), @stop.next_rank(order)) {
     (some(carriers), some(stops)) => {
       is_stop_first = stops.ignoring_gaps().is_before(carriers.ignoring_gaps(), order)
       if is_stop_first { (Side.stop, stops.day) } else { (Side.carrier, carriers.day) }
@@ -43,18 +46,18 @@ const overdue_after_days = 7
 const pieces_in_a_run = 10
 
 // Every second run of pieces goes to the oldest of the most urgent messages, if that's overdue.
-pub fn whose_turn(carrier_plan: Plan, stop_plan: Plan, today: Int, pieces_sent: Size) -> Turn? {
-  claim (result is none) == (carrier_plan.is_done() and stop_plan.is_done())
+pub fn Plans.whose_turn(self, today: Int, pieces_sent: Size) -> Turn? {
+  claim (result is none) == (@carrier.is_done() and @stop.is_done())
   claim if result is some(turn) {
-    turn.label(carrier_plan, stop_plan) is some(next)
-      and may_pass_all(next, carrier_plan, today, pieces_sent + 1)
-      and may_pass_all(next, stop_plan, today, pieces_sent + 1)
+    @next_label(turn) is some(next)
+      and may_pass_all(next, @carrier, today, pieces_sent + 1)
+      and may_pass_all(next, @stop, today, pieces_sent + 1)
   }
 
   if (pieces_sent / pieces_in_a_run) % 2 == 1 {
-    oldest = try first_turn(carrier_plan, stop_plan, :by_age)
+    oldest = try @first_turn(:by_age)
     if today - oldest.posted_on >= overdue_after_days { return oldest }
   }
 
-  first_turn(carrier_plan, stop_plan, :by_rank)
+  @first_turn(:by_rank)
 }
