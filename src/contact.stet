@@ -1,294 +1,206 @@
-// One contact between a carrier and a farm or a depot, over a simulated radio that carries a frame
-// a second. This is the only place where one node hears from another.
-part proofs/contact, proofs/depot_contact
+// One contact between a carrier and a stop, which is a farm or a depot. This is the only module in
+// which one node hears from another. Its first two parts have what differs between the two kinds.
+part farm_contact, depot_contact, proofs/contact
 
 import ./carrier { Carrier }
-import ./contact_rules { piece_count, went_to_carrier, went_to_stop }
 import ./depot { Depot }
-import ./depot_rules { DepotVisit }
 import ./farm { Farm, Receipt, has_receipt }
-import ./farm_rules { FarmVisit }
-import ./message { Label, Message }
-import ./plan { PieceSize, Plan }
+import ./message { Label, Message, Piece }
+import ./plan { Holdings, Order, PieceSize, Plan }
 import ./radio { Ending, Frame, Radio, Transcript, Window }
-import ./turns { Plans, may_pass_all }
+import ./ranges { Span }
+import ./rules { Rules, Visit }
+import ./turns { Plans }
 
-fn talk_at_farm(
+pub trait Stop: Rules {
+  // Opens a contact with her report and the stop's answer, and plans the rest of it from those.
+  trade_reports(edit self, edit carrier: Carrier, edit radio: Radio) -> Plans fails Ending
+    spec was = old Visit { carrier, stop: self }
+    proved require radio.arrived.is_empty() and Self.can_meet(was)
+    claim every today: Int {
+      rules.all_hold(was, today, radio.arrived, Visit { carrier, stop: self })
+    }
+    claim if fails Ending.dropped(lost) {
+      every today: Int { rules.may_send(was, today, radio.arrived, lost) }
+    }
+    claim if succeeds {
+      radio.arrived is [:report(_), :answer(_)] and are_sound(was, result)
+    }
+    claim radio.window == old radio.window
+    claim if fails ending { radio.explains(ending) }
+
+  send_piece(edit self, edit plan: Plan, order: Order, piece_size: PieceSize) -> Piece
+
+  // Returns a receipt if the stop has delivered the piece's message.
+  receive_piece(edit self, piece: Piece) -> Receipt?
+    proved require @accepts(piece.label)
+
+  spec accepts(self, label: Label) -> Bool
+  spec has_delivered(self, label: Label) -> Bool
+}
+
+pub fn meet<S: Stop>(
   edit carrier: Carrier,
-  edit farm: Farm,
+  edit stop: S,
+  today: Int,
+  window: Window,
+  piece_size: PieceSize,
+) -> Transcript {
+  proved require S.can_meet(Visit { carrier, stop })
+
+  // Nothing is lost or changed that should be kept, and no frame is sent that shouldn't be.
+  spec was = old Visit { carrier, stop }
+  claim rules.all_hold(was, today, result.arrived, Visit { carrier, stop })
+  claim rules.ends_well(was, today, window, result, Visit { carrier, stop })
+
+  var radio = Radio { window }
+  talk(edit carrier, edit stop, edit radio, today, piece_size) catch ending {
+    return Transcript { arrived: radio.arrived, ending }
+  }
+
+  Transcript { arrived: radio.arrived, ending: :finished }
+}
+
+// Fails with the contact's ending if the radio cuts it short.
+fn talk<S: Stop>(
+  edit carrier: Carrier,
+  edit stop: S,
   edit radio: Radio,
   today: Int,
   piece_size: PieceSize,
 ) {
-  proved require radio.arrived.is_empty() and FarmVisit { carrier, farm }.is_in_step()
+  proved require radio.arrived.is_empty() and S.can_meet(Visit { carrier, stop })
 
-  // No byte goes on the air that its receiver reported holding in this contact.
   claim before Radio.carry(_, frame) {
-    match frame {
-      :to_carrier(label, span) => {
-        last Carrier.report_to_farm returned report and report.holdings.has_none_of(label, span)
-      }
-      :to_stop(label, span) => {
-        last Farm.answer returned answer and answer.holdings.has_none_of(label, span)
-      }
-      else => true
-    }
-  }
-
-  // A receipt in the receiver's report stands for the whole message, so none of that goes either.
-  claim before Radio.carry(_, frame) {
-    match frame {
-      :to_carrier(label, _) => {
-        last Carrier.report_to_farm returned report
-          and not has_receipt(report.receipts_carried, label)
-      }
-      :to_stop(label, _) => {
-        last Farm.answer returned answer and not has_receipt(answer.receipts, label)
-      }
-      else => true
-    }
-  }
-
-  // The farm lets go of a message only if this carrier came with the receipt for it.
-  claim every label, _ in old farm.outbox {
-    farm.outbox.get(label) == (old farm.outbox).get(label)
-      or any _, receipt in old carrier.receipts_carried { receipt.label == label }
+    if S.is_farm() { rules.heeds_the_reports(frame) }
   }
 
   // These are what `meet` needs for its own claims.
-  spec was = old FarmVisit { carrier, farm }
-  claim farm_rules.all_hold(was, today, radio.arrived, FarmVisit { carrier, farm })
-  claim if fails Ending.dropped(lost) { farm_rules.may_send(was, today, radio.arrived, lost) }
-  claim if succeeds { farm_rules.is_all_sent(was, radio.arrived) }
+  spec was = old Visit { carrier, stop }
+  claim rules.all_hold(was, today, radio.arrived, Visit { carrier, stop })
+  claim if fails Ending.dropped(lost) { rules.may_send(was, today, radio.arrived, lost) }
+  claim if succeeds { rules.is_all_sent(was, radio.arrived) }
   claim radio.window == old radio.window
-  claim if fails ending { ending is not :finished and radio.explains(ending) }
+  claim if fails ending { radio.explains(ending) }
 
-  report = carrier.report_to_farm(farm.name)
-  radio.carry(:report(report.receipts_carried.map(receipt => receipt.label)))
-  farm.take_receipts(report.receipts_carried)
+  plans = stop.trade_reports(edit carrier, edit radio)
+  prove if S.is_farm() { leave_out_the_reported(plans) }
+  start: ProofOnly<Start<S>> = proof_only(Start { was, today, plans })
+  var exchange: Exchange<S> = Exchange { start, plans, piece_size }
+  while exchange.plans.whose_turn(today, exchange.pieces_sent) is some(turn) {
+    invariant is_on_course(exchange, radio.arrived, Visit { carrier, stop })
+    invariant if S.is_farm() { leave_out_the_reported(exchange.start.plans) }
+    invariant identical(exchange.start, start)
 
-  answer = farm.answer(report.numbers_had)
-  radio.carry(:answer(answer.receipts.map(receipt => receipt.label)))
-  carrier.hear_answer(farm.name, answer)
-
-  prove identical(farm.arriving, was.farm.arriving) and identical(farm.inbox, was.farm.inbox)
-  prove every frame in radio.arrived { frame is :report(_) | :answer(_) }
-  prove farm_rules.farm_keeps_pieces(was, radio.arrived, FarmVisit { carrier, farm })
-
-  var plans = Plans {
-    carrier: carrier.plan_for_farm(farm.name, answer.holdings),
-    stop: farm.plan(report.holdings),
-  }
-
-  var pieces_sent: Size = 0
-  while plans.whose_turn(today, pieces_sent) is some(turn) {
-    invariant carrier.name == was.carrier.name and farm.name == was.farm.name
-    invariant farm_rules.farm_keeps_messages(was, FarmVisit { carrier, farm })
-    invariant farm_rules.carrier_keeps_receipts(was, FarmVisit { carrier, farm })
-    invariant farm_rules.carrier_remembers(was, FarmVisit { carrier, farm })
-    invariant every label, _ in farm.outbox { not carrier.receipts_had.has(label) }
-    invariant farm_rules.pieces_stay_true(was, FarmVisit { carrier, farm })
-    invariant farm_rules.no_label_is_new(was, FarmVisit { carrier, farm })
-    invariant farm_rules.farm_keeps_pieces(was, radio.arrived, FarmVisit { carrier, farm })
-    invariant farm_rules.carrier_keeps_pieces(was, radio.arrived, FarmVisit { carrier, farm })
-    invariant farm_rules.may_send_all(was, today, radio.arrived)
-    invariant pieces_sent == piece_count(radio.arrived)
-    invariant is_all_planned(was, radio.arrived, plans.carrier, plans.stop)
-    invariant plans_no_repeat(radio.arrived, plans.carrier, plans.stop)
-    invariant leaves_out(plans.stop, report.receipts_carried)
-      and leaves_out(plans.carrier, answer.receipts)
-
-    spec next = plans.next_label(turn)
-    proof if next is some(sent) {
-      passes_all_waiting(was, today, radio.arrived, plans.carrier, plans.stop, sent)
-    }
-
-    radio.check_range()  // This comes first, since a farm moves its resume point as it sends.
-    pieces_sent += 1
+    radio.check_range()  // This comes first, since a stop moves its resume point as it sends.
     match turn.side {
-      :stop => {
-        spec earlier_plan = plans.stop
-        piece = farm.send(edit plans.stop, turn.order, piece_size)
-        prove was.holds(piece.label)
-        prove not carrier.receipts_had.has(piece.label)
-          and not was.carrier.receipts_had.has(piece.label)
-        spec frame = Frame.to_carrier(piece.label, piece.span)
-        proof is_sent_once(radio.arrived, plans.carrier, earlier_plan, frame, plans.stop)
-        prove piece.span.has(piece.span.start)
-        proof farm_rules.one_more_frame(was, today, radio.arrived, frame)
-        radio.carry(:to_carrier(piece.label, piece.span))
-        carrier.receive(piece)
-        prove farm_rules.farm_keeps_pieces(was, radio.arrived, FarmVisit { carrier, farm })
-        prove farm_rules.no_label_is_new(was, FarmVisit { carrier, farm })
-      }
-      :carrier => {
-        spec earlier_plan = plans.carrier
-        piece = carrier.send(edit plans.carrier, turn.order, piece_size)
-        prove was.holds(piece.label)
-        spec frame = Frame.to_stop(piece.label, piece.span)
-        proof is_sent_once(radio.arrived, earlier_plan, plans.stop, frame, plans.carrier)
-        prove piece.span.has(piece.span.start)
-        proof farm_rules.one_more_frame(was, today, radio.arrived, frame)
-        radio.carry(:to_stop(piece.label, piece.span))
-        prove every original: Message {
-          if was.is_true_to(original) { farm.is_true_to(original) and piece.is_true_to(original) }
-        }
-
-        spec earlier_farm = farm
-        delivered = farm.receive(piece)
-        prove every original: Message {
-          every at: Size {
-            if was.is_true_to(original) {
-              farm.lacks(original.label, at)
-                == (earlier_farm.lacks(original.label, at)
-                  and not (piece.label == original.label and piece.span.has(at)))
-            }
-          }
-        }
-
-        prove farm_rules.pieces_stay_true(was, FarmVisit { carrier, farm })
-        prove farm_rules.farm_keeps_pieces(was, radio.arrived, FarmVisit { carrier, farm })
-        prove farm_rules.no_label_is_new(was, FarmVisit { carrier, farm })
-        prove farm_rules.carrier_keeps_pieces(was, radio.arrived, FarmVisit { carrier, farm })
-        if delivered is some(receipt) {
-          proof farm_rules.one_more_frame(was, today, radio.arrived, :receipt(receipt.label))
-          radio.carry(:receipt(receipt.label))
-          carrier.take_receipt(receipt)
-          prove farm_rules.farm_keeps_pieces(was, radio.arrived, FarmVisit { carrier, farm })
-          prove farm_rules.no_label_is_new(was, FarmVisit { carrier, farm })
-        }
-      }
+      :stop => send_to_carrier(edit carrier, edit stop, edit radio, edit exchange, turn.order)
+      :carrier => send_to_stop(edit carrier, edit stop, edit radio, edit exchange, turn.order)
     }
   }
 }
 
-pub fn meet_farm(
-  edit carrier: Carrier,
-  edit farm: Farm,
-  today: Int,
-  window: Window,
+// The part of a contact that follows the two reports.
+data Exchange<S> {
+  start: ProofOnly<Start<S>>,
+  plans: Plans,
   piece_size: PieceSize,
-) -> Transcript {
-  proved require FarmVisit { carrier, farm }.is_in_step()
-
-  // Nothing is lost or changed that should be kept, and no frame is sent that shouldn't be.
-  spec was = old FarmVisit { carrier, farm }
-  claim farm_rules.all_hold(was, today, result.arrived, FarmVisit { carrier, farm })
-  claim farm_rules.ends_well(was, today, window, result)
-
-  var radio = Radio { window }
-  talk_at_farm(edit carrier, edit farm, edit radio, today, piece_size) catch ending {
-    return Transcript { arrived: radio.arrived, ending }
-  }
-
-  Transcript { arrived: radio.arrived, ending: :finished }
+  pieces_sent: Size = 0,
 }
 
-fn talk_at_depot(
+fn send_to_carrier<S: Stop>(
   edit carrier: Carrier,
-  edit depot: Depot,
+  edit stop: S,
   edit radio: Radio,
-  today: Int,
-  piece_size: PieceSize,
+  edit exchange: Exchange<S>,
+  order: Order,
 ) {
-  proved require radio.arrived.is_empty()
+  proved require is_on_course(exchange, radio.arrived, Visit { carrier, stop })
+  proved require may_go_next(exchange, exchange.plans.stop.next_label(order))
+  claim before Radio.carry(_, sent) { is_planned(old exchange.start.plans, sent) }
+  claim identical(exchange.start, old exchange.start) and radio.window == old radio.window
+  claim if succeeds {
+    is_on_course(exchange, radio.arrived, Visit { carrier, stop })
+  }
 
-  // These are what `meet_depot` needs for its own claims.
-  spec was = old DepotVisit { carrier, depot }
-  claim depot_rules.all_hold(was, today, radio.arrived, DepotVisit { carrier, depot })
-  claim if fails Ending.dropped(lost) { depot_rules.may_send(was, today, radio.arrived, lost) }
+  claim if fails ending {
+    is_cut_short(exchange.start, radio, ending, Visit { carrier, stop })
+  }
 
-  claim if succeeds { depot_rules.is_all_sent(was, radio.arrived) }
-  claim radio.window == old radio.window
-  claim if fails ending { ending is not :finished and radio.explains(ending) }
+  spec before = exchange
+  piece = stop.send_piece(edit exchange.plans.stop, order, exchange.piece_size)
+  exchange.pieces_sent += 1
+  frame = Frame.to_carrier(piece.label, piece.span)
+  proof one_more_piece(before, radio.arrived, frame, exchange.plans)
+  spec was = exchange.start.was
+  prove is_genuine(was, piece)
+  prove rules.pieces_stay_true(was, Visit { carrier, stop })
+  prove rules.no_label_is_new(was, Visit { carrier, stop })
+  prove S.keeps_all(was, radio.arrived, Visit { carrier, stop })
+  radio.carry(frame)
+  carrier.receive(piece)
+  prove rules.pieces_stay_true(was, Visit { carrier, stop })
+  prove rules.no_label_is_new(was, Visit { carrier, stop })
+  prove S.keeps_all(was, radio.arrived, Visit { carrier, stop })
+}
 
-  report = carrier.report_to_depot()
-  news = depot.news_in(report)
-  radio.carry(:report(news.map(receipt => receipt.label)))
-  depot.take_receipts(news)
+fn send_to_stop<S: Stop>(
+  edit carrier: Carrier,
+  edit stop: S,
+  edit radio: Radio,
+  edit exchange: Exchange<S>,
+  order: Order,
+) {
+  proved require is_on_course(exchange, radio.arrived, Visit { carrier, stop })
+  proved require may_go_next(exchange, exchange.plans.carrier.next_label(order))
+  claim before Radio.carry(_, sent) { is_planned(old exchange.start.plans, sent) }
+  claim identical(exchange.start, old exchange.start) and radio.window == old radio.window
+  claim if succeeds {
+    is_on_course(exchange, radio.arrived, Visit { carrier, stop })
+  }
 
-  answer = depot.answer(report)
-  radio.carry(:answer(answer.receipts.map(receipt => receipt.label)))
-  depot_plan = depot.plan(report)  // Her report borrows from her, so this can't come later.
-  carrier.take_receipts(answer.receipts)
+  claim if fails ending {
+    is_cut_short(exchange.start, radio, ending, Visit { carrier, stop })
+  }
 
-  prove every frame in radio.arrived { frame is :report(_) | :answer(_) }
-  prove every label: Label { has_receipt(answer.receipts, label) == was.is_due(label) }
-  prove depot_rules.trade_receipts(was, 2, DepotVisit { carrier, depot })
+  spec before = exchange
+  piece = carrier.send(edit exchange.plans.carrier, order, exchange.piece_size)
+  exchange.pieces_sent += 1
+  frame = Frame.to_stop(piece.label, piece.span)
+  proof one_more_piece(before, radio.arrived, frame, exchange.plans)
+  spec was = exchange.start.was
+  prove is_genuine(was, piece)
+  radio.carry(frame)
 
-  var plans = Plans { carrier: carrier.plan_for_depot(answer.holdings), stop: depot_plan }
-  var pieces_sent: Size = 0
-  while plans.whose_turn(today, pieces_sent) is some(turn) {
-    invariant carrier.name == was.carrier.name and radio.arrived.size >= 2
-    invariant depot_rules.trade_receipts(was, 2, DepotVisit { carrier, depot })
-    invariant depot_rules.pieces_stay_true(was, DepotVisit { carrier, depot })
-    invariant depot_rules.no_label_is_new(was, DepotVisit { carrier, depot })
-    invariant depot_rules.depot_keeps_pieces(was, radio.arrived, DepotVisit { carrier, depot })
-    invariant depot_rules.carrier_keeps_pieces(was, radio.arrived, DepotVisit { carrier, depot })
-    invariant depot_rules.may_send_all(was, today, radio.arrived)
-    invariant pieces_sent == piece_count(radio.arrived)
-    invariant plans_are_exact(was, radio.arrived, plans.carrier, plans.stop)
-
-    radio.check_range()  // This comes first, since a depot moves its resume point as it sends.
-    pieces_sent += 1
-    match turn.side {
-      :stop => {
-        spec earlier_plan = plans.stop
-        piece = depot.send(edit plans.stop, turn.order, piece_size)
-        prove was.holds(piece.label)
-        spec frame = Frame.to_carrier(piece.label, piece.span)
-        proof one_more_piece(
-          was, today, radio.arrived, plans.carrier, earlier_plan, frame, plans.stop,
-        )
-        proof one_more_frame_at_depot(was, today, radio.arrived, frame)
-        radio.carry(:to_carrier(piece.label, piece.span))
-        carrier.receive(piece)
-      }
-      :carrier => {
-        spec earlier_plan = plans.carrier
-        piece = carrier.send(edit plans.carrier, turn.order, piece_size)
-        prove was.holds(piece.label)
-        spec frame = Frame.to_stop(piece.label, piece.span)
-        proof one_more_piece(
-          was, today, radio.arrived, earlier_plan, plans.stop, frame, plans.carrier,
-        )
-        proof one_more_frame_at_depot(was, today, radio.arrived, frame)
-        prove every original: Message {
-          if was.is_true_to(original) { piece.is_true_to(original) }
-        }
-
-        radio.carry(:to_stop(piece.label, piece.span))
-        depot.receive(piece)
-      }
-    }
+  delivered = stop.receive_piece(piece)
+  prove rules.pieces_stay_true(was, Visit { carrier, stop })
+  prove rules.no_label_is_new(was, Visit { carrier, stop })
+  prove S.keeps_all(was, radio.arrived, Visit { carrier, stop })
+  prove is_on_course(exchange, radio.arrived, Visit { carrier, stop })
+  if delivered is some(receipt) {
+    send_receipt(edit carrier, stop, edit radio, exchange, receipt)
   }
 }
 
-pub fn meet_depot(
+fn send_receipt<S: Stop>(
   edit carrier: Carrier,
-  edit depot: Depot,
-  today: Int,
-  window: Window,
-  piece_size: PieceSize,
-) -> Transcript {
-  spec was = old DepotVisit { carrier, depot }
-  claim depot_rules.all_hold(was, today, result.arrived, DepotVisit { carrier, depot })
-  claim depot_rules.ends_well(was, today, window, result)
-
-  // No mail is stranded with a carrier who has no list, and no byte goes twice, even back again.
-  claim if was.carrier.served is :no_list and result.ending is :finished {
-    depot_rules.hold_the_same(was, DepotVisit { carrier, depot })
+  stop: S,
+  edit radio: Radio,
+  exchange: Exchange<S>,
+  receipt: Receipt,
+) {
+  proved require is_on_course(exchange, radio.arrived, Visit { carrier, stop })
+  proved require stop.has_delivered(receipt.label)
+  claim radio.window == old radio.window
+  claim if succeeds {
+    is_on_course(exchange, radio.arrived, Visit { carrier, stop })
   }
 
-  claim depot_rules.repeats_nothing(result.arrived)
-  claim if result.ending is :dropped(lost) {
-    depot_rules.has_not_gone_either_way(result.arrived, lost)
+  claim if fails ending {
+    is_cut_short(exchange.start, radio, ending, Visit { carrier, stop })
   }
 
-  var radio = Radio { window }
-  talk_at_depot(edit carrier, edit depot, edit radio, today, piece_size) catch ending {
-    return Transcript { arrived: radio.arrived, ending }
-  }
-
-  Transcript { arrived: radio.arrived, ending: :finished }
+  proof one_more_frame(exchange.start, radio.arrived, :receipt(receipt.label))
+  radio.carry(:receipt(receipt.label))
+  carrier.take_receipt(receipt)
 }

@@ -13,11 +13,11 @@ fn frame_in_brief(frame: Frame) -> Text {
 
 // Runs a contact at ten bytes a piece, and lists its frames and how it ended.
 fn heard_at_farm(edit carrier: Carrier, edit farm: Farm, window: Window) -> Text {
-  in_brief(meet_farm(edit carrier, edit farm, 1, window, 10))
+  in_brief(meet(edit carrier, edit farm, 1, window, 10))
 }
 
 fn heard_at_depot(edit carrier: Carrier, edit depot: Depot, window: Window) -> Text {
-  in_brief(meet_depot(edit carrier, edit depot, 1, window, 10))
+  in_brief(meet(edit carrier, edit depot, 1, window, 10))
 }
 
 fn in_brief(transcript: Transcript) -> Text {
@@ -144,7 +144,7 @@ test "each substitute at a depot repeats at most one piece, until all its bytes 
   for (seconds, drop_at) in passes {
     var substitute = Carrier.new("ben"), repeats = 0
     window = Window { seconds, drop_at }
-    for frame in meet_depot(edit substitute, edit office, 1, window, 1).arrived {
+    for frame in meet(edit substitute, edit office, 1, window, 1).arrived {
       :to_carrier(_, span) = frame else continue
       if not untaken.is_empty() and not untaken.has(span.start) { repeats += 1 }
       untaken.swap_remove(span.start)

@@ -19,9 +19,10 @@ pub data Transcript { arrived: List<Frame>, ending: Ending }
 
 pub data Radio { window: Window, arrived: List<Frame> = [] }
 
+// The radio is the reason that a contact ended this way.
 pub spec fn Radio.explains(self, ending: Ending) -> Bool {
   match ending {
-    :finished => true
+    :finished => false
     :out_of_range => @arrived.size >= @window.seconds
     :dropped(_) => @window.drop_at == @arrived.size
   }

@@ -1,5 +1,5 @@
 // Which side of a contact sends the next piece. Each side's own order is in plan.stet.
-import ./contact_rules { may_pass }
+import ./rules { may_pass }
 import ./message { Label }
 import ./plan { Order, Plan }
 

@@ -3,14 +3,13 @@
 import ./carrier { Carrier }
 import ./contact
 import ./depot { Depot }
-import ./depot_rules { DepotVisit }
 import ./farm { Farm }
-import ./farm_rules { FarmVisit }
 import ./holder { are_listed, who_could_fill }
 import ./message { Label, Message }
 import ./plan { PieceSize }
-import ./radio { Transcript, Window }
+import ./radio { Radio, Transcript, Window }
 import ./ranges { Ranges }
+import ./rules { Visit }
 
 data History { original: ProofOnly<Message>, delivered_on: Int? = none, receipt_on: Int? = none }
 
@@ -136,18 +135,28 @@ pub fn Valley.pass_farm(
   require @carriers.has(carrier) and @farms.has(farm)
 
   // These two keep the rules of a contact, and no other node changes.
-  spec was = old FarmVisit { carrier: @carriers[carrier], farm: @farms[farm] }
+  spec was = old Visit { carrier: @carriers[carrier], stop: @farms[farm] }
   claim @carriers.get(carrier) is some(device)
     and @farms.get(farm) is some(relay)
-    and farm_rules.all_hold(was, day, result.arrived, FarmVisit { carrier: device, farm: relay })
-  claim farm_rules.ends_well(was, day, window, result)
+    and rules.all_hold(was, day, result.arrived, Visit { carrier: device, stop: relay })
+    and rules.ends_well(was, day, window, result, Visit { carrier: device, stop: relay })
   claim every name: Text {
     (name == farm or identical(@farms.get(name), (old @farms).get(name)))
       and (name == carrier or identical(@carriers.get(name), (old @carriers).get(name)))
   }
 
-  transcript =
-    contact.meet_farm(edit @carriers[carrier], edit @farms[farm], day, window, @piece_size)
+  // No byte goes on the air that its receiver reported holding in this contact.
+  claim before Radio.carry(_, frame) { rules.heeds_the_reports(frame) }
+
+  transcript = contact.meet(edit @carriers[carrier], edit @farms[farm], day, window, @piece_size)
+  spec now = Visit { carrier: @carriers[carrier], stop: @farms[farm] }
+  prove rules.farm_keeps_messages(was, now)
+  prove every label: Label {
+    is_delivered(@farms, label) or not is_delivered(old @farms, label)
+  }
+
+  prove every label, _ in was.carrier.receipts_carried { is_delivered(old @farms, label) }
+  prove every label, _ in @histories { is_kept(@farms, label) or is_delivered(@farms, label) }
   for frame in transcript.arrived {
     match frame {
       :report(receipts) => for label in receipts {
@@ -187,18 +196,18 @@ pub fn Valley.pass_depot(
   require @carriers.has(carrier) and @depots.has(depot)
 
   // These two keep the rules of a contact at a depot, and no other node changes.
-  spec was = old DepotVisit { carrier: @carriers[carrier], depot: @depots[depot] }
+  spec was = old Visit { carrier: @carriers[carrier], stop: @depots[depot] }
   claim @carriers.get(carrier) is some(device)
     and @depots.get(depot) is some(relay)
-    and depot_rules.all_hold(was, day, result.arrived, DepotVisit { carrier: device, depot: relay })
-  claim depot_rules.ends_well(was, day, window, result)
+    and rules.all_hold(was, day, result.arrived, Visit { carrier: device, stop: relay })
+    and rules.ends_well(was, day, window, result, Visit { carrier: device, stop: relay })
   claim identical(self, Valley { ..old self, carriers: @carriers, depots: @depots })
   claim every name: Text {
     (name == depot or identical(@depots.get(name), (old @depots).get(name)))
       and (name == carrier or identical(@carriers.get(name), (old @carriers).get(name)))
   }
 
-  contact.meet_depot(edit @carriers[carrier], edit @depots[depot], day, window, @piece_size)
+  contact.meet(edit @carriers[carrier], edit @depots[depot], day, window, @piece_size)
 }
 
 // `carried` has the carriers and then the depots that have the receipt.
