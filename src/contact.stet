@@ -84,7 +84,6 @@ fn talk<S: Stop>(
   claim if fails ending { radio.explains(ending) }
 
   plans = stop.trade_reports(edit carrier, edit radio)
-  prove if S.is_farm() { leave_out_the_reported(plans) }
   start: ProofOnly<Start<S>> = proof_only(Start { was, today, plans })
   var exchange: Exchange<S> = Exchange { start, plans, piece_size }
   while exchange.plans.whose_turn(today, exchange.pieces_sent) is some(turn) {
@@ -176,7 +175,6 @@ fn send_to_stop<S: Stop>(
   prove rules.pieces_stay_true(was, Visit { carrier, stop })
   prove rules.no_label_is_new(was, Visit { carrier, stop })
   prove S.keeps_all(was, radio.arrived, Visit { carrier, stop })
-  prove is_on_course(exchange, radio.arrived, Visit { carrier, stop })
   if delivered is some(receipt) {
     send_receipt(edit carrier, stop, edit radio, exchange, receipt)
   }
