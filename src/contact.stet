@@ -71,6 +71,7 @@ fn talk<S: Stop>(
 ) {
   proved require radio.arrived.is_empty() and S.can_meet(Visit { carrier, stop })
 
+  // At a depot this follows from `all_hold`, since only bytes that are owed are sent there.
   claim before Radio.carry(_, frame) {
     if S.is_farm() { rules.heeds_the_reports(frame) }
   }
@@ -126,18 +127,18 @@ fn send_to_carrier<S: Stop>(
     is_cut_short(exchange.start, radio, ending, Visit { carrier, stop })
   }
 
-  spec before = exchange
+  spec (before, was) = (exchange, exchange.start.was)
   piece = stop.send_piece(edit exchange.plans.stop, order, exchange.piece_size)
   exchange.pieces_sent += 1
   frame = Frame.to_carrier(piece.label, piece.span)
+
   proof one_more_piece(before, radio.arrived, frame, exchange.plans)
-  spec was = exchange.start.was
   prove is_genuine(was, piece)
-  prove rules.pieces_stay_true(was, Visit { carrier, stop })
-  prove rules.no_label_is_new(was, Visit { carrier, stop })
-  prove S.keeps_all(was, radio.arrived, Visit { carrier, stop })
+  prove rules.all_hold(was, before.start.today, radio.arrived, Visit { carrier, stop })
+
   radio.carry(frame)
   carrier.receive(piece)
+
   prove rules.pieces_stay_true(was, Visit { carrier, stop })
   prove rules.no_label_is_new(was, Visit { carrier, stop })
   prove S.keeps_all(was, radio.arrived, Visit { carrier, stop })
@@ -162,19 +163,21 @@ fn send_to_stop<S: Stop>(
     is_cut_short(exchange.start, radio, ending, Visit { carrier, stop })
   }
 
-  spec before = exchange
+  spec (before, was) = (exchange, exchange.start.was)
   piece = carrier.send(edit exchange.plans.carrier, order, exchange.piece_size)
   exchange.pieces_sent += 1
   frame = Frame.to_stop(piece.label, piece.span)
-  proof one_more_piece(before, radio.arrived, frame, exchange.plans)
-  spec was = exchange.start.was
-  prove is_genuine(was, piece)
-  radio.carry(frame)
 
+  proof one_more_piece(before, radio.arrived, frame, exchange.plans)
+  prove is_genuine(was, piece)
+
+  radio.carry(frame)
   delivered = stop.receive_piece(piece)
+
   prove rules.pieces_stay_true(was, Visit { carrier, stop })
   prove rules.no_label_is_new(was, Visit { carrier, stop })
   prove S.keeps_all(was, radio.arrived, Visit { carrier, stop })
+
   if delivered is some(receipt) {
     send_receipt(edit carrier, stop, edit radio, exchange, receipt)
   }

@@ -21,9 +21,8 @@ pub fn Served.leaves_mail_for(self, farm: Str) -> Bool { self is :no_list or not
 
 // A carrier opens a contact at a depot with this.
 pub data ReportToDepot {
-  holdings: Holdings,  // of every message
-  // all that she has ever had, in the order that she got them
-  receipts_had: read Map<Label, Receipt>,
+  holdings: Holdings,                      // of every message
+  receipts_had: read Map<Label, Receipt>,  // in the order that she got them
   served: read Served,
 }
 

@@ -1,7 +1,7 @@
 // Which side of a contact sends the next piece. Each side's own order is in plan.stet.
-import ./rules { may_pass }
 import ./message { Label }
 import ./plan { Order, Plan }
+import ./rules { may_pass }
 
 pub type Side = carrier | stop
 

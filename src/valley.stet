@@ -149,14 +149,15 @@ pub fn Valley.pass_farm(
   claim before Radio.carry(_, frame) { rules.heeds_the_reports(frame) }
 
   transcript = contact.meet(edit @carriers[carrier], edit @farms[farm], day, window, @piece_size)
-  spec now = Visit { carrier: @carriers[carrier], stop: @farms[farm] }
-  prove rules.farm_keeps_messages(was, now)
+  prove rules.farm_keeps_messages(was, Visit { carrier: @carriers[carrier], stop: @farms[farm] })
   prove every label: Label {
     is_delivered(@farms, label) or not is_delivered(old @farms, label)
   }
 
   prove every label, _ in was.carrier.receipts_carried { is_delivered(old @farms, label) }
+  prove every label, _ in @carriers[carrier].receipts_had { is_delivered(@farms, label) }
   prove every label, _ in @histories { is_kept(@farms, label) or is_delivered(@farms, label) }
+
   for frame in transcript.arrived {
     match frame {
       :report(receipts) => for label in receipts {
