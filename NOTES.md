@@ -1,56 +1,34 @@
 # Notes
 
 ## Rules that must always hold
-They hold at farms and at depots alike.
+They hold at farms and at depots alike. README.md explains their terms.
 
-1. A message is delivered only when every byte is at its destination, and it matches the original.
-   Reaching a depot is never delivery.
+1. A message is delivered only once, when every byte is at its destination, and it matches the
+   original. Reaching a depot is never delivery.
 2. A farm keeps its message until the destination's receipt returns.
 3. Nothing that the receiver has just reported holding is sent during that contact, and no byte is
-   sent twice in a contact.
+   sent twice in a contact. No depot or carrier is sent bytes of a message whose receipt it has had.
 4. No routine bytes are sent, in either direction, while urgent ones could be, however overdue they
-   are.
+   are, and for as long as urgent ones keep coming.
 5. A dropped connection costs only the frame that was in the air. The transfer resumes on a later day,
-   or through another carrier.
+   or through any other carrier, who repeats at most one piece before she gets the bytes that follow.
 6. The gaps that are listed are exactly the bytes that the destination lacks.
-7. No message is delivered twice.
-8. In a contact that carries eleven or more pieces of one urgency, the oldest overdue message of that
+7. In a contact that carries eleven or more pieces of one urgency, the oldest overdue message of that
    urgency with bytes to move gets at least one.
-9. A depot gives up bytes only for their message's receipt, and keeps receipts for good.
-10. No depot or carrier is sent bytes of a message whose receipt it has had.
-11. When carriers keep making long, clear passes of the farms that they serve and one shared depot,
-    every message between those farms arrives, its receipt returns, and none of them or the depot
-    keeps its pieces.
-12. A message is express at every node that holds any of it, or at none.
-13. The express mark changes neither the outcome nor the speed of a scenario that doesn't use it.
-14. A cut-off transfer from a depot resumes through any carrier, repeating at most one piece before
-    she gets the bytes that follow it.
-15. A carrier with no list leaves a long, clear pass of a depot holding the same bytes as the depot.
-16. A refusal prints nothing on standard output.
+8. A depot gives up bytes only for their message's receipt, and keeps receipts for good.
+9. When carriers keep making long, clear passes of the farms that they serve and one shared depot,
+   every message between those farms arrives, its receipt returns, and none of them or the depot
+   keeps its pieces.
+10. A message is express at every node that holds any of it, or at none.
+11. A carrier with no list leaves a long, clear pass of a depot holding the same bytes as the depot.
+12. A refusal prints nothing on standard output.
 
 ## Other rules
-- A report or a receipt takes one second, however long it is, and so does a piece, however short.
-- Among equally urgent messages, each side offers its first unfinished one: an express one, if there
-  is one, then one that the receiver can have whole, and then the one with the fewest bytes to send. Of
-  the two offers, an express one goes first, and then the one with fewer bytes. Messages are compared
-  as they stood at the start of the contact, and those that tie go in the order of the day they were
-  posted, and then by name. If both offers are the same message, with as many bytes, hers goes first.
-- A message is overdue from the seventh day after it was posted, so one from day 1 is on day 8.
-- A contact's pieces are counted from 1, both directions together, without reports and receipts.
-  Pieces 11 to 20, 31 to 40 and so on go to the oldest overdue message that still has bytes to move, in
-  either direction. Oldest means the earliest day, and then the first name. While urgent bytes could
-  move, only urgent messages qualify. If none does, those pieces go in the usual order, as the rest do.
-  The express mark counts only in the usual order.
-- Urgent messages may hold routine ones back for as long as they keep coming.
-- A message that's interrupted in a contact goes on from where it stopped.
 - A piece is as long as the rate allows, but ends at a byte that the receiver has or the sender lacks.
-- A carrier hands a message over from the first byte that she has and the other lacks. A farm that
-  resumes one goes on to its end, and then back to its start.
 - A dropped connection stays down for the rest of that pass. To reconnect, write a second pass.
 - A farm offers a message to every carrier until the receipt returns, even if it has already arrived.
 - A carrier brings back only receipts, and doesn't tell a sender which bytes the destination has.
 - Farms don't hold other farms' pieces, and carriers hand pieces to each other only by way of a depot.
-- The radio drops connections, and never damages bytes.
 - A carrier keeps her pieces until she gets the message's receipt, from its destination or a depot. She
   carries a receipt until the sender has answered the report that held it. She remembers it for good,
   to tell depots, and is never sent it again.
