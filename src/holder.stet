@@ -5,6 +5,10 @@ import ./ranges { Ranges }
 // A node that holds pieces of other nodes' messages.
 pub trait Holder {
   parcel(self, label: Label) -> read Parcel?
+    claim every at: Size {
+      @has_part(label, at) == (result is some(kept) and kept.held.has(at))
+    }
+
   spec has_part(self, label: Label, at: Int) -> Bool
 }
 
