@@ -238,7 +238,7 @@ These are proved of the pieces in every contact, however it ends:
 - Each node ends with the bytes that it had and those that arrived. A carrier or a depot gives up bytes
   only for their message's receipt, and from then on it keeps none of them and is sent none.
 - A contact only stops when the time is up, the connection drops or every byte that could move has
-  been sent. In that last case, a carrier with no list leaves a depot with the same bytes as it has.
+  been sent. In that last case, a depot and a carrier with no list end with the same bytes.
 - A depot sends bytes only for a destination that she serves. If she has a list, she gives it bytes
   only for one that's not on the list.
 
