@@ -64,7 +64,7 @@ fn Entry.could_move(self, meeting: Meeting) -> Bool {
   Way.all.any(way => not @movable(meeting, way).is_empty())
 }
 
-// Each side offers its message with the lowest of these, as NOTES.md says.
+// Each side offers its message with the lowest of these, as README.md says.
 fn Entry.place_in_line(self, meeting: Meeting, way: Way) -> (Bool, Bool, Bool, Int, Int, Text) {
   label = @original.label
   (_, receiver) = meeting.giver_and_taker(way)
