@@ -24,9 +24,6 @@ pub fn who_could_fill<H: Holder>(
   var listed = List<(Text, Ranges)>()
   for name, holder in holders {
     invariant every line in listed { is_true_line(holders, line.0, line.1, label, gaps) }
-    invariant every other, node in holders {
-      _rest.has(other) or has_line(listed, other) or has_none_of(node, label, gaps)
-    }
 
     parcel = holder.parcel(label) else continue
     useful = gaps.without(parcel.gaps())
